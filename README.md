@@ -1,0 +1,3 @@
+# sentences
+
+Runs given-when-then scenarios, written as plain sentences, against typed steps.
