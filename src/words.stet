@@ -1,0 +1,79 @@
+// Splits sentences and templates into words, and reads and writes quoted text.
+//
+// Words are separated by spaces, except inside quoted text. There, a quote mark is written twice,
+// as in a spreadsheet, so a backslash needs no escaping.
+
+// A range of bytes in a text.
+pub data Span { start: Size, end: Size }
+
+// Returns where each quoted text is, including its quote marks. A mark that's never closed is an
+// ordinary character.
+pub fn quoted_spans(text: Str) -> List<Span> {
+  var spans = List<Span>(), at = 0
+  while at < text.size {
+    if opens_quote(text, at) and quote_end(text, at) is some(end) {
+      spans.push(Span { start: at, end })
+      at = end
+    } else {
+      at += 1
+    }
+  }
+
+  spans
+}
+
+// Only a mark that begins something opens a quote, so the one in `a 5" nail` doesn't.
+fn opens_quote(text: Str, at: Size) -> Bool {
+  if text[at] != '"' { return false }
+  var before = text[..at]
+  previous = before.next_back() else return true
+  previous.is_space() or previous is '(' | '[' | '='
+}
+
+// Returns the position just past the mark that closes the quote which opens at `start`.
+fn quote_end(text: Str, start: Size) -> Size? {
+  claim if result is some(end) { start + 2 <= end <= text.size }
+
+  var at = start + 1
+  while at < text.size {
+    if text[at] != '"' {
+      at += 1
+    } else if text.get(at + 1) == '"' {
+      at += 2
+    } else {
+      return at + 1
+    }
+  }
+
+  none
+}
+
+// Returns where each word is.
+pub fn spans(text: Str) -> List<Span> {
+  quotes = quoted_spans(text)
+  var found = List<Span>(), start = 0, at = 0, next_quote = 0
+  for char in text.chars {
+    if quotes.get(next_quote) is some(quote) and quote.end <= at { next_quote += 1 }
+    is_quoted = quotes.get(next_quote) is some(quote) and quote.start <= at
+    if char.is_space() and not is_quoted {
+      if start < at { found.push(Span { start, end: at }) }
+      start = at + char.utf8_size()
+    }
+
+    at += char.utf8_size()
+  }
+
+  if start < at { found.push(Span { start, end: at }) }
+  found
+}
+
+pub fn split(text: Str) -> List<Str> { spans(text).map(span => text[span.start..span.end]) }
+
+// Returns `text` as it's written between quote marks.
+pub fn escape(text: Str) -> Text { text.replace(`"`, `""`) }
+
+// Returns what a quoted text says, or none if `text` isn't exactly one quoted text.
+pub fn unquote(text: Str) -> Text? {
+  if not text.starts_with(`"`) or quote_end(text, 0) != text.size { return none }
+  text[1..text.size - 1].replace(`""`, `"`)
+}
