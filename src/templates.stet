@@ -1,0 +1,113 @@
+// Phrase templates, such as `I pay ${price:decimal} for {item:quoted}`. A template is matched word
+// by word, and a word has at most one blank, so there's only one way for it to read a sentence.
+import ./blanks { Kind, Value }
+import ./words
+
+pub data Template { text: Text, slots: List<Slot> }
+
+// One word of a template.
+pub type Slot = fixed(Text) | blank(Blank)
+
+// `prefix` and `suffix` are the rest of the blank's word, such as a currency sign or a comma.
+pub data Blank { name: Text, kind: Kind, prefix: Text, suffix: Text }
+
+pub data Argument { name: Text, value: Value }
+
+pub data TemplateError { template: Text, reason: TemplateProblem }
+
+pub type TemplateProblem =
+  | empty
+  | stray_brace
+  | malformed_blank(Text)
+  | unknown_kind(Text)
+  | repeated_name(Text)
+  | two_blanks_in_word(Text)
+
+TemplateError is Shown {
+  fn text(self) -> Text {
+    reason = match @reason {
+      :empty => "it has no words"
+      :stray_brace => "a brace has no partner (write it twice to mean the brace itself)"
+      :malformed_blank(inside) => "\{{inside}} needs a name and a type, as in \{count:int}"
+      :unknown_kind(kind) => "the type {kind} isn't int, decimal, word or quoted"
+      :repeated_name(name) => "two blanks are named {name}"
+      :two_blanks_in_word(word) => "the blanks in {word} need a space between them"
+    }
+
+    "can't use the template `{@template}`: {reason}"
+  }
+}
+
+pub fn parse(text: Str) -> Template fails TemplateError {
+  slots = parse_slots(text) catch reason { fail TemplateError { template: text, reason } }
+  Template { text, slots }
+}
+
+fn parse_slots(text: Str) -> List<Slot> fails TemplateProblem {
+  slots = words.split(text).map(parse_slot)
+  if slots.is_empty() { fail :empty }
+
+  var names = Set<Text>()
+  for slot in slots {
+    if slot is :blank(blank) and not names.add(blank.name) { fail :repeated_name(blank.name) }
+  }
+
+  slots
+}
+
+fn parse_slot(word: Str) -> Slot fails TemplateProblem {
+  (prefix, from_blank) = cut_at_blank(word)
+  rest = from_blank else return :fixed(prefix)
+  (inside, after_blank) = rest.cut('}')
+  (suffix, second_blank) = cut_at_blank(after_blank else fail :stray_brace)
+  if second_blank is not none { fail :two_blanks_in_word(word) }
+
+  (name, after_colon) = inside.cut(':')
+  kind_name = after_colon else fail :malformed_blank(inside)
+  if name.is_empty() or name.has('{') { fail :malformed_blank(inside) }
+  kind = Kind.from_name(kind_name) else fail :unknown_kind(kind_name)
+  :blank(Blank { name, kind, prefix, suffix })
+}
+
+// Returns the fixed text before the first blank, and what follows that blank's opening brace.
+fn cut_at_blank(word: Str) -> (Text, Str?) fails TemplateProblem {
+  var fixed = "", rest = word
+  while rest.next_char() is some(char) {
+    if char is '{' | '}' {
+      var ahead = rest
+      if ahead.next_char() != char {
+        if char == '}' { fail :stray_brace }
+        return (fixed, rest)
+      }
+
+      rest = ahead
+    }
+
+    fixed.push_char(char)
+  }
+
+  (fixed, none)
+}
+
+fn Blank.read(self, word: Str) -> Value? {
+  after_prefix = try word.strip_prefix(@prefix)
+  @kind.read(try after_prefix.strip_suffix(@suffix))
+}
+
+// Returns what a sentence's words put in the blanks, or none if they don't fit.
+pub fn Template.read(self, sentence: [Str]) -> List<Argument>? {
+  if sentence.size != @slots.size { return none }
+
+  var arguments = List<Argument>()
+  for at, slot in @slots {
+    match slot {
+      :fixed(word) => if word != sentence[at] { return none }
+      :blank(blank) => {
+        value = try blank.read(sentence[at])
+        arguments.push(Argument { name: blank.name, value })
+      }
+    }
+  }
+
+  arguments
+}

@@ -1,0 +1,42 @@
+fn values(template: Str, sentence: Str) -> List<Value>? {
+  arguments = try parse(template).read(words.split(sentence))
+  arguments.map(argument => argument.value)
+}
+
+test values {
+  "the shop opens", "the  shop opens"             => []
+  "the shop opens", "The shop opens"              => none
+  "the shop opens", "the shop"                    => none
+  "the shop opens", "the shop opens late"         => none
+  `I buy {n:int} {item:word}`, "I buy 3 figs"     => [:int(3), :text("figs")]
+  `I buy {n:int} {item:word}`, "I buy three figs" => none
+  `I greet {who:quoted}.`, `I greet "Ann Lee".`   => [:text("Ann Lee")]
+  `it costs €{n:int},`, "it costs €5,"            => [:int(5)]
+  `it costs €{n:int},`, "it costs 5,"             => none
+  `a{x:word}a`, "a"                               => none
+  `a{x:word}a`, "aa"                              => none
+  `a {n:int}" nail`, `a 5" nail`                  => [:int(5)]
+  `I see "Dear {who:word}"`, `I see "Dear Ann"`   => [:text("Ann")]
+  `{{}} and {{{n:int}}}`, `{} and {4}`            => [:int(4)]
+}
+
+fn refusal(template: Str) -> TemplateProblem? {
+  _ = parse(template) catch error { return error.reason }
+  none
+}
+
+test refusal {
+  " "                  => :empty
+  `a {n:int`           => :stray_brace
+  `a n:int}`           => :stray_brace
+  `{int}`              => :malformed_blank("int")
+  `{:int}`             => :malformed_blank(":int")
+  `{n:float}`          => :unknown_kind("float")
+  `{n:int} {n:word}`   => :repeated_name("n")
+  `at {h:int}:{m:int}` => :two_blanks_in_word(`{h:int}:{m:int}`)
+}
+
+test "a refusal names the template and says what to write" {
+  expect "{TemplateError { template: `I buy {int}`, reason: :malformed_blank("int") }}"
+    == "can't use the template `I buy \{int}`: \{int} needs a name and a type, as in \{count:int}"
+}
