@@ -89,6 +89,8 @@ fn cut_at_blank(word: Str) -> (Text, Str?) fails TemplateProblem {
   (fixed, none)
 }
 
+pub fn Blank.fixed_chars(self) -> Int { @prefix.char_count() + @suffix.char_count() }
+
 fn Blank.read(self, word: Str) -> Value? {
   after_prefix = try word.strip_prefix(@prefix)
   @kind.read(try after_prefix.strip_suffix(@suffix))
@@ -111,3 +113,5 @@ pub fn Template.read(self, sentence: [Str]) -> List<Argument>? {
 
   arguments
 }
+
+pub fn Template.fits(self, sentence: [Str]) -> Bool { @read(sentence) is not none }

@@ -1,0 +1,78 @@
+// Chooses among the templates that fit a sentence.
+import ./templates { Slot, Template }
+
+// The numbers are positions in the list of templates.
+pub type Choice = undefined | chosen(Size) | ambiguous(List<Size>)
+
+// Chooses the template that fits and is more specific than every other one that does. If there's
+// no such template, it returns the rivals that nothing beats.
+pub fn choose(known: [Template], sentence: [Str]) -> Choice {
+  claim (result is :undefined) == every template in known { not template.fits(sentence) }
+  claim (result is :chosen(_)) == any at in 0..known.size { is_best(known, sentence, at) }
+  claim if result is :chosen(at) { is_best(known, sentence, at) }
+
+  // Whatever counts as specific, no guess is made between two templates that are alike in it.
+  claim if result is :chosen(at) {
+    every other in 0..known.size {
+      if other != at and known[other].fits(sentence) { not is_tie(known[at], known[other]) }
+    }
+  }
+
+  fitting = find_fitting(known, sentence)
+  if fitting.is_empty() { return :undefined }
+  for at in fitting {
+    if fitting.all(other => other == at or is_more_specific(known[at], known[other])) {
+      return :chosen(at)
+    }
+  }
+
+  :ambiguous(fitting.filter(at => {
+    not fitting.any(other => is_more_specific(known[other], known[at]))
+  }))
+}
+
+fn find_fitting(known: [Template], sentence: [Str]) -> List<Size> {
+  claim every at in result { at < known.size and known[at].fits(sentence) }
+  claim every at in 0..known.size { if known[at].fits(sentence) { result.has(at) } }
+
+  var fitting = List<Size>()
+  for at, template in known {
+    if template.fits(sentence) { fitting.push(at) }
+  }
+
+  fitting
+}
+
+pub spec fn is_best(known: [Template], sentence: [Str], at: Int) -> Bool {
+  0 <= at < known.size and known[at].fits(sentence) and every other in 0..known.size {
+    if other != at and known[other].fits(sentence) { is_more_specific(known[at], known[other]) }
+  }
+}
+
+spec fn is_tie(a: Template, b: Template) -> Bool {
+  is_more_specific(a, b) == is_more_specific(b, a)
+}
+
+// More fixed words win. With as many, `a` has to be narrower in some word and wider in none, since
+// trading one word against another would be a guess.
+pub fn is_more_specific(a: Template, b: Template) -> Bool {
+  if fixed_words(a) != fixed_words(b) { return fixed_words(a) > fixed_words(b) }
+  is_narrower_somewhere(a, b) and not is_narrower_somewhere(b, a)
+}
+
+fn fixed_words(template: Template) -> Int { template.slots.count(slot => slot is :fixed(_)) }
+
+fn is_narrower_somewhere(a: Template, b: Template) -> Bool {
+  for at, slot in a.slots {
+    if b.slots.get(at) is some(other) and is_narrower(slot, other) { return true }
+  }
+
+  false
+}
+
+// A fixed word is narrowest. Between blanks, the fixed text around them counts before their types.
+fn is_narrower(a: Slot, b: Slot) -> Bool {
+  :blank(theirs) = b else return false
+  :blank(ours) = a else return true
+  (ours.fixed_chars(), ours.kind.narrowness) > (theirs.fixed_chars(), theirs.kind.narrowness)
+}
