@@ -33,7 +33,9 @@ pub fn choose(known: [Template], sentence: [Str]) -> Choice {
 
 fn find_fitting(known: [Template], sentence: [Str]) -> List<Size> {
   claim every at in result { at < known.size and known[at].fits(sentence) }
-  claim every at in 0..known.size { if known[at].fits(sentence) { result.has(at) } }
+  claim every at in 0..known.size {
+    if known[at].fits(sentence) { result.has(at) }
+  }
 
   var fitting = List<Size>()
   for at, template in known {

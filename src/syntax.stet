@@ -1,0 +1,93 @@
+// Splits a feature's text into sections, each of which is a heading and the lines below it.
+import unicode
+
+const keywords: List<Text> = ["Given", "When", "Then", "And", "But"]
+
+pub type Heading = feature | background | scenario | cleanup
+
+// `text` is what follows the keyword.
+pub data Sentence { line: Int, keyword: Text, text: Text }
+
+pub data Section { heading: Heading, title: Text, line: Int, sentences: List<Sentence> = [] }
+
+pub data SyntaxError { source: Text, line: Int, reason: SyntaxProblem }
+
+pub type SyntaxProblem =
+  | unknown_line
+  | misplaced_sentence
+  | misplaced_heading
+  | empty_sentence
+  | empty_section
+  | no_scenarios
+
+SyntaxError is Shown {
+  fn text(self) -> Text {
+    reason = match @reason {
+      :unknown_line =>
+        "expected a heading, or a sentence that starts with Given, When, Then, And or But"
+      :misplaced_sentence => "a sentence has to be under Background, Scenario or Cleanup"
+      :misplaced_heading => "this heading is repeated or out of order"
+      :empty_sentence => "the sentence has nothing after its keyword"
+      :empty_section => "there's no sentence under this heading"
+      :no_scenarios => "there's no scenario to run"
+    }
+
+    "{@source}:{@line}: {reason}"
+  }
+}
+
+// A SyntaxError that doesn't have its source's name yet.
+pub data Fault { line: Int, reason: SyntaxProblem }
+
+pub fn read_sections(text: Str) -> List<Section> fails Fault {
+  var sections = List<Section>()
+  for index, raw in text.lines() {
+    line = index + 1
+    content = unicode.trim(raw)
+    if content.is_empty() or content.starts_with("#") { continue }
+
+    if read_heading(content, line) is some(section) {
+      sections.push(section)
+    } else if edit sections.last() is some(section) {
+      section.add(content, line)
+    } else {
+      is_sentence = read_sentence(content, line) is not none
+      fail Fault { line, reason: if is_sentence { :misplaced_sentence } else { :unknown_line } }
+    }
+  }
+
+  sections
+}
+
+// Only a feature may have a description. Anywhere else, skipping free text would let a mistyped
+// keyword drop a step without anyone noticing.
+fn Section.add(edit self, content: Str, line: Int) fails Fault {
+  if read_sentence(content, line) is some(sentence) {
+    if @heading is :feature { fail Fault { line, reason: :misplaced_sentence } }
+    if sentence.text.is_empty() { fail Fault { line, reason: :empty_sentence } }
+    @sentences.push(sentence)
+  } else if @heading is not :feature {
+    fail Fault { line, reason: :unknown_line }
+  }
+}
+
+// Case is ignored, so that a scenario in lower case isn't taken for a feature's description.
+fn read_heading(content: Str, line: Int) -> Section? {
+  (name, title) = content.cut(':')
+  heading = try heading_named(unicode.trim(name).lower_ascii())
+  Section { heading, title: unicode.trim(try title), line }
+}
+
+table heading_named(name: Str) -> Heading? {
+  "feature"               => :feature
+  "background"            => :background
+  "scenario" or "example" => :scenario
+  "cleanup"               => :cleanup
+  else                    => none
+}
+
+fn read_sentence(content: Str, line: Int) -> Sentence? {
+  (keyword, rest) = unicode.split_prefix_where(content, char => not char.is_space())
+  if not keywords.any(each => each == keyword) { return none }
+  Sentence { line, keyword, text: unicode.trim(rest) }
+}
