@@ -1,4 +1,5 @@
 // Turns a feature's text into the scenarios that it stands for.
+import ./examples { Example }
 import ./syntax { Fault, Section, Sentence, SyntaxError }
 
 pub type Feature {
@@ -7,7 +8,8 @@ pub type Feature {
   pub readonly scenarios: List<Scenario>,
 }
 
-// `steps` begins with the feature's background, and `cleanup` ends with the feature's cleanup.
+// `steps` begins with the feature's background, and `cleanup` ends with the feature's cleanup. In a
+// scenario that comes from an example, `line` is that of the example's row.
 pub data Scenario { title: Text, line: Int, steps: List<Sentence>, cleanup: List<Sentence> }
 
 // A feature as it's written, before its shared parts are copied into each scenario.
@@ -18,7 +20,7 @@ data Document {
   drafts: List<Draft> = [],
 }
 
-data Draft { title: Text, line: Int, steps: List<Sentence>, cleanup: List<Sentence> = [] }
+data Draft { scenario: Scenario, is_outline: Bool, examples: List<Example> = [] }
 
 pub fn parse(source: Str, text: Str) -> Feature fails SyntaxError {
   read_feature(source, text) catch fault {
@@ -44,11 +46,22 @@ fn Document.add(edit self, section: Section, is_first: Bool) fails Fault {
       if not @background.is_empty() or not @drafts.is_empty() { fail misplaced }
       @background = sentences_of(section)
     }
-    :scenario => {
-      @drafts.push(Draft { title: section.title, line: section.line, steps: sentences_of(section) })
+    :scenario | :outline => {
+      steps = sentences_of(section)
+      scenario = Scenario { title: section.title, line: section.line, steps, cleanup: [] }
+      @drafts.push(Draft { scenario, is_outline: section.heading is :outline })
+    }
+    :examples => {
+      edit draft = @drafts.last() else fail misplaced
+      draft.examples.append(examples.read_table(section))
     }
     :cleanup => {
-      edit cleanup = if edit @drafts.last() is some(draft) { draft.cleanup } else { @cleanup }
+      edit cleanup = if edit @drafts.last() is some(draft) {
+        draft.scenario.cleanup
+      } else {
+        @cleanup
+      }
+
       if not cleanup.is_empty() { fail misplaced }
       cleanup = sentences_of(section)
     }
@@ -62,11 +75,58 @@ fn sentences_of(section: Section) -> List<Sentence> fails Fault {
   section.sentences
 }
 
-fn expand(document: Document) -> List<Scenario> {
-  document.drafts.map(draft => Scenario {
-    title: draft.title,
-    line: draft.line,
-    steps: document.background + draft.steps,
-    cleanup: draft.cleanup + document.cleanup,
-  })
+fn expand(document: Document) -> List<Scenario> fails Fault {
+  claim if succeeds {
+    result.map(scenario => scenario.line)
+      == document.drafts.flat_map(draft => scenario_lines(draft))
+  }
+
+  var scenarios = List<Scenario>()
+  for draft in document.drafts { scenarios.append(expand_draft(document, draft)) }
+  scenarios
+}
+
+// There's one scenario for each example row, or just the one that's written if there's no table.
+spec fn scenario_lines(draft: Draft) -> [Int] {
+  if draft.examples.size == 0 {
+    [draft.scenario.line]
+  } else {
+    draft.examples.map(example => example.line)
+  }
+}
+
+fn expand_draft(document: Document, draft: Draft) -> List<Scenario> fails Fault {
+  claim if succeeds {
+    result.map(scenario => scenario.line) == scenario_lines(draft)
+  }
+
+  if draft.examples.is_empty() {
+    if draft.is_outline {
+      fail Fault { line: draft.scenario.line, reason: :no_examples }
+    }
+
+    return [document.with_shared_parts(draft.scenario)]
+  }
+
+  var scenarios = List<Scenario>()
+  for example in draft.examples {
+    scenarios.push(document.with_shared_parts(fill(draft.scenario, example)))
+  }
+
+  scenarios
+}
+
+fn fill(scenario: Scenario, example: Example) -> Scenario fails Fault {
+  claim if succeeds { result.line == example.line }
+
+  Scenario {
+    title: example.fill_text(scenario.title, scenario.line),
+    line: example.line,
+    steps: scenario.steps.map(sentence => example.fill(sentence)),
+    cleanup: scenario.cleanup.map(sentence => example.fill(sentence)),
+  }
+}
+
+fn Document.with_shared_parts(self, scenario: Scenario) -> Scenario {
+  Scenario { ..scenario, steps: @background + scenario.steps, cleanup: scenario.cleanup + @cleanup }
 }

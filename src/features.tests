@@ -1,4 +1,5 @@
 import ./syntax { SyntaxProblem }
+import ./words
 
 fn listed(sentences: [Sentence]) -> Text {
   sentences.map(sentence => "{sentence.line} {sentence.keyword} {sentence.text}").join("; ")
@@ -66,4 +67,109 @@ test refusal {
 test "a refusal says where it is" {
   expect "{SyntaxError { source: "shop.feature", line: 3, reason: :empty_section }}"
     == "shop.feature:3: there's no sentence under this heading"
+}
+
+test "each row of each table is one scenario, even if it repeats another" {
+  feature = parse(
+    "f",
+    """
+      Background:
+        Given a <count> sign
+      Scenario Outline: Selling <count>
+        When I sell <count> <fruit name>
+        Examples: some
+          | count | fruit name |
+          | 1     | fig        |
+          # | 2   | figs       |
+          | 1     | fig        |
+        Cleanup:
+          Then I refund <count>
+        Examples: in another order
+          | fruit name | count | note |
+          | pears      | 3     |      |
+      """,
+  )
+
+  expect feature.scenarios.map(scenario => "{scenario.line} {scenario.title}")
+    == ["7 Selling 1", "9 Selling 1", "14 Selling 3"]
+
+  expect listed(feature.scenarios[2].steps) == "2 Given a <count> sign; 4 When I sell 3 pears"
+  expect listed(feature.scenarios[2].cleanup) == "11 Then I refund 3"
+}
+
+fn filled(sentence: Str, cells: Str) -> Text {
+  parse("f", "Scenario:\nGiven {sentence}\nExamples:\n|a|b|\n{cells}").scenarios[0].steps[0].text
+}
+
+test filled {
+  "<a><b> <a>", "|é|2|"                => "é2 é"
+  "<a> <b>", "|<b>|<a>|"               => "<b> <a>"
+  "x < <a> > y <> <<b>>", "|1|2|"      => "x < 1 > y <> <2>"
+  "<a> <b>", `| x\|y | C:\dir\ |`      => `x|y C:\dir\`
+  `"<a>" <b>`, `| a 5" nail | "x y" |` => `"a 5"" nail" "x y"`
+  `say "<a>"`, "|||"                   => `say ""`
+}
+
+test "a quoted placeholder gives back exactly its cell" (value: Text) {
+  example = Example { line: 1, values: Map.of_pairs([("a", value)]) }
+  sentence = example.fill_text(`say "<a>" "twice"`, 1)
+  expect words.split(sentence).map(words.unquote) == [none, some(value), some("twice")]
+}
+
+fn table_refusal(rows: Str) -> (Int, SyntaxProblem)? {
+  refusal("Scenario Outline:\nGiven <a>\n{rows}")
+}
+
+test table_refusal {
+  ""                                => (1, :no_examples)
+  "| a |"                           => (3, :misplaced_row)
+  "Examples:"                       => (3, :no_examples)
+  "Examples:\n| a |"                => (3, :no_examples)
+  "Examples:\n| a |\n| 1"           => (5, :unfinished_row)
+  "Examples:\n| a |\n| 1 \\|"       => (5, :unfinished_row)
+  "Examples:\n| a |\n|"             => (5, :unfinished_row)
+  "Examples:\n| a |\n1 |"           => (5, :unknown_line)
+  "Examples:\n| a |\n| 1 | 2 |"     => (5, :uneven_row)
+  "Examples:\n| a | a |\n| 1 | 2 |" => (4, :repeated_column("a"))
+  "Examples:\n| b |\n| 1 |"         => (2, :unknown_column("a"))
+  "Examples:\n| a |\n| |"           => (5, :empty_sentence)
+  "Examples:\n| a |\n| 1 |\nThen b" => (6, :misplaced_sentence)
+}
+
+expect refusal("Examples:\n| a |\n| 1 |") == (1, :misplaced_heading)
+
+type Piece = scenario | outline | background | cleanup | examples | row | sentence | comment
+
+table piece_text(piece: Piece) -> Str {
+  :scenario   => "Scenario:\nGiven a\n"
+  :outline    => "Scenario Outline:\nGiven <a>\nExamples:\n|a|\n|1|\n"
+  :background => "Background:\nGiven a\n"
+  :cleanup    => "Cleanup:\nGiven a\n"
+  :examples   => "Examples:\n|a|\n|1|\n|1|\n"
+  :row        => "|1|\n"
+  :sentence   => "Given a\n"
+  :comment    => "# Given a\n"
+}
+
+test "an accepted feature loses no sentence, and has each row once" (pieces: List<Piece>) {
+  var text = "Feature: f\n"
+  for piece in pieces {
+    // A piece that's refused is left out, so that long features get tried.
+    longer = text + piece_text(piece)
+    if refusal(longer + piece_text(:scenario)) is none { text = longer }
+  }
+
+  text += piece_text(:scenario)
+  scenarios = parse("f", text).scenarios
+  kept = Set.of(scenarios.flat_map(each => (each.steps + each.cleanup).map(step => step.line)))
+  for index, content in text.lines() {
+    expect kept.has(index + 1) == content.starts_with("Given")
+    if content == "|1|" {
+      expect scenarios.count(scenario => scenario.line == index + 1) == 1
+    }
+
+    if content == "|a|" {
+      expect not scenarios.any(scenario => scenario.line == index + 1)
+    }
+  }
 }

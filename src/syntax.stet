@@ -3,12 +3,20 @@ import unicode
 
 const keywords: List<Text> = ["Given", "When", "Then", "And", "But"]
 
-pub type Heading = feature | background | scenario | cleanup
+pub type Heading = feature | background | scenario | outline | examples | cleanup
 
 // `text` is what follows the keyword.
 pub data Sentence { line: Int, keyword: Text, text: Text }
 
-pub data Section { heading: Heading, title: Text, line: Int, sentences: List<Sentence> = [] }
+pub data Row { line: Int, cells: List<Text> }
+
+pub data Section {
+  heading: Heading,
+  title: Text,
+  line: Int,
+  sentences: List<Sentence> = [],
+  rows: List<Row> = [],
+}
 
 pub data SyntaxError { source: Text, line: Int, reason: SyntaxProblem }
 
@@ -19,6 +27,12 @@ pub type SyntaxProblem =
   | empty_sentence
   | empty_section
   | no_scenarios
+  | misplaced_row
+  | unfinished_row
+  | uneven_row
+  | no_examples
+  | repeated_column(Text)
+  | unknown_column(Text)
 
 SyntaxError is Shown {
   fn text(self) -> Text {
@@ -30,6 +44,12 @@ SyntaxError is Shown {
       :empty_sentence => "the sentence has nothing after its keyword"
       :empty_section => "there's no sentence under this heading"
       :no_scenarios => "there's no scenario to run"
+      :misplaced_row => "a table has to be under Examples"
+      :unfinished_row => "a row has to end with |"
+      :uneven_row => "this row doesn't have one cell for each column"
+      :no_examples => "this needs an Examples table with a row of names and a row of values"
+      :repeated_column(name) => "two columns are named {name}"
+      :unknown_column(name) => "the examples have no column for <{name}>"
     }
 
     "{@source}:{@line}: {reason}"
@@ -63,9 +83,12 @@ pub fn read_sections(text: Str) -> List<Section> fails Fault {
 // keyword drop a step without anyone noticing.
 fn Section.add(edit self, content: Str, line: Int) fails Fault {
   if read_sentence(content, line) is some(sentence) {
-    if @heading is :feature { fail Fault { line, reason: :misplaced_sentence } }
+    if @heading is :feature | :examples { fail Fault { line, reason: :misplaced_sentence } }
     if sentence.text.is_empty() { fail Fault { line, reason: :empty_sentence } }
     @sentences.push(sentence)
+  } else if content.strip_prefix("|") is some(cells) {
+    if @heading is not :examples { fail Fault { line, reason: :misplaced_row } }
+    @rows.push(read_row(cells, line))
   } else if @heading is not :feature {
     fail Fault { line, reason: :unknown_line }
   }
@@ -79,15 +102,39 @@ fn read_heading(content: Str, line: Int) -> Section? {
 }
 
 table heading_named(name: Str) -> Heading? {
-  "feature"               => :feature
-  "background"            => :background
-  "scenario" or "example" => :scenario
-  "cleanup"               => :cleanup
-  else                    => none
+  "feature"                                 => :feature
+  "background"                              => :background
+  "scenario" or "example"                   => :scenario
+  "scenario outline" or "scenario template" => :outline
+  "examples" or "scenarios"                 => :examples
+  "cleanup"                                 => :cleanup
+  else                                      => none
 }
 
 fn read_sentence(content: Str, line: Int) -> Sentence? {
   (keyword, rest) = unicode.split_prefix_where(content, char => not char.is_space())
   if not keywords.any(each => each == keyword) { return none }
   Sentence { line, keyword, text: unicode.trim(rest) }
+}
+
+// Reads what follows a row's first bar. In a cell, \| stands for a bar.
+fn read_row(text: Str, line: Int) -> Row fails Fault {
+  var cells = List<Text>(), cell = "", rest = text
+  while not rest.is_empty() {
+    (piece, after_bar) = rest.cut('|')
+    rest = after_bar else break
+    if piece.strip_suffix(`\`) is some(before_escape) {
+      cell += "{before_escape}|"
+    } else {
+      cell += piece
+      cells.push(unicode.trim(cell))
+      cell.clear()
+    }
+  }
+
+  if not rest.is_empty() or not cell.is_empty() or cells.is_empty() {
+    fail Fault { line, reason: :unfinished_row }
+  }
+
+  Row { line, cells }
 }

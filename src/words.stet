@@ -48,14 +48,17 @@ fn quote_end(text: Str, start: Size) -> Size? {
   none
 }
 
+// `spans` has to be in order.
+pub fn is_inside(spans: [Span], at: Int) -> Bool {
+  spans.get(spans.partition_point(span => span.end <= at)) is some(span) and span.start <= at
+}
+
 // Returns where each word is.
 pub fn spans(text: Str) -> List<Span> {
   quotes = quoted_spans(text)
-  var found = List<Span>(), start = 0, at = 0, next_quote = 0
+  var found = List<Span>(), start = 0, at = 0
   for char in text.chars {
-    if quotes.get(next_quote) is some(quote) and quote.end <= at { next_quote += 1 }
-    is_quoted = quotes.get(next_quote) is some(quote) and quote.start <= at
-    if char.is_space() and not is_quoted {
+    if char.is_space() and not is_inside(quotes, at) {
       if start < at { found.push(Span { start, end: at }) }
       start = at + char.utf8_size()
     }

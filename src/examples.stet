@@ -1,0 +1,72 @@
+// The rows of an example table, and how their values take the place of each <column>.
+import unicode
+import ./syntax { Fault, Section, Sentence }
+import ./words
+
+const angle_brackets = ascii_set("<>")
+
+pub data Example { line: Int, values: Map<Text, Text> }
+
+// Returns an example for each row below the one that names the columns.
+pub fn read_table(section: Section) -> List<Example> fails Fault {
+  claim if succeeds {
+    section.rows.size == result.size + 1
+      and every at, example in result { example.line == section.rows[at + 1].line }
+  }
+
+  if section.rows.size < 2 { fail Fault { line: section.line, reason: :no_examples } }
+  header = section.rows[0]
+  var names = Set<Text>()
+  for name in header.cells {
+    if not names.add(name) {
+      fail Fault { line: header.line, reason: :repeated_column(name) }
+    }
+  }
+
+  var examples = List<Example>()
+  for row in section.rows[1..] {
+    if row.cells.size != header.cells.size { fail Fault { line: row.line, reason: :uneven_row } }
+    var values = Map<Text, Text>()
+    for at, name in header.cells { values[name] = row.cells[at] }
+    examples.push(Example { line: row.line, values })
+  }
+
+  examples
+}
+
+pub fn Example.fill(self, sentence: Sentence) -> Sentence fails Fault {
+  text = @fill_text(sentence.text, sentence.line)
+  if unicode.trim(text).is_empty() { fail Fault { line: @line, reason: :empty_sentence } }
+  Sentence { ..sentence, text }
+}
+
+// A value is never searched for more placeholders, and between quote marks it can't end the quote.
+// An unknown column is refused, since a quoted blank would otherwise take the typo as its value.
+pub fn Example.fill_text(self, text: Str, line: Int) -> Text fails Fault {
+  quotes = words.quoted_spans(text)
+  var filled = "", done = 0
+  for span in placeholders(text) {
+    column = text[span.start + 1..span.end - 1]
+    value = @values.get(column) else fail Fault { line, reason: :unknown_column(column) }
+    filled += text[done..span.start]
+    filled += if words.is_inside(quotes, span.start) { words.escape(value) } else { value }
+    done = span.end
+  }
+
+  filled + text[done..]
+}
+
+// A name has no space at either end, so "a < b and c > d" has no placeholder.
+fn placeholders(text: Str) -> List<words.Span> {
+  var found = List<words.Span>()
+  for start, byte in text.bytes {
+    if byte != '<' { continue }
+    (name, _) = text[start + 1..].cut_in(angle_brackets)
+    close = start + 1 + name.size
+    if text.get(close) == '>' and not name.is_empty() and unicode.trim(name) == name {
+      found.push(words.Span { start, end: close + 1 })
+    }
+  }
+
+  found
+}
