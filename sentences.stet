@@ -3,8 +3,11 @@
 pub module
 
 import ./src/blanks
+import ./src/features
 import ./src/phrases
+import ./src/plans
 import ./src/steps
+import ./src/syntax
 import ./src/templates
 
 // The programmer's side: templates, and the steps that they make of sentences.
@@ -17,3 +20,26 @@ pub type TemplateError = templates.TemplateError
 pub type TemplateProblem = templates.TemplateProblem
 pub type BlankError = steps.BlankError
 pub type BlankProblem = steps.BlankProblem
+
+// The analyst's side: features, with their backgrounds and example tables expanded.
+pub type Feature = features.Feature
+pub type Scenario = features.Scenario
+pub type Sentence = syntax.Sentence
+pub type SyntaxError = syntax.SyntaxError
+pub type SyntaxProblem = syntax.SyntaxProblem
+
+// The two sides bound together, before anything runs.
+pub type Plan<Tag> = plans.Plan<Tag>
+pub type BoundScenario<Tag> = plans.BoundScenario<Tag>
+pub type BoundSentence<Tag> = plans.BoundSentence<Tag>
+pub type Problem = plans.Problem
+
+// Reads a feature, and expands it into scenarios. `source` names it in results, as a file name
+// does.
+pub fn parse(source: Str, text: Str) -> Feature fails SyntaxError { features.parse(source, text) }
+
+// Binds every sentence without running any. Pass all of the features at once, since a template is
+// unused only if none of them uses it.
+pub fn plan<Tag: Owned + Copy>(known: Phrases<Tag>, all: [Feature]) -> Plan<Tag> {
+  plans.make(known, all)
+}

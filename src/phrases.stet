@@ -17,6 +17,9 @@ pub fn Phrases.add(edit self, template: Str, take tag: Tag) fails TemplateError 
   @tags.push(tag)
 }
 
+// Returns the templates as they were written, in the order that they were added.
+pub fn Phrases.templates(self) -> List<Text> { @known.map(template => template.text) }
+
 pub fn Phrases.bind<Tag: Owned + Copy>(self, sentence: Str) -> Binding<Tag> {
   spec said = words.split(sentence)
 

@@ -1,0 +1,102 @@
+// Binds every sentence of some features, and finds what's wrong with their wording. Nothing here
+// runs a step.
+import ./features { Feature, Scenario }
+import ./phrases { Binding, Phrases }
+import ./syntax { Sentence }
+
+pub type Plan<Tag: Owned> {
+  pub readonly scenarios: List<BoundScenario<Tag>>,
+  pub readonly problems: List<Problem>,
+  pub readonly unused: List<Text>,
+}
+
+pub data BoundScenario<Tag: Owned> {
+  source: Text,
+  title: Text,
+  line: Int,
+  steps: List<BoundSentence<Tag>>,
+  cleanup: List<BoundSentence<Tag>>,
+}
+
+pub data BoundSentence<Tag: Owned> { sentence: Sentence, binding: Binding<Tag> }
+
+// A sentence that can't run. `rivals` has the templates that it fits equally well, and is empty if
+// it fits none.
+pub data Problem { source: Text, line: Int, text: Text, rivals: List<Text> }
+
+Problem is Shown {
+  fn text(self) -> Text {
+    if @rivals.is_empty() { return "{@source}:{@line}: undefined: {@text}" }
+    listed = @rivals.map(rival => "`{rival}`").join(" and ")
+    "{@source}:{@line}: ambiguous: {@text} (fits {listed})"
+  }
+}
+
+pub fn make<Tag: Owned + Copy>(known: Phrases<Tag>, all: [Feature]) -> Plan<Tag> {
+  claim result.scenarios.map(scenario => scenario.line)
+    == all.flat_map(feature => feature.scenarios.map(scenario => scenario.line))
+
+  var scenarios = List<BoundScenario<Tag>>()
+  for feature in all {
+    scenarios.append(feature.scenarios.map(each => bind_scenario(known, feature.source, each)))
+  }
+
+  Plan { problems: find_problems(scenarios), unused: find_unused(known, scenarios), scenarios }
+}
+
+fn bind_scenario<Tag: Owned + Copy>(
+  known: Phrases<Tag>,
+  source: Str,
+  scenario: Scenario,
+) -> BoundScenario<Tag> {
+  claim result.line == scenario.line
+
+  BoundScenario {
+    source,
+    title: scenario.title,
+    line: scenario.line,
+    steps: bind_all(known, scenario.steps),
+    cleanup: bind_all(known, scenario.cleanup),
+  }
+}
+
+fn bind_all<Tag: Owned + Copy>(known: Phrases<Tag>, all: [Sentence]) -> List<BoundSentence<Tag>> {
+  all.map(sentence => BoundSentence { sentence, binding: known.bind(sentence.text) })
+}
+
+fn each_sentence<Tag: Owned>(scenarios: [BoundScenario<Tag>], visit: fn(Str, BoundSentence<Tag>)) {
+  for scenario in scenarios {
+    for bound in scenario.steps { visit(scenario.source, bound) }
+    for bound in scenario.cleanup { visit(scenario.source, bound) }
+  }
+}
+
+// A sentence that several scenarios share is listed once.
+fn find_problems<Tag: Owned>(scenarios: [BoundScenario<Tag>]) -> List<Problem> {
+  var problems = Set<Problem>()
+  each_sentence(scenarios, (source, bound) => {
+    rivals: List<Text> = match bound.binding {
+      :bound(_) => return
+      :undefined => []
+      :ambiguous(rivals) => rivals
+    }
+
+    problems.add(Problem { source, line: bound.sentence.line, text: bound.sentence.text, rivals })
+  })
+
+  problems.keys()
+}
+
+// The rivals for an ambiguous sentence count as used, since at least one of them is needed.
+fn find_unused<Tag: Owned>(known: Phrases<Tag>, scenarios: [BoundScenario<Tag>]) -> List<Text> {
+  var used = Set<Text>()
+  each_sentence(scenarios, (_, bound) => {
+    match bound.binding {
+      :bound(step) => used.add(step.template)
+      :undefined => {}
+      :ambiguous(rivals) => used.extend(rivals)
+    }
+  })
+
+  known.templates().filter(template => not used.has(template))
+}

@@ -1,0 +1,52 @@
+import sentences { Phrases, Plan }
+
+fn plan_of(templates: [Str], texts: [Str]) -> Plan<Int> {
+  var phrases = Phrases<Int>.new(), features = List<sentences.Feature>()
+  for at, template in templates { phrases.add(template, at) }
+  for at, text in texts { features.push(sentences.parse("f{at}", text)) }
+  sentences.plan(phrases, features)
+}
+
+test "each wording problem is listed once, with its line" {
+  plan = plan_of(
+    [`I pay {a:int}`, `I {verb:word} 5`],
+    [
+      """
+        Background:
+          Given a till
+        Scenario:
+          When I pay <sum>
+          Cleanup:
+            Then I leave
+          Examples:
+            | sum  |
+            | 4    |
+            | 5    |
+            | 5    |
+            | nine |
+        """,
+    ],
+  )
+
+  expect plan.problems.map(problem => "{problem}") == [
+    "f0:2: undefined: a till",
+    "f0:6: undefined: I leave",
+    "f0:4: ambiguous: I pay 5 (fits `I pay \{a:int}` and `I \{verb:word} 5`)",
+    "f0:4: undefined: I pay nine",
+  ]
+}
+
+test "a template is unused only if no feature uses it" {
+  plan =
+    plan_of(["a", "b", "c", "d"], ["Scenario:\nGiven a", "Scenario:\nGiven x\nCleanup:\nThen c"])
+  expect plan.unused == ["b", "d"]
+}
+
+test "a template that always loses is unused, but one in a tie isn't" {
+  plan = plan_of([`{a:word}`, `{a:int}`, `{b:int}`], ["Scenario:\nGiven 1"])
+  expect plan.unused == [`{a:word}`]
+}
+
+test "a template that's registered twice makes its sentences ambiguous" {
+  expect plan_of(["a", "a"], ["Scenario:\nGiven a"]).problems[0].rivals == ["a", "a"]
+}
