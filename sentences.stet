@@ -6,6 +6,8 @@ import ./src/blanks
 import ./src/features
 import ./src/phrases
 import ./src/plans
+import ./src/reports
+import ./src/results
 import ./src/steps
 import ./src/syntax
 import ./src/templates
@@ -33,6 +35,13 @@ pub type Plan<Tag> = plans.Plan<Tag>
 pub type BoundScenario<Tag> = plans.BoundScenario<Tag>
 pub type BoundSentence<Tag> = plans.BoundSentence<Tag>
 pub type Problem = plans.Problem
+
+// What a run found.
+pub type Report = reports.Report
+pub type ScenarioResult = results.ScenarioResult
+pub type SentenceResult = results.SentenceResult
+pub type Status = results.Status
+pub type Outcome = results.Outcome
 
 // Reads a feature, and expands it into scenarios. `source` names it in results, as a file name
 // does.

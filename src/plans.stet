@@ -1,7 +1,11 @@
-// Binds every sentence of some features, and finds what's wrong with their wording. Nothing here
-// runs a step.
+// Binds every sentence of some features, and finds what's wrong with their wording before any step
+// is run.
 import ./features { Feature, Scenario }
 import ./phrases { Binding, Phrases }
+import ./reports { Report }
+import ./results { ScenarioResult }
+import ./running
+import ./steps { Step }
 import ./syntax { Sentence }
 
 pub type Plan<Tag: Owned> {
@@ -16,6 +20,10 @@ pub data BoundScenario<Tag: Owned> {
   line: Int,
   steps: List<BoundSentence<Tag>>,
   cleanup: List<BoundSentence<Tag>>,
+}
+
+pub fn BoundScenario.is_bound(self) -> Bool {
+  @steps.all(step => step.binding is :bound(_)) and @cleanup.all(step => step.binding is :bound(_))
 }
 
 pub data BoundSentence<Tag: Owned> { sentence: Sentence, binding: Binding<Tag> }
@@ -42,6 +50,26 @@ pub fn make<Tag: Owned + Copy>(known: Phrases<Tag>, all: [Feature]) -> Plan<Tag>
   }
 
   Plan { problems: find_problems(scenarios), unused: find_unused(known, scenarios), scenarios }
+}
+
+// Runs the scenarios in order, each on a state that `new_state` makes for it. A step fails if
+// `execute` does. A scenario with an undefined or ambiguous sentence isn't started.
+//
+// `new_state` can't fail, so setup that might belongs in a background step. If it shared `E`, test
+// code could infer from it that `execute` can't fail either, and end the test at a failed step.
+pub fn Plan.run<Tag: Owned, State, E: Shown>(
+  self,
+  new_state: fn() -> State,
+  execute: fn(edit State, Step<Tag>) fails E,
+) -> Report {
+  claim result.scenarios.map(scenario => scenario.line) == @scenarios.map(scenario => scenario.line)
+
+  var results = List<ScenarioResult>()
+  for scenario in @scenarios {
+    results.push(running.run_scenario(scenario, new_state, execute))
+  }
+
+  Report { scenarios: results, problems: @problems, unused: @unused }
 }
 
 fn bind_scenario<Tag: Owned + Copy>(

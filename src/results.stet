@@ -1,0 +1,19 @@
+// What happened to each sentence and each scenario.
+import ./syntax { Sentence }
+
+// `failed` holds the text of the step's failure.
+pub type Outcome = passed | failed(Text) | skipped | undefined | ambiguous
+
+pub data SentenceResult { sentence: Sentence, outcome: Outcome }
+
+// A scenario is `blocked` by an undefined or ambiguous sentence, and then none of it has run.
+pub type Status = passed | failed | blocked
+
+pub data ScenarioResult {
+  source: Text,
+  title: Text,
+  line: Int,
+  status: Status,
+  steps: List<SentenceResult>,
+  cleanup: List<SentenceResult>,
+}
