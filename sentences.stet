@@ -27,6 +27,7 @@ pub type BlankProblem = steps.BlankProblem
 pub type Feature = features.Feature
 pub type Scenario = features.Scenario
 pub type Sentence = syntax.Sentence
+pub type Fill = syntax.Fill
 pub type SyntaxError = syntax.SyntaxError
 pub type SyntaxProblem = syntax.SyntaxProblem
 

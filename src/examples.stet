@@ -1,6 +1,6 @@
 // The rows of an example table, and how their values take the place of each <column>.
 import unicode
-import ./syntax { Fault, Section, Sentence }
+import ./syntax { Fault, Fill, Section, Sentence }
 import ./words
 
 const angle_brackets = ascii_set("<>")
@@ -35,25 +35,27 @@ pub fn read_table(section: Section) -> List<Example> fails Fault {
 }
 
 pub fn Example.fill(self, sentence: Sentence) -> Sentence fails Fault {
-  text = @fill_text(sentence.text, sentence.line)
+  (text, fills) = @fill_text(sentence.text, sentence.line)
   if unicode.trim(text).is_empty() { fail Fault { line: @line, reason: :empty_sentence } }
-  Sentence { ..sentence, text }
+  Sentence { ..sentence, text, fills }
 }
 
 // A value is never searched for more placeholders, and between quote marks it can't end the quote.
 // An unknown column is refused, since a quoted blank would otherwise take the typo as its value.
-pub fn Example.fill_text(self, text: Str, line: Int) -> Text fails Fault {
+pub fn Example.fill_text(self, text: Str, line: Int) -> (Text, List<Fill>) fails Fault {
   quotes = words.quoted_spans(text)
-  var filled = "", done = 0
+  var filled = "", fills = List<Fill>(), done = 0
   for span in placeholders(text) {
     column = text[span.start + 1..span.end - 1]
     value = @values.get(column) else fail Fault { line, reason: :unknown_column(column) }
     filled += text[done..span.start]
+    start = filled.size
     filled += if words.is_inside(quotes, span.start) { words.escape(value) } else { value }
+    fills.push(Fill { column, start, end: filled.size })
     done = span.end
   }
 
-  filled + text[done..]
+  (filled + text[done..], fills)
 }
 
 // A name has no space at either end, so "a < b and c > d" has no placeholder.

@@ -120,7 +120,7 @@ fn fill(scenario: Scenario, example: Example) -> Scenario fails Fault {
   claim if succeeds { result.line == example.line }
 
   Scenario {
-    title: example.fill_text(scenario.title, scenario.line),
+    title: example.fill_text(scenario.title, scenario.line).0,
     line: example.line,
     steps: scenario.steps.map(sentence => example.fill(sentence)),
     cleanup: scenario.cleanup.map(sentence => example.fill(sentence)),

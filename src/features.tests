@@ -112,7 +112,7 @@ test filled {
 
 test "a quoted placeholder gives back exactly its cell" (value: Text) {
   example = Example { line: 1, values: Map.of_pairs([("a", value)]) }
-  sentence = example.fill_text(`say "<a>" "twice"`, 1)
+  (sentence, _) = example.fill_text(`say "<a>" "twice"`, 1)
   expect words.split(sentence).map(words.unquote) == [none, some(value), some("twice")]
 }
 

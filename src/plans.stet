@@ -6,11 +6,13 @@ import ./reports { Report }
 import ./results { ScenarioResult }
 import ./running
 import ./steps { Step }
+import ./suggestions { Suggestions }
 import ./syntax { Sentence }
 
 pub type Plan<Tag: Owned> {
   pub readonly scenarios: List<BoundScenario<Tag>>,
   pub readonly problems: List<Problem>,
+  pub readonly suggestions: List<Text>,
   pub readonly unused: List<Text>,
 }
 
@@ -49,7 +51,12 @@ pub fn make<Tag: Owned + Copy>(known: Phrases<Tag>, all: [Feature]) -> Plan<Tag>
     scenarios.append(feature.scenarios.map(each => bind_scenario(known, feature.source, each)))
   }
 
-  Plan { problems: find_problems(scenarios), unused: find_unused(known, scenarios), scenarios }
+  Plan {
+    problems: find_problems(scenarios),
+    suggestions: suggest(scenarios),
+    unused: find_unused(known, scenarios),
+    scenarios,
+  }
 }
 
 // Runs the scenarios in order, each on a state that `new_state` makes for it. A step fails if
@@ -69,7 +76,7 @@ pub fn Plan.run<Tag: Owned, State, E: Shown>(
     results.push(running.run_scenario(scenario, new_state, execute))
   }
 
-  Report { scenarios: results, problems: @problems, unused: @unused }
+  Report { scenarios: results, problems: @problems, suggestions: @suggestions, unused: @unused }
 }
 
 fn bind_scenario<Tag: Owned + Copy>(
@@ -113,6 +120,15 @@ fn find_problems<Tag: Owned>(scenarios: [BoundScenario<Tag>]) -> List<Problem> {
   })
 
   problems.keys()
+}
+
+fn suggest<Tag: Owned>(scenarios: [BoundScenario<Tag>]) -> List<Text> {
+  var found = Suggestions()
+  each_sentence(scenarios, (_, bound) => if bound.binding is :undefined {
+    found.add(bound.sentence)
+  })
+
+  found.templates()
 }
 
 // The rivals for an ambiguous sentence count as used, since at least one of them is needed.

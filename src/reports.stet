@@ -2,7 +2,12 @@
 import ./plans { Problem }
 import ./results { ScenarioResult }
 
-pub data Report { scenarios: List<ScenarioResult>, problems: List<Problem>, unused: List<Text> }
+pub data Report {
+  scenarios: List<ScenarioResult>,
+  problems: List<Problem>,
+  suggestions: List<Text>,
+  unused: List<Text>,
+}
 
 // A run of no scenarios doesn't pass, since it likely means that the features weren't found.
 pub fn Report.has_passed(self) -> Bool {

@@ -6,7 +6,10 @@ const keywords: List<Text> = ["Given", "When", "Then", "And", "But"]
 pub type Heading = feature | background | scenario | outline | examples | cleanup
 
 // `text` is what follows the keyword.
-pub data Sentence { line: Int, keyword: Text, text: Text }
+pub data Sentence { line: Int, keyword: Text, text: Text, fills: List<Fill> = [] }
+
+// The bytes of a sentence's text that came from a column of an example.
+pub data Fill { column: Text, start: Size, end: Size }
 
 pub data Row { line: Int, cells: List<Text> }
 

@@ -89,6 +89,20 @@ fn cut_at_blank(word: Str) -> (Text, Str?) fails TemplateProblem {
   (fixed, none)
 }
 
+// Returns the text that `parse` reads as these slots.
+pub fn write(slots: [Slot]) -> Text { slots.map(write_slot).join(" ") }
+
+fn write_slot(slot: Slot) -> Text {
+  match slot {
+    :fixed(word) => escape(word)
+    :blank(Blank { name, kind, prefix, suffix }) => {
+      "{escape(prefix)}\{{name}:{kind.name}}{escape(suffix)}"
+    }
+  }
+}
+
+fn escape(fixed: Str) -> Text { fixed.replace(`{`, `{{`).replace(`}`, `}}`) }
+
 pub fn Blank.fixed_chars(self) -> Int { @prefix.char_count() + @suffix.char_count() }
 
 fn Blank.read(self, word: Str) -> Value? {

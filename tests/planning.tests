@@ -50,3 +50,26 @@ test "a template that always loses is unused, but one in a tie isn't" {
 test "a template that's registered twice makes its sentences ambiguous" {
   expect plan_of(["a", "a"], ["Scenario:\nGiven a"]).problems[0].rivals == ["a", "a"]
 }
+
+test "registering the suggestions binds every sentence" {
+  text = """
+    Scenario:
+      Given a shop called "Fig & Co"
+      When I sell <count> <fruit> for $<price>
+      Examples:
+        | count | fruit | price |
+        | 1     | fig   | 0.50  |
+        | 2     | pears | 1.25  |
+    """
+
+  suggestions = plan_of([], [text]).suggestions
+  expect suggestions
+    == [`a shop called {text:quoted}`, `I sell {count:int} {fruit:word} for ${price:decimal}`]
+
+  plan = plan_of(suggestions.map(each => each[..]), [text])
+  expect plan.problems.is_empty() and plan.suggestions.is_empty() and plan.unused.is_empty()
+}
+
+test "an ambiguous sentence gets no suggestion" {
+  expect plan_of(["a", "a"], ["Scenario:\nGiven a"]).suggestions.is_empty()
+}

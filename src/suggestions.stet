@@ -1,0 +1,99 @@
+// Suggests templates for sentences that fit none.
+import unicode
+import ./blanks { Kind }
+import ./syntax { Fill, Sentence }
+import ./templates { Blank, Slot }
+import ./words { Span }
+
+// The templates by their shape, which leaves out the blanks' names. Suggesting two of one shape
+// would make their sentences ambiguous.
+pub type Suggestions { by_shape: Map<List<Slot>, Text> = Map() }
+
+pub fn Suggestions.new() -> Suggestions { Suggestions {} }
+
+pub fn Suggestions.add(edit self, sentence: Sentence) {
+  slots = words.spans(sentence.text).map(word => slot_for(sentence, word))
+  shape = slots.map(without_name)
+  if not @by_shape.has(shape) {
+    @by_shape[shape] = templates.write(with_distinct_names(slots))
+  }
+}
+
+pub fn Suggestions.templates(self) -> List<Text> { @by_shape.values() }
+
+// A quoted text, a number or an example's value becomes a blank. It's named after the example's
+// column if there is one.
+fn slot_for(sentence: Sentence, span: Span) -> Slot {
+  word = sentence.text[span.start..span.end]
+  fills = fills_in(sentence.fills, span)
+  (kind, part) =
+    find_quoted(word) else find_number(word) else find_filled(word, fills) else return :fixed(word)
+
+  name = if fills.first() is some(fill) { name_for(fill.column) } else { default_name(kind) }
+  :blank(Blank { name, kind, prefix: word[..part.start], suffix: word[part.end..] })
+}
+
+// Returns the fills that lie wholly in a word, with positions from the start of that word.
+fn fills_in(fills: [Fill], word: Span) -> List<Fill> {
+  fills
+    .filter(fill => word.start <= fill.start and fill.end <= word.end)
+    .map(fill => Fill { ..fill, start: fill.start - word.start, end: fill.end - word.start })
+}
+
+fn find_quoted(word: Str) -> (Kind, Span)? { (:quoted, try words.quoted_spans(word).first()) }
+
+// Finds the number in "$5.00," or "(-3%)", but takes "A4", "2nd" and ".5" as they're written.
+fn find_number(word: Str) -> (Kind, Span)? {
+  first_digit = try word.bytes.find_where(byte => byte.is_digit())
+  end = (try word.bytes.find_last_where(byte => byte.is_digit())) + 1
+  start = if word.get(first_digit - 1) is some('-' | '+') { first_digit - 1 } else { first_digit }
+  if word.chars.any(unicode.is_letter) or word[..start].ends_with(".") { return none }
+  (try narrowest([:int, :decimal], word[start..end]), Span { start, end })
+}
+
+fn find_filled(word: Str, fills: [Fill]) -> (Kind, Span)? {
+  part = Span { start: (try fills.first()).start, end: (try fills.last()).end }
+  value = word[part.start..part.end]
+
+  // Taking a quote mark out could change how the template splits into words.
+  if value.has('"') { return none }
+  (try narrowest([:int, :decimal, :word], value), part)
+}
+
+fn narrowest(kinds: [Kind], text: Str) -> Kind? {
+  kinds.first_where(kind => kind.read(text) is not none)
+}
+
+table default_name(kind: Kind) -> Text {
+  :int or :decimal => "number"
+  :word or :quoted => "text"
+}
+
+fn name_for(column: Str) -> Text {
+  var name = ""
+  for char in column.chars {
+    name.push_char(if unicode.is_letter(char) or char.is_digit() { char } else { '_' })
+  }
+
+  name
+}
+
+fn without_name(slot: Slot) -> Slot {
+  if slot is :blank(blank) { :blank(Blank { ..blank, name: "" }) } else { slot }
+}
+
+fn with_distinct_names(take slots: List<Slot>) -> List<Slot> {
+  var named = slots, taken = Set<Text>(), last_numbers = Map<Text, Int>()
+  for edit slot in named {
+    if edit slot is :blank(blank) {
+      stem = copy blank.name
+      edit number = last_numbers.get_or_insert(stem, 1)
+      while not taken.add(blank.name) {
+        number += 1
+        blank.name = "{stem}{number}"
+      }
+    }
+  }
+
+  named
+}

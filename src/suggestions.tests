@@ -1,0 +1,65 @@
+import ./examples { Example }
+
+fn suggested(sentences: [Sentence]) -> List<Text> {
+  var suggestions = Suggestions.new()
+  for sentence in sentences { suggestions.add(sentence) }
+  suggestions.templates()
+}
+
+fn plain(text: Str) -> Sentence { Sentence { line: 1, keyword: "Given", text } }
+
+fn filled(text: Str, a: Str, b: Str) -> Sentence {
+  Example { line: 2, values: Map.of_pairs([("a", a), ("unit: price", b)]) }.fill(plain(text))
+}
+
+fn suggestion(text: Str) -> Text { suggested([plain(text)])[0] }
+
+test suggestion {
+  "the  shop opens"            => "the shop opens"
+  "I pay $5.00, or (-3%)."     => `I pay ${number:decimal}, or ({number2:int}%).`
+  `I tell "Ann 2" ("a ""b""")` => `I tell {text:quoted} ({text2:quoted})`
+  "A4 2nd .5 1,000 2027-01-07" => "A4 2nd .5 1,000 2027-01-07"
+  "99999999999999999999"       => `{number:decimal}`
+  `{a:int} {4}`                => `{{a:int}} {{{number:int}}}`
+}
+
+test "an example's values become blanks that are named after its columns" {
+  sentence = `<a> cost <unit: price>p, or "<a>"`
+  expect suggested([filled(sentence, "figs", "5"), filled(sentence, "pears", "7")])
+    == [`{a:word} cost {unit__price:int}p, or {a2:quoted}`]
+
+  expect suggested([filled("at <a>:<unit: price>", "9", "30")]) == [`at {a:word}`]
+  expect suggested([filled("I buy <a>", "red figs", "")]) == ["I buy red figs"]
+}
+
+test "sentences of one shape share a suggestion" {
+  expect suggested([plain("I sell 1"), filled("I sell <a>", "2", ""), plain("I sell out")])
+    == [`I sell {number:int}`, "I sell out"]
+}
+
+fn expect_a_fit(sentence: Sentence) {
+  expect templates.parse(suggested([sentence])[0]).fits(words.split(sentence.text))
+}
+
+test "any sentence fits its suggestion" (text: Text) { expect_a_fit(plain("x {text}")) }
+
+// These are the pieces that mean something to a sentence or a template.
+table Piece   | written: Str {
+  space       | " "
+  quote       | `"`
+  open        | "("
+  left        | `{`
+  right       | `}`
+  colon       | ":"
+  minus       | "-"
+  dot         | "."
+  digit       | "7"
+  letter      | "é"
+  placeholder | "<a>"
+}
+
+fn joined(pieces: [Piece]) -> Text { pieces.map(piece => piece.written).join("") }
+
+test "an awkward sentence fits its suggestion" (sentence: List<Piece>, value: List<Piece>) {
+  expect_a_fit(filled("x {joined(sentence)}", joined(value), ""))
+}
