@@ -22,6 +22,7 @@ pub type TemplateError = templates.TemplateError
 pub type TemplateProblem = templates.TemplateProblem
 pub type BlankError = steps.BlankError
 pub type BlankProblem = steps.BlankProblem
+pub type Mismatch = steps.Mismatch
 
 // The analyst's side: features, with their backgrounds and example tables expanded.
 pub type Feature = features.Feature
@@ -39,6 +40,7 @@ pub type Problem = plans.Problem
 
 // What a run found.
 pub type Report = reports.Report
+pub type NotPassed = reports.NotPassed
 pub type ScenarioResult = results.ScenarioResult
 pub type SentenceResult = results.SentenceResult
 pub type Status = results.Status
@@ -52,4 +54,10 @@ pub fn parse(source: Str, text: Str) -> Feature fails SyntaxError { features.par
 // unused only if none of them uses it.
 pub fn plan<Tag: Owned + Copy>(known: Phrases<Tag>, all: [Feature]) -> Plan<Tag> {
   plans.make(known, all)
+}
+
+// Fails a step unless two values are equal. An `expect` would end the whole test instead, and the
+// scenario's cleanup wouldn't run.
+pub fn check_equal<T: Equal + Shown>(actual: T, expected: T) fails Mismatch {
+  if actual != expected { fail Mismatch { expected: "{expected}", actual: "{actual}" } }
 }

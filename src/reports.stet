@@ -1,6 +1,6 @@
 // The results of a whole run.
 import ./plans { Problem }
-import ./results { ScenarioResult }
+import ./results { Outcome, ScenarioResult, SentenceResult, Status }
 
 pub data Report {
   scenarios: List<ScenarioResult>,
@@ -12,4 +12,85 @@ pub data Report {
 // A run of no scenarios doesn't pass, since it likely means that the features weren't found.
 pub fn Report.has_passed(self) -> Bool {
   not @scenarios.is_empty() and @scenarios.all(scenario => scenario.status is :passed)
+}
+
+pub data NotPassed { report: Text }
+
+NotPassed is Shown {
+  fn text(self) -> Text { @report }
+}
+
+// Fails with the report's text unless the run has passed. It's meant for the end of a test.
+pub fn Report.verify(self) fails NotPassed {
+  claim succeeds == (@scenarios.size > 0 and every each in @scenarios { each.status is :passed })
+
+  if not @has_passed() { fail NotPassed { report: "{self}" } }
+}
+
+// Finds a scenario by the line of its example row, or of its heading if it has no examples.
+pub fn Report.scenario_at(self, source: Str, line: Int) -> read ScenarioResult? {
+  @scenarios.first_where(scenario => scenario.source == source and scenario.line == line)
+}
+
+// Returns what happened to the sentence on a line, once for each scenario that it's part of.
+pub fn Report.outcomes_at(self, source: Str, line: Int) -> List<Outcome> {
+  var outcomes = List<Outcome>()
+  for scenario in @scenarios {
+    if scenario.source != source { continue }
+    for each in scenario.steps + scenario.cleanup {
+      if each.sentence.line == line { outcomes.push(each.outcome) }
+    }
+  }
+
+  outcomes
+}
+
+Report is Shown {
+  fn text(self) -> Text {
+    counts =
+      Status.all.map(status => "{@scenarios.count(each => each.status == status)} {status.name}")
+    paragraphs: List<Text> = [
+      @scenarios.flat_map(scenario_lines).join("\n"),
+      titled_list("Sentences that can't run:", @problems.map(problem => "{problem}")),
+      titled_list("Suggested templates:", @suggestions),
+      titled_list("Unused templates:", @unused),
+      "{@scenarios.size.with_noun("scenario", "scenarios")}: {counts.join(", ")}",
+    ]
+
+    paragraphs.filter(paragraph => not paragraph.is_empty()).join("\n\n")
+  }
+}
+
+// A scenario that passed takes one line, and any other shows all of its sentences.
+fn scenario_lines(scenario: ScenarioResult) -> List<Text> {
+  heading = "{scenario.status.name.pad_end(7)} {scenario.source}:{scenario.line} {scenario.title}"
+  var lines: List<Text> = [heading.trim_end()]
+  if scenario.status is :passed { return lines }
+
+  for each in scenario.steps { lines.append(sentence_lines(each, "")) }
+  for each in scenario.cleanup { lines.append(sentence_lines(each, " (cleanup)")) }
+  lines
+}
+
+fn sentence_lines(each: SentenceResult, note: Str) -> List<Text> {
+  sentence = each.sentence
+  label = "{outcome_name(each.outcome).pad_end(9)} line {sentence.line}"
+  var lines: List<Text> = ["  {label}: {sentence.keyword} {sentence.text}{note}"]
+  if each.outcome is :failed(message) {
+    for line in message.lines() { lines.push("            {line}") }
+  }
+
+  lines
+}
+
+table outcome_name(outcome: Outcome) -> Str {
+  :passed    => "passed"
+  :failed(_) => "failed"
+  :skipped   => "skipped"
+  :undefined => "undefined"
+  :ambiguous => "ambiguous"
+}
+
+fn titled_list(title: Str, items: [Text]) -> Text {
+  if items.is_empty() { "" } else { "{title}\n  {items.join("\n  ")}" }
 }

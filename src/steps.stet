@@ -58,3 +58,9 @@ fn Step.value(self, name: Str) -> read Value fails BlankError {
 fn Step.error(self, name: Str, reason: BlankProblem) -> BlankError {
   BlankError { template: @template, name, reason }
 }
+
+pub data Mismatch { expected: Text, actual: Text }
+
+Mismatch is Shown {
+  fn text(self) -> Text { "expected {@expected}, but got {@actual}" }
+}
