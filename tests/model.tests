@@ -1,0 +1,135 @@
+// Compares whole runs with a model that's written from the spec, and calls none of the package.
+import sentences { Outcome, Phrases }
+
+// What a sentence does. `from_row` works or crashes as its example row says.
+type Act = work | crash | from_row | unknown | tie
+type Acts = List<Act> where it.size <= 3
+data Written { first: Act, more: Acts, cleanup: Acts, rows: Rows }
+type Rows = List<Bool> where it.size <= 3
+type WrittenList = List<Written> where 1 <= it.size <= 4
+
+data Line { number: Int, act: Act }
+data Expected { line: Int, steps: List<Line>, cleanup: List<Line> }
+data Crash {}
+
+// Writes a section, in which each sentence ends with the number of its own line.
+fn write(edit lines: List<Text>, heading: Str, acts: [Act]) -> List<Line> {
+  if acts.is_empty() { return [] }
+  lines.push(heading)
+  var written = List<Line>()
+  for act in acts {
+    verb = match act {
+      :from_row => "<verb>"
+      :work | :crash | :unknown | :tie => act.name
+    }
+
+    lines.push("Given {verb} {lines.size + 1}")
+    written.push(Line { number: lines.size, act })
+  }
+
+  written
+}
+
+// A placeholder is only filled in a scenario's own sentences, and only if it has examples.
+fn filled(lines: [Line], row_works: Bool) -> List<Line> {
+  lines.map(line => {
+    if line.act is :from_row {
+      Line { ..line, act: if row_works { :work } else { :crash } }
+    } else {
+      line
+    }
+  })
+}
+
+// Returns the outcomes of a scenario's sentences, and the lines that it executes.
+fn model_run(scenario: Expected) -> (List<Outcome>, List<Int>) {
+  all = scenario.steps + scenario.cleanup
+  is_blocked = all.any(line => line.act is :unknown | :from_row | :tie)
+  first_crash = scenario.steps.find_where(line => line.act is :crash) else all.size
+  var outcomes = List<Outcome>(), executed = List<Int>()
+  for at, line in all {
+    outcome: Outcome = match line.act {
+      :unknown | :from_row => :undefined
+      :tie => :ambiguous
+      _ if is_blocked or first_crash < at < scenario.steps.size => :skipped
+      :crash => :failed("crash")
+      else => :passed
+    }
+
+    outcomes.push(outcome)
+    if outcome is :passed | :failed(_) { executed.push(line.number) }
+  }
+
+  (outcomes, executed)
+}
+
+Crash is Shown {
+  fn text(self) -> Text { "crash" }
+}
+
+// Most generated scenarios have bad wording somewhere, so each is also tried without it.
+fn tidied(acts: [Act], is_tidy: Bool) -> List<Act> {
+  acts.map(act => if is_tidy and act is :unknown | :tie { Act.work } else { act })
+}
+
+test "a run agrees with the model" (background: Acts, cleanup: Acts, written: WrittenList) {
+  is_tidy = each(false, true)
+  var lines = List<Text>(), expected = List<Expected>()
+  before = write(edit lines, "Background:", tidied(background, is_tidy))
+  after = write(edit lines, "Cleanup:", tidied(cleanup, is_tidy))
+  for one in written {
+    heading_line = lines.size + 1
+    steps = write(edit lines, "Scenario:", tidied([one.first].list() + one.more, is_tidy))
+    own_cleanup = write(edit lines, "Cleanup:", tidied(one.cleanup, is_tidy))
+    if one.rows.is_empty() {
+      expected.push(Expected {
+        line: heading_line,
+        steps: before + steps,
+        cleanup: own_cleanup + after,
+      })
+
+      continue
+    }
+
+    lines.append(["Examples:", "| verb |"])
+    for works in one.rows {
+      lines.push(if works { "| work |" } else { "| crash |" })
+      expected.push(Expected {
+        line: lines.size,
+        steps: before + filled(steps, works),
+        cleanup: filled(own_cleanup, works) + after,
+      })
+    }
+  }
+
+  var phrases = Phrases<Bool>.new()
+  phrases.add(`work {line:int}`, true)
+  phrases.add(`work {line:word}`, false)
+  phrases.add(`crash {line:int}`, false)
+  phrases.add(`tie {line:int}`, true)
+  phrases.add(`tie {other:int}`, true)
+
+  // Each step is noted with the number of steps that its state had seen before it.
+  var trace = List<(Int, Int)>()
+  plan = sentences.plan(phrases, [sentences.parse("f", lines.join("\n"))])
+  report = plan.run(
+    () => 0,
+    (edit seen, step) => {
+      trace.push((seen, step.int("line")))
+      seen += 1
+      if not step.tag { fail Crash {} }
+    },
+  )
+
+  expect report.scenarios.map(result => result.line) == expected.map(scenario => scenario.line)
+  var expected_trace = List<(Int, Int)>(), all_passed = true
+  for at, scenario in expected {
+    (outcomes, executed) = model_run(scenario)
+    result = report.scenarios[at]
+    expect (result.steps + result.cleanup).map(each => each.outcome) == outcomes
+    for seen, line in executed { expected_trace.push((seen, line)) }
+    if outcomes.any(outcome => outcome is not :passed) { all_passed = false }
+  }
+
+  expect trace == expected_trace and report.has_passed() == all_passed
+}
