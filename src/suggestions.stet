@@ -35,9 +35,9 @@ fn slot_for(sentence: Sentence, span: Span) -> Slot {
 
 // Returns the fills that lie wholly in a word, with positions from the start of that word.
 fn fills_in(fills: [Fill], word: Span) -> List<Fill> {
-  fills
-    .filter(fill => word.start <= fill.start and fill.end <= word.end)
-    .map(fill => Fill { ..fill, start: fill.start - word.start, end: fill.end - word.start })
+  later = fills[fills.partition_point(fill => fill.start < word.start)..]
+  inside = later[..later.partition_point(fill => fill.end <= word.end)]
+  inside.map(fill => Fill { ..fill, start: fill.start - word.start, end: fill.end - word.start })
 }
 
 fn find_quoted(word: Str) -> (Kind, Span)? { (:quoted, try words.quoted_spans(word).first()) }

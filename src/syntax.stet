@@ -5,7 +5,7 @@ const keywords: List<Text> = ["Given", "When", "Then", "And", "But"]
 
 pub type Heading = feature | background | scenario | outline | examples | cleanup
 
-// `text` is what follows the keyword.
+// `text` is what follows the keyword, and `fills` is in the order of the text.
 pub data Sentence { line: Int, keyword: Text, text: Text, fills: List<Fill> = [] }
 
 // The bytes of a sentence's text that came from a column of an example.

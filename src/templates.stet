@@ -114,14 +114,15 @@ fn Blank.read(self, word: Str) -> Value? {
 pub fn Template.read(self, sentence: [Str]) -> List<Argument>? {
   if sentence.size != @slots.size { return none }
 
+  // Most templates differ in a fixed word, which is far cheaper to compare than a blank is to read.
+  for at, slot in @slots {
+    if slot is :fixed(word) and word != sentence[at] { return none }
+  }
+
   var arguments = List<Argument>()
   for at, slot in @slots {
-    match slot {
-      :fixed(word) => if word != sentence[at] { return none }
-      :blank(blank) => {
-        value = try blank.read(sentence[at])
-        arguments.push(Argument { name: blank.name, value })
-      }
+    if slot is :blank(blank) {
+      arguments.push(Argument { name: blank.name, value: try blank.read(sentence[at]) })
     }
   }
 

@@ -1,0 +1,49 @@
+// Runs a suite that's far larger than most, and sentences that are far longer, through built code.
+import sentences { Phrases }
+
+fn many_rows(template_count: Int, row_count: Int) {
+  var phrases = Phrases<Int>.new()
+  for n in 0..template_count { phrases.add("I add \{n:int} to counter{n}", n) }
+
+  var text = "Background:\nGiven I add 1 to counter0\nScenario:\nWhen I add <n> to counter<c>\n"
+  text += "Cleanup:\nThen I add 2 to counter1\nExamples:\n| n | c |\n"
+  for row in 0..row_count { text += "| {row} | {row % template_count} |\n" }
+
+  var total = 0
+  plan = sentences.plan(phrases, [sentences.parse("rows", text)])
+  report = plan.run(() => 0, (edit _, step) => total += step.int("n"))
+  report.verify()
+  sentences.check_equal(report.scenarios.size, row_count)
+  sentences.check_equal(total, 3 * row_count + row_count * (row_count - 1) / 2)
+  sentences.check_equal(report.unused.size, 0)
+}
+
+fn many_unknown_sentences(count: Int) {
+  var text = ""
+  for n in 0..count { text += "Scenario:\nGiven shop{n} has 3 figs\n" }
+  plan = sentences.plan(Phrases<Int>.new(), [sentences.parse("unknown", text)])
+  report = plan.run(() => 0, (edit _, _) => {})
+  sentences.check_equal(report.suggestions.size, count)
+  sentences.check_equal("{report}".lines().size, 4 * count + 6)
+}
+
+fn long_sentence(piece: Str, count: Int) {
+  feature = sentences.parse("long", "Scenario:\nGiven {piece.repeat(count)}\nExamples:\n|a|\n|1|")
+  var phrases = Phrases<Int>.new()
+  for template in sentences.plan(phrases, [feature]).suggestions { phrases.add(template, 0) }
+  sentences.check_equal(sentences.plan(phrases, [feature]).problems.size, 0)
+}
+
+fn timed<E>(name: Str, work: fn() fails E) fails E {
+  start = Clock.monotonic()
+  work()
+  Console.print("{name}: {Clock.monotonic() - start}")
+}
+
+fn main() {
+  timed("100,000 rows and 1,000 templates", () => many_rows(1_000, 100_000))
+  timed("100,000 unknown sentences", () => many_unknown_sentences(100_000))
+  for piece in [`7 `, `<a> `, `"<a>" `, `<a>`, `("`, `<`, `{`] {
+    timed("a sentence of 100,000 times {piece}", () => long_sentence(piece, 100_000))
+  }
+}
