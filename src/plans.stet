@@ -25,6 +25,8 @@ pub data BoundScenario<Tag: Owned> {
 }
 
 pub fn BoundScenario.is_bound(self) -> Bool {
+  claim result == every each in @steps + @cleanup { each.binding is not :undefined | :ambiguous(_) }
+
   @steps.all(step => step.binding is :bound(_)) and @cleanup.all(step => step.binding is :bound(_))
 }
 
@@ -85,6 +87,8 @@ fn bind_scenario<Tag: Owned + Copy>(
   scenario: Scenario,
 ) -> BoundScenario<Tag> {
   claim result.line == scenario.line
+  claim are_bound_from(known, scenario.steps, result.steps)
+  claim are_bound_from(known, scenario.cleanup, result.cleanup)
 
   BoundScenario {
     source,
@@ -92,6 +96,16 @@ fn bind_scenario<Tag: Owned + Copy>(
     line: scenario.line,
     steps: bind_all(known, scenario.steps),
     cleanup: bind_all(known, scenario.cleanup),
+  }
+}
+
+spec fn are_bound_from<Tag: Owned + Copy>(
+  known: Phrases<Tag>,
+  all: [Sentence],
+  bound: [BoundSentence<Tag>],
+) -> Bool {
+  bound.size == all.size and every at, each in bound {
+    each.sentence == all[at] and identical(each.binding, known.bind(all[at].text))
   }
 }
 

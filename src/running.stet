@@ -31,11 +31,18 @@ pub fn run_scenario<Tag: Owned, State, E: Shown>(
   claim (result.status is :passed) == (scenario.is_bound() and perform never failed)
   claim if result.status is :passed { run_step.calls.size == scenario.steps.size }
 
+  // Every sentence has a result, and a step that follows a failed one is reported as skipped.
+  claim result.steps.size == scenario.steps.size and result.cleanup.size == scenario.cleanup.size
+  claim skips_after_failure(result.steps)
+
   if not scenario.is_bound() { return blocked(scenario) }
   var state = make_state(new_state)
 
   var steps = List<SentenceResult>(), has_failed = false
   for bound in scenario.steps {
+    invariant skips_after_failure(steps)
+    invariant has_failed or every each in steps { each.outcome is :passed }
+
     outcome: Outcome = if has_failed { :skipped } else { run_step(bound, edit state, execute) }
     if outcome is not :passed { has_failed = true }
     steps.push(SentenceResult { sentence: bound.sentence, outcome })
@@ -49,6 +56,14 @@ pub fn run_scenario<Tag: Owned, State, E: Shown>(
   }
 
   result_of(scenario, if has_failed { :failed } else { :passed }, steps, cleanup)
+}
+
+spec fn skips_after_failure(steps: [SentenceResult]) -> Bool {
+  every later, each in steps {
+    every earlier in 0..later {
+      if steps[earlier].outcome is :failed(_) { each.outcome is :skipped }
+    }
+  }
 }
 
 spec fn is_at<Tag: Owned>(all: [BoundSentence<Tag>], at: Int, bound: BoundSentence<Tag>) -> Bool {
