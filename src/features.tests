@@ -47,18 +47,20 @@ fn refusal(text: Str) -> (Int, SyntaxProblem)? {
 }
 
 test refusal {
-  ""                                      => (1, :no_scenarios)
-  "Feature: a\nBackground:\nGiven a"      => (1, :no_scenarios)
-  "hello"                                 => (1, :unknown_line)
-  "Given a"                               => (1, :misplaced_sentence)
-  "Feature: a\nSenario: b\nGiven c"       => (3, :misplaced_sentence)
-  "Feature: a\nscenario: b\ngiven c"      => (3, :unknown_line)
-  "Scenario: a\nGiven b\nThne c"          => (3, :unknown_line)
-  "Scenario: a\nGivens b"                 => (2, :unknown_line)
-  "Scenario: a\nGiven "                   => (2, :empty_sentence)
-  "Scenario: a\nScenario: b\nGiven c"     => (1, :empty_section)
-  "Scenario: a\nGiven b\nCleanup: Then c" => (3, :empty_section)
-  "Scenario: a\nGiven b\nFeature: c"      => (3, :misplaced_heading)
+  ""                                        => (1, :no_scenarios)
+  "Feature: a\nBackground:\nGiven a"        => (1, :no_scenarios)
+  "hello"                                   => (1, :unknown_line)
+  "Given a"                                 => (1, :misplaced_sentence)
+  "Feature: a\nSenario: b\nGiven c"         => (3, :misplaced_sentence)
+  "Feature: a\nscenario: b\ngiven c"        => (3, :unknown_line)
+  "Scenario: a\nGiven b\nThne c"            => (3, :unknown_line)
+  "Scenario: a\nGivens b"                   => (2, :unknown_line)
+  "Scenario: a\nGiven "                     => (2, :empty_sentence)
+  "Scenario: a\nScenario: b\nGiven c"       => (1, :empty_section)
+  "Scenario: a\nGiven b\nCleanup: close it" => (3, :empty_section)
+  "Scenario: a\nGiven b\nCleanup: Then c"   => (3, :misplaced_sentence)
+  "Background: Given a\nAnd b\nScenario: c\nThen d" => (1, :misplaced_sentence)
+  "Scenario: a\nGiven b\nFeature: c"        => (3, :misplaced_heading)
   "Scenario: a\nGiven b\nBackground:\nGiven c" => (3, :misplaced_heading)
   "Background:\nGiven a\nBackground:\nGiven b" => (3, :misplaced_heading)
   "Scenario: a\nGiven b\nCleanup:\nThen c\nCleanup:\nThen d" => (5, :misplaced_heading)

@@ -70,6 +70,7 @@ pub fn read_sections(text: Str) -> List<Section> fails Fault {
     if content.is_empty() or content.starts_with("#") { continue }
 
     if read_heading(content, line) is some(section) {
+      if section.hides_sentence() { fail Fault { line, reason: :misplaced_sentence } }
       sections.push(section)
     } else if edit sections.last() is some(section) {
       section.add(content, line)
@@ -95,6 +96,11 @@ fn Section.add(edit self, content: Str, line: Int) fails Fault {
   } else if @heading is not :feature {
     fail Fault { line, reason: :unknown_line }
   }
+}
+
+// Nothing shows the title of a background or a cleanup, so a step there would be lost unnoticed.
+fn Section.hides_sentence(self) -> Bool {
+  @heading is :background | :cleanup and read_sentence(@title, @line) is not none
 }
 
 // Case is ignored, so that a scenario in lower case isn't taken for a feature's description.
