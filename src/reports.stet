@@ -20,11 +20,13 @@ NotPassed is Shown {
   fn text(self) -> Text { @report }
 }
 
-// Fails with the report's text unless the run has passed. It's meant for the end of a test.
+// Fails unless the run has passed. It's meant for the end of a test, so its text leaves out the
+// scenarios that passed, which could bury the one that didn't.
 pub fn Report.verify(self) fails NotPassed {
   claim succeeds == (@scenarios.size > 0 and every each in @scenarios { each.status is :passed })
 
-  if not @has_passed() { fail NotPassed { report: "{self}" } }
+  if @has_passed() { return }
+  fail NotPassed { report: @text_listing(@scenarios.filter(each => each.status is not :passed)) }
 }
 
 // Finds a scenario by the line of its example row, or of its heading if it has no examples.
@@ -46,19 +48,21 @@ pub fn Report.outcomes_at(self, source: Str, line: Int) -> List<Outcome> {
 }
 
 Report is Shown {
-  fn text(self) -> Text {
-    counts =
-      Status.all.map(status => "{@scenarios.count(each => each.status == status)} {status.name}")
-    paragraphs: List<Text> = [
-      @scenarios.flat_map(scenario_lines).join("\n"),
-      titled_list("Sentences that can't run:", @problems.map(problem => "{problem}")),
-      titled_list("Suggested templates:", @suggestions),
-      titled_list("Unused templates:", @unused),
-      "{@scenarios.size.with_noun("scenario", "scenarios")}: {counts.join(", ")}",
-    ]
+  fn text(self) -> Text { @text_listing(@scenarios) }
+}
 
-    paragraphs.filter(paragraph => not paragraph.is_empty()).join("\n\n")
-  }
+fn Report.text_listing(self, listed: [ScenarioResult]) -> Text {
+  counts =
+    Status.all.map(status => "{@scenarios.count(each => each.status == status)} {status.name}")
+  paragraphs: List<Text> = [
+    listed.flat_map(scenario_lines).join("\n"),
+    titled_list("Sentences that can't run:", @problems.map(problem => "{problem}")),
+    titled_list("Suggested templates:", @suggestions),
+    titled_list("Unused templates:", @unused),
+    "{@scenarios.size.with_noun("scenario", "scenarios")}: {counts.join(", ")}",
+  ]
+
+  paragraphs.filter(paragraph => not paragraph.is_empty()).join("\n\n")
 }
 
 // A scenario that passed takes one line, and any other shows all of its sentences.

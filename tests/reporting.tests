@@ -78,3 +78,10 @@ test "verify accepts unused templates, and nothing else that's wrong" {
   expect report_of([each(sums, unclear)]).verify() fails NotPassed { .. }
   expect report_of([]).verify() fails NotPassed { .. }
 }
+
+test "verify's failure begins with what went wrong" {
+  var message = ""
+  report_of([sums]).verify() catch failure { message = "{failure}" }
+  expect message.starts_with("failed  f0:10 Adding 2\n") and not message.contains("Adding 1")
+  expect message.ends_with("2 scenarios: 1 passed, 1 failed, 0 blocked")
+}
