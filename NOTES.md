@@ -13,3 +13,17 @@
 5. Each scenario starts from a fresh state, so none can affect another through it.
 6. A run passes only if every sentence that I wrote was run and passed. None is silently left out.
 7. A suggested template can be registered as it is, and then fits the sentence that it was suggested for.
+
+## Other rules
+- A template is unused if no sentence is bound to it, even if it fits some and always loses. One that's in a tie, or that's bound in a blocked scenario, counts as used. Unused templates don't fail a run.
+- Registering a template twice is allowed, and makes its sentences ambiguous.
+- A problem is listed once for each source, line and wording, however many scenarios share it.
+- In a suggestion, quoted texts, numbers and one-word example values become blanks. Two suggestions never differ only in their blanks' names.
+- A whole number that's too large for an Int doesn't fit `int`, so it may go to a `decimal` or `word` template.
+- A placeholder is `<name>` with no space at either end of the name. It's only filled in a scenario that has examples, where one with no column is refused. The shared background and cleanup are never filled, and a cell's value is never searched for more placeholders.
+- A cell's value that's put between quote marks arrives unchanged, even if it has quote marks of its own.
+- A quote opens only at the start of a word, or after `(`, `[` or `=`. A mark that opens nothing, or is never closed, is an ordinary character.
+- A feature with no scenario, a heading with no sentence below it, and an outline or a table with no row of values are refused, since each would pass without checking anything.
+- Headings may be in any case, but a sentence's keyword has to be capitalized. `Example:`, `Scenario Template:` and `Scenarios:` are accepted as in Gherkin, and a plain `Scenario:` may have examples.
+- Text after `Background:`, `Cleanup:` or `Examples:` is a title, and is ignored. After the first two, it's refused if it starts with a sentence's keyword.
+- A cleanup step can still wait for up to 5 seconds after the run's task is canceled.

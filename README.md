@@ -1,3 +1,109 @@
 # sentences
 
-Runs given-when-then scenarios, written as plain sentences, against typed steps.
+A Stet package that runs given-when-then scenarios, written as plain sentences, against typed steps. You register phrase templates, each tied to a tag, and write one function that executes steps. The package expands backgrounds and example tables, binds every sentence before anything runs, and runs each scenario from a fresh state.
+
+## Start here
+Add it with `stet add PATH_TO_THIS_FOLDER acme/sentences`, under any scope that you like. It needs no grants. Then put this in a .tests file:
+
+```stet
+import acme/sentences { Phrases, Step }
+
+const feature_text = """
+  Feature: Selling fruit
+    Background:
+      Given a shop with 10 figs
+
+    Cleanup:
+      Then the shop closes
+
+    Scenario Outline: Selling <sold> figs
+      When I sell <sold> figs
+      Then <left> figs are left
+
+      Examples:
+        | sold | left |
+        | 3    | 7    |
+        | 10   | 0    |
+  """
+
+type Tag = stock | sell | check_left | close
+type Shop { stock: Map<Text, Int> = Map() }
+
+fn execute(edit shop: Shop, step: Step<Tag>) {
+  match step.tag {
+    :stock => shop.stock[step.text("fruit")] = step.int("count")
+    :sell => shop.stock.get_or_insert(step.text("fruit"), 0) -= step.int("count")
+    :check_left => {
+      left = shop.stock.get(step.text("fruit")) else 0
+      sentences.check_equal(left, step.int("count"))
+    }
+    :close => shop.stock.clear()
+  }
+}
+
+test "the shop's scenarios pass" {
+  var phrases = Phrases<Tag>.new()
+  phrases.add(`a shop with {count:int} {fruit:word}`, :stock)
+  phrases.add(`I sell {count:int} {fruit:word}`, :sell)
+  phrases.add(`{count:int} {fruit:word} are left`, :check_left)
+  phrases.add(`the shop closes`, :close)
+
+  plan = sentences.plan(phrases, [sentences.parse("shop.feature", feature_text)])
+  plan.run(() => Shop {}, execute).verify()
+}
+```
+
+demo/ is a whole program, whose report shows a failure, a suggestion and an unused template. Run it with `stet run demo/main.stet`.
+
+## Calls
+| Call | What it does |
+|-|-|
+| `phrases.add(template, tag)` | Registers a template, or fails with a `TemplateError`. Templates may share a tag. |
+| `sentences.parse(source, text)` | Reads and expands a feature, or fails with a `SyntaxError` that has its line. |
+| `sentences.plan(phrases, features)` | Binds every sentence and runs nothing. The plan has `problems` (undefined and ambiguous sentences), `suggestions` (templates for the undefined ones) and `unused` templates. |
+| `plan.run(new_state, execute)` | Runs the scenarios in order. The report has the plan's three lists, and `scenarios`, with each sentence's line and outcome. |
+| `report.verify()`, `report.has_passed()` | A run passes if there's a scenario and all of them passed. Otherwise `verify` fails, with a text of what went wrong. `"{report}"` is the whole report. |
+| `report.outcomes_at(source, line)`, `report.scenario_at(source, line)` | Find results by a sentence's line, or by a scenario's. An example's scenario has the line of its row. |
+
+A step fails when `execute` fails, with any failure that can be printed. **A panic or a false `expect` isn't a failure:** it ends the whole run, with no cleanup steps, so compare values with `sentences.check_equal`. `new_state` can't fail, so put setup that might in a background step. The state is dropped after each scenario, which runs its type's own `cleanup` if it has one.
+
+A scenario with an undefined or ambiguous sentence is `blocked`, and none of it runs. The others still do. To run all or nothing, first check that `plan.problems` is empty.
+
+## Templates
+A blank is `{name:type}`, so write templates between backticks.
+
+| Type | It fits | Read it with |
+|-|-|-|
+| `int` | `7`, `-3`, `+12`, within an Int's range | `step.int("name")` |
+| `decimal` | Those, and `0.25`, at any size | `step.decimal<Usd>("name")`, for your own Decimal type. It fails and never rounds |
+| `word` | Anything that has no spaces and doesn't start with `"` | `step.text("name")` |
+| `quoted` | `"Ann Lee"`. Write a quote mark inside it twice | `step.text("name")` |
+
+- A template is matched word by word. Case and punctuation count. The keyword and the amount of space between words don't.
+- A word may have one blank with fixed text around it, as in `${price:decimal},`. Write `{{` or `}}` for a brace.
+- If several templates fit, the one with more fixed words wins. With as many, one wins if it's narrower in some word and wider in none. A fixed word is narrowest, then the blank with more fixed text around it, and then `int`, `decimal` and `word`, in that order. If none beats all the rest, the sentence is ambiguous.
+
+## Features
+The format is the core of Gherkin, plus `Cleanup:`. Indentation means nothing, and a line that starts with `#` is a comment.
+
+| Heading | Below it |
+|-|-|
+| `Feature:` (optional) | Any description |
+| `Background:` | Sentences that begin every scenario. It goes above the first one |
+| `Scenario:` or `Scenario Outline:` | Sentences, each starting with Given, When, Then, And or But |
+| `Examples:` | A table whose first row names the columns. Each other row is one scenario, with its values in place of `<column>` in the outline's title, steps and cleanup. Write `\|` for a bar in a cell |
+| `Cleanup:` | Sentences that all run at the end, whatever failed. **Above the first scenario it's shared by all of them, and below a scenario it's that one's alone.** A scenario's own goes first |
+
+Tags, `Rule:`, doc strings and tables under a step aren't supported. Outside a description, any line that isn't understood is refused, and never skipped.
+
+## What's proved
+- A sentence is bound exactly when one template that fits it is more specific than all the others that do, and it gets that template's tag. It's undefined exactly when none fits. Of two templates that differ only in their blanks' names, neither is chosen. What fits, the rest of what counts as more specific, and the values in blanks are only tested.
+- No step of a scenario runs, and no state is made for it, if one of its sentences isn't bound.
+- Any other scenario asks for one new state, and runs its steps in order. After a step fails, no later step runs, and those are reported as skipped. Then every cleanup step runs, in order, whatever has failed.
+- A scenario passes exactly when all of its steps and its cleanup ran and none failed. `verify` succeeds exactly when there's a scenario and all of them passed.
+- Each row that was read from an accepted table becomes exactly one scenario, and each scenario gets exactly one result. Reading the rows from the text, attaching tables to their scenarios and filling in values are only tested.
+
+The proofs of binding and running are checked for the demo's types, and for Int tags and states with a step function that may fail at any call (proved.stet). They suppose that your steps don't panic.
+
+## What's only tested
+Reading features and templates, adding the shared background and cleanup, suggestions, the lists of problems and unused templates, and the report's text. Generated features are run against a model, generated sentences have to fit their suggestions, and test/large.stet runs 100,000 example rows against 1,000 templates, which takes about 7 seconds and 200 MB.
