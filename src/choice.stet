@@ -1,4 +1,5 @@
 // Chooses among the templates that fit a sentence.
+import ./specificity { are_the_unbeaten, beats, has_narrower_word, is_best, is_narrower_word }
 import ./templates { Slot, Template }
 
 // The numbers are positions in the list of templates.
@@ -18,6 +19,10 @@ pub fn choose(known: [Template], sentence: [Str]) -> Choice {
     }
   }
 
+  // A tie names at least two templates, which are those that nothing beats.
+  claim if result is :ambiguous(rivals) { rivals.size >= 2 }
+  claim if result is :ambiguous(rivals) { are_the_unbeaten(known, sentence, rivals) }
+
   fitting = find_fitting(known, sentence)
   if fitting.is_empty() { return :undefined }
   for at in fitting {
@@ -26,9 +31,24 @@ pub fn choose(known: [Template], sentence: [Str]) -> Choice {
     }
   }
 
-  :ambiguous(fitting.filter(at => {
-    not fitting.any(other => is_more_specific(known[other], known[at]))
-  }))
+  rivals = find_unbeaten(known, fitting)
+  prove are_the_unbeaten(known, sentence, rivals)
+  proof specificity.a_tie_has_two_rivals(known, sentence, rivals)
+  :ambiguous(rivals)
+}
+
+fn find_unbeaten(known: [Template], fitting: [Size]) -> List<Size> {
+  proved require every at in fitting { at < known.size }
+
+  claim every at in result {
+    fitting.has(at) and every other in fitting { not beats(known[other], known[at]) }
+  }
+
+  claim every at in fitting {
+    result.has(at) or any other in fitting { beats(known[other], known[at]) }
+  }
+
+  fitting.filter(at => not fitting.any(other => is_more_specific(known[other], known[at])))
 }
 
 fn find_fitting(known: [Template], sentence: [Str]) -> List<Size> {
@@ -45,19 +65,13 @@ fn find_fitting(known: [Template], sentence: [Str]) -> List<Size> {
   fitting
 }
 
-pub spec fn is_best(known: [Template], sentence: [Str], at: Int) -> Bool {
-  0 <= at < known.size and known[at].fits(sentence) and every other in 0..known.size {
-    if other != at and known[other].fits(sentence) { is_more_specific(known[at], known[other]) }
-  }
-}
-
-spec fn is_tie(a: Template, b: Template) -> Bool {
-  is_more_specific(a, b) == is_more_specific(b, a)
-}
+spec fn is_tie(a: Template, b: Template) -> Bool { beats(a, b) == beats(b, a) }
 
 // More fixed words win. With as many, `a` has to be narrower in some word and wider in none, since
 // trading one word against another would be a guess.
 pub fn is_more_specific(a: Template, b: Template) -> Bool {
+  claim result == beats(a, b)
+
   if fixed_words(a) != fixed_words(b) { return fixed_words(a) > fixed_words(b) }
   is_narrower_somewhere(a, b) and not is_narrower_somewhere(b, a)
 }
@@ -65,6 +79,8 @@ pub fn is_more_specific(a: Template, b: Template) -> Bool {
 fn fixed_words(template: Template) -> Int { template.slots.count(slot => slot is :fixed(_)) }
 
 fn is_narrower_somewhere(a: Template, b: Template) -> Bool {
+  claim result == has_narrower_word(a, b)
+
   for at, slot in a.slots {
     if b.slots.get(at) is some(other) and is_narrower(slot, other) { return true }
   }
@@ -74,6 +90,8 @@ fn is_narrower_somewhere(a: Template, b: Template) -> Bool {
 
 // A fixed word is narrowest. Between blanks, the fixed text around them counts before their types.
 fn is_narrower(a: Slot, b: Slot) -> Bool {
+  claim result == is_narrower_word(a, b)
+
   :blank(theirs) = b else return false
   :blank(ours) = a else return true
   (ours.fixed_chars(), ours.kind.narrowness) > (theirs.fixed_chars(), theirs.kind.narrowness)

@@ -1,5 +1,6 @@
 // The templates that a programmer has registered, and the binding of one sentence to them.
 import ./choice
+import ./specificity { is_best }
 import ./steps { Step }
 import ./templates { Template, TemplateError }
 import ./words
@@ -24,11 +25,9 @@ pub fn Phrases.bind<Tag: Owned + Copy>(self, sentence: Str) -> Binding<Tag> {
   spec said = words.split(sentence)
 
   claim (result is :undefined) == every template in @known { not template.fits(said) }
-  claim (result is :bound(_)) == any at in 0..@known.size { choice.is_best(@known, said, at) }
+  claim (result is :bound(_)) == any at in 0..@known.size { is_best(@known, said, at) }
   claim if result is :bound(step) {
-    any at in 0..@known.size {
-      choice.is_best(@known, said, at) and identical(step.tag, @tags[at])
-    }
+    any at in 0..@known.size { is_best(@known, said, at) and identical(step.tag, @tags[at]) }
   }
 
   sentence_words = words.split(sentence)
