@@ -1,19 +1,88 @@
 // This file is only here for its proofs, and the package's users can't import it.
-import ./sentences { Plan, Report }
+import ./sentences {
+  BoundScenario, BoundSentence, Plan, Report, ScenarioResult, SentenceResult, Step,
+}
 import ./src/choice
+import ./src/running
 import ./src/templates { Slot, Template }
 
-// A function that takes closures is proved only for the ones that it's given. So this runs a plan
-// with a step function that may fail at any call, and may change the state in any way.
+// A function that takes closures is proved only for the ones that it's given, and can't make claims
+// about their calls. So this port stands for the programmer's two functions. A step may fail at any
+// call, and may change the state in any way.
 pub port AnySteps {
   new_state() -> Int
-  execute(edit state: Int, tag: Int) fails AnyFailure
+  execute(edit state: Int, step: Step<Int>) fails AnyFailure
 }
 
 pub data AnyFailure { message: Text }
 
 pub fn run_any_steps(plan: Plan<Int>) -> Report {
-  plan.run(() => AnySteps.new_state(), (edit state, step) => AnySteps.execute(edit state, step.tag))
+  plan.run(() => AnySteps.new_state(), (edit state, step) => AnySteps.execute(edit state, step))
+}
+
+// What the programmer's functions see of one scenario, and how its result tells of that.
+pub fn run_any_scenario(scenario: BoundScenario<Int>) -> ScenarioResult {
+  // So `run_scenario`'s claims about `perform` are about the programmer's function.
+  claim AnySteps.execute.calls.size == running.perform.calls.size
+
+  claim if not scenario.is_bound() {
+    AnySteps.new_state never called and AnySteps.execute never called
+  }
+
+  // It asks for one state, and its first step gets that one.
+  claim if scenario.is_bound() { AnySteps.new_state.calls.size == 1 }
+  claim before AnySteps.execute(state, _) {
+    AnySteps.execute called or AnySteps.new_state returned state
+  }
+
+  // The first calls are its steps, in order, up to the first that fails. The rest are skipped.
+  claim if scenario.is_bound() {
+    ran = steps_run(scenario)
+    0 <= ran <= scenario.steps.size
+      and every at in 0..ran { is_call_of(at, scenario.steps[at], result.steps[at]) }
+  }
+
+  claim if scenario.is_bound() {
+    every at, each in result.steps { (each.outcome is :skipped) == (at >= steps_run(scenario)) }
+  }
+
+  claim every at in 0..steps_run(scenario) - 1 { has_returned(at) }
+  claim if scenario.is_bound() and steps_run(scenario) < scenario.steps.size {
+    steps_run(scenario) > 0 and not has_returned(steps_run(scenario) - 1)
+  }
+
+  // The other calls are all of its cleanup, in order, whatever has failed.
+  claim if scenario.is_bound() {
+    every at, bound in scenario.cleanup {
+      is_call_of(steps_run(scenario) + at, bound, result.cleanup[at])
+    }
+  }
+
+  // It passes exactly when no call fails, and then there was one for each of its sentences.
+  claim (result.status is :passed) == (scenario.is_bound() and AnySteps.execute never failed)
+  claim if result.status is :passed { steps_run(scenario) == scenario.steps.size }
+
+  running.run_scenario(
+    scenario,
+    () => AnySteps.new_state(),
+    (edit state, step) => AnySteps.execute(edit state, step),
+  )
+}
+
+spec fn steps_run(scenario: BoundScenario<Int>) -> Int {
+  AnySteps.execute.calls.size - scenario.cleanup.size
+}
+
+spec fn has_returned(at: Int) -> Bool {
+  AnySteps.execute.calls.get(at) is some(call) and call.result is not none
+}
+
+// The call at `at` was given this sentence's step, and the sentence's outcome is how it ended.
+spec fn is_call_of(at: Int, bound: BoundSentence<Int>, reported: SentenceResult) -> Bool {
+  AnySteps.execute.calls.get(at) is some(call)
+    and bound.binding is :bound(step)
+    and identical(call.args.step, step)
+    and if has_returned(at) { reported.outcome is :passed } else { reported.outcome is :failed(_) }
 }
 
 // This says what a tie is without the package's own measure: two templates that differ only in the

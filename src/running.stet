@@ -8,8 +8,6 @@ pub fn run_scenario<Tag: Owned, State, E: Shown>(
   new_state: fn() -> State,
   execute: fn(edit State, Step<Tag>) fails E,
 ) -> ScenarioResult {
-  claim result.line == scenario.line
-
   // Bad wording anywhere in a scenario keeps all of it from running.
   claim (result.status is :blocked) == not scenario.is_bound()
   claim if not scenario.is_bound() { make_state never called and perform never called }
@@ -34,14 +32,21 @@ pub fn run_scenario<Tag: Owned, State, E: Shown>(
   // Every sentence has a result, and a step that follows a failed one is reported as skipped.
   claim result.steps.size == scenario.steps.size and result.cleanup.size == scenario.cleanup.size
   claim skips_after_failure(result.steps)
+  claim is_result_of(scenario, result)
 
   if not scenario.is_bound() { return blocked(scenario) }
   var state = make_state(new_state)
 
   var steps = List<SentenceResult>(), has_failed = false
-  for bound in scenario.steps {
+  for done, bound in scenario.steps {
     invariant skips_after_failure(steps)
-    invariant has_failed or every each in steps { each.outcome is :passed }
+    invariant has_failed == not all_passed(steps)
+    invariant has_failed == (done > 0 and steps[done - 1].outcome is not :passed)
+    invariant lists(scenario.steps[..done], steps) and stops_at_failure(steps)
+    invariant has_failed == (perform failed _)
+    invariant has_failed or perform.calls.size == done
+    invariant perform.calls.size <= done
+    invariant every at, each in steps { (each.outcome is :skipped) == (at >= perform.calls.size) }
 
     outcome: Outcome = if has_failed { :skipped } else { run_step(bound, edit state, execute) }
     if outcome is not :passed { has_failed = true }
@@ -49,13 +54,65 @@ pub fn run_scenario<Tag: Owned, State, E: Shown>(
   }
 
   var cleanup = List<SentenceResult>()
-  for bound in scenario.cleanup {
+  for done, bound in scenario.cleanup {
+    invariant lists(scenario.cleanup[..done], cleanup) and every each in cleanup { has_run(each) }
+    invariant has_failed == not (all_passed(steps) and all_passed(cleanup))
+    invariant has_failed or perform.calls.size == steps.size + cleanup.size
+
     outcome = run_cleanup_step(bound, edit state, execute)
     if outcome is not :passed { has_failed = true }
     cleanup.push(SentenceResult { sentence: bound.sentence, outcome })
   }
 
   result_of(scenario, if has_failed { :failed } else { :passed }, steps, cleanup)
+}
+
+// The result names its scenario, has each of its sentences, and has the status that they add up to.
+pub spec fn is_result_of<Tag: Owned>(scenario: BoundScenario<Tag>, told: ScenarioResult) -> Bool {
+  told.source == scenario.source
+    and told.title == scenario.title
+    and told.line == scenario.line
+    and lists(scenario.steps, told.steps)
+    and lists(scenario.cleanup, told.cleanup)
+    and if scenario.is_bound() { is_finished(told) } else { is_blocked(told) }
+}
+
+// A sentence is reported as undefined or as ambiguous exactly when it is.
+spec fn lists<Tag: Owned>(all: [BoundSentence<Tag>], told: [SentenceResult]) -> Bool {
+  told.size == all.size and every at, each in told {
+    each.sentence == all[at].sentence
+      and (each.outcome is :undefined) == (all[at].binding is :undefined)
+      and (each.outcome is :ambiguous) == (all[at].binding is :ambiguous(_))
+  }
+}
+
+spec fn is_finished(told: ScenarioResult) -> Bool {
+  stops_at_failure(told.steps)
+    and every each in told.cleanup { has_run(each) }
+    and if all_passed(told.steps) and all_passed(told.cleanup) {
+      told.status is :passed
+    } else {
+      told.status is :failed
+    }
+}
+
+spec fn is_blocked(told: ScenarioResult) -> Bool {
+  told.status is :blocked
+    and every each in told.steps { not has_run(each) }
+    and every each in told.cleanup { not has_run(each) }
+}
+
+// A step is skipped exactly when the one before it didn't pass.
+spec fn stops_at_failure(steps: [SentenceResult]) -> Bool {
+  every at, each in steps {
+    (each.outcome is :skipped) == (at > 0 and steps[at - 1].outcome is not :passed)
+  }
+}
+
+pub spec fn has_run(each: SentenceResult) -> Bool { each.outcome is :passed | :failed(_) }
+
+spec fn all_passed(all: [SentenceResult]) -> Bool {
+  every each in all { each.outcome is :passed }
 }
 
 spec fn skips_after_failure(steps: [SentenceResult]) -> Bool {
@@ -75,6 +132,8 @@ fn run_step<Tag: Owned, State, E: Shown>(
   edit state: State,
   execute: fn(edit State, Step<Tag>) fails E,
 ) -> Outcome {
+  claim result is :passed | :failed(_)
+
   perform(bound, edit state, execute) catch failure { return :failed("{failure}") }
   :passed
 }
@@ -85,6 +144,8 @@ fn run_cleanup_step<Tag: Owned, State, E: Shown>(
   edit state: State,
   execute: fn(edit State, Step<Tag>) fails E,
 ) -> Outcome {
+  claim result is :passed | :failed(_)
+
   as_cleanup(() => perform(bound, edit state, execute)) catch failure {
     return :failed("{failure}")
   }

@@ -114,3 +114,18 @@ test "a cleanup can wait after the run's deadline" {
 
   expect outcomes(report.scenarios[0]) == [:failed("Broken \{ number: 60 }"), :passed]
 }
+
+test "a step reaches the step function with all of its blanks, however many it has" {
+  count = each(0, 1, 3, 4, 5, 40)
+  numbers = List.filled_by(count, at => at)
+  var phrases = Phrases<Tag>.new()
+  phrases.add("take {numbers.map(n => "\{n{n}:int}").join(" ")}", :work)
+  sentence = "take {numbers.map(n => "{n}").join(" ")}"
+  feature = sentences.parse("f", "Scenario:\nGiven {sentence}\nCleanup:\nThen {sentence}")
+
+  var received = List<List<Int>>()
+  report = sentences.plan(phrases, [feature])
+    .run(() => 0, (edit _, step) => received.push(numbers.map(n => step.int("n{n}"))))
+
+  expect report.has_passed() and received == [numbers, numbers]
+}
