@@ -16,7 +16,26 @@ pub port AnySteps {
 
 pub data AnyFailure { message: Text }
 
+// What the programmer's functions see of a whole run, and how its report tells of that.
 pub fn run_any_steps(plan: Plan<Int>) -> Report {
+  claim AnySteps.execute.calls.size == running.perform.calls.size
+  claim AnySteps.new_state.calls.size == plan.scenarios.count(each => each.is_bound())
+  claim AnySteps.execute.calls.size == result.scenarios.sum(each => running.count_run(each))
+
+  // A run passes exactly when all of it is bound and no call fails. Then each sentence had a call.
+  claim result.has_passed()
+    == (plan.scenarios.size > 0
+      and plan.scenarios.all(each => each.is_bound())
+      and AnySteps.execute never failed)
+  claim if result.has_passed() {
+    AnySteps.execute.calls.size == plan.scenarios.sum(each => each.steps.size + each.cleanup.size)
+  }
+
+  // No step is made up, and none is taken from a scenario that has bad wording.
+  claim before AnySteps.execute(_, step) {
+    any scenario in plan.scenarios { scenario.is_bound() and has_step(scenario, step) }
+  }
+
   plan.run(() => AnySteps.new_state(), (edit state, step) => AnySteps.execute(edit state, step))
 }
 
@@ -67,6 +86,12 @@ pub fn run_any_scenario(scenario: BoundScenario<Int>) -> ScenarioResult {
     () => AnySteps.new_state(),
     (edit state, step) => AnySteps.execute(edit state, step),
   )
+}
+
+spec fn has_step(scenario: BoundScenario<Int>, step: Step<Int>) -> Bool {
+  any each in scenario.steps + scenario.cleanup {
+    each.binding is :bound(own) and identical(own, step)
+  }
 }
 
 spec fn steps_run(scenario: BoundScenario<Int>) -> Int {

@@ -53,6 +53,8 @@ pub fn parse(source: Str, text: Str) -> Feature fails SyntaxError { features.par
 // Binds every sentence without running any. Pass all of the features at once, since a template is
 // unused only if none of them uses it.
 pub fn plan<Tag: Owned + Copy>(known: Phrases<Tag>, all: [Feature]) -> Plan<Tag> {
+  claim plans.is_plan_of(known, all, result.scenarios)
+
   plans.make(known, all)
 }
 

@@ -45,8 +45,7 @@ Problem is Shown {
 }
 
 pub fn make<Tag: Owned + Copy>(known: Phrases<Tag>, all: [Feature]) -> Plan<Tag> {
-  claim result.scenarios.map(scenario => scenario.line)
-    == all.flat_map(feature => feature.scenarios.map(scenario => scenario.line))
+  claim is_plan_of(known, all, result.scenarios)
 
   var scenarios = List<BoundScenario<Tag>>()
   for feature in all {
@@ -71,7 +70,22 @@ pub fn Plan.run<Tag: Owned, State, E: Shown>(
   new_state: fn() -> State,
   execute: fn(edit State, Step<Tag>) fails E,
 ) -> Report {
-  claim result.scenarios.map(scenario => scenario.line) == @scenarios.map(scenario => scenario.line)
+  // Each scenario gets one result, which is the one that its own run gave.
+  claim result.scenarios.size == @scenarios.size
+  claim every at, told in result.scenarios { running.is_result_of(@scenarios[at], told) }
+  claim running.run_scenario.calls.size == @scenarios.size
+  claim every at, call in running.run_scenario.calls { call.result == result.scenarios[at] }
+
+  // The sentences that are reported as run are as many as were, and no failure goes unreported.
+  claim running.perform.calls.size == result.scenarios.sum(told => running.count_run(told))
+  claim (every told in result.scenarios { told.status is :passed })
+    == (every each in @scenarios { each.is_bound() } and running.perform never failed)
+  claim if every told in result.scenarios { told.status is :passed } {
+    running.perform.calls.size == @scenarios.sum(each => each.steps.size + each.cleanup.size)
+  }
+
+  claim result.problems == @problems and result.suggestions == @suggestions
+  claim result.unused == @unused
 
   var results = List<ScenarioResult>()
   for scenario in @scenarios {
@@ -86,9 +100,7 @@ fn bind_scenario<Tag: Owned + Copy>(
   source: Str,
   scenario: Scenario,
 ) -> BoundScenario<Tag> {
-  claim result.line == scenario.line
-  claim are_bound_from(known, scenario.steps, result.steps)
-  claim are_bound_from(known, scenario.cleanup, result.cleanup)
+  claim is_bound_from(known, source, scenario, result)
 
   BoundScenario {
     source,
@@ -97,6 +109,35 @@ fn bind_scenario<Tag: Owned + Copy>(
     steps: bind_all(known, scenario.steps),
     cleanup: bind_all(known, scenario.cleanup),
   }
+}
+
+// The plan has every scenario of every feature, in order, and no others.
+pub spec fn is_plan_of<Tag: Owned + Copy>(
+  known: Phrases<Tag>,
+  all: [Feature],
+  bound: [BoundScenario<Tag>],
+) -> Bool {
+  bound.size == count_scenarios(all) and every at, feature in all {
+    every nth, scenario in feature.scenarios {
+      bound.get(count_scenarios(all[..at]) + nth) is some(each)
+        and is_bound_from(known, feature.source, scenario, each)
+    }
+  }
+}
+
+spec fn count_scenarios(all: [Feature]) -> Int { all.sum(feature => feature.scenarios.size) }
+
+spec fn is_bound_from<Tag: Owned + Copy>(
+  known: Phrases<Tag>,
+  source: Str,
+  scenario: Scenario,
+  bound: BoundScenario<Tag>,
+) -> Bool {
+  bound.source == source
+    and bound.title == scenario.title
+    and bound.line == scenario.line
+    and are_bound_from(known, scenario.steps, bound.steps)
+    and are_bound_from(known, scenario.cleanup, bound.cleanup)
 }
 
 spec fn are_bound_from<Tag: Owned + Copy>(

@@ -33,6 +33,7 @@ pub fn run_scenario<Tag: Owned, State, E: Shown>(
   claim result.steps.size == scenario.steps.size and result.cleanup.size == scenario.cleanup.size
   claim skips_after_failure(result.steps)
   claim is_result_of(scenario, result)
+  claim perform.calls.size == count_run(result)
 
   if not scenario.is_bound() { return blocked(scenario) }
   var state = make_state(new_state)
@@ -53,11 +54,12 @@ pub fn run_scenario<Tag: Owned, State, E: Shown>(
     steps.push(SentenceResult { sentence: bound.sentence, outcome })
   }
 
+  spec ran = perform.calls.size
   var cleanup = List<SentenceResult>()
   for done, bound in scenario.cleanup {
     invariant lists(scenario.cleanup[..done], cleanup) and every each in cleanup { has_run(each) }
     invariant has_failed == not (all_passed(steps) and all_passed(cleanup))
-    invariant has_failed or perform.calls.size == steps.size + cleanup.size
+    invariant perform.calls.size == ran + done
 
     outcome = run_cleanup_step(bound, edit state, execute)
     if outcome is not :passed { has_failed = true }
@@ -109,7 +111,11 @@ spec fn stops_at_failure(steps: [SentenceResult]) -> Bool {
   }
 }
 
-pub spec fn has_run(each: SentenceResult) -> Bool { each.outcome is :passed | :failed(_) }
+pub spec fn count_run(told: ScenarioResult) -> Int {
+  told.steps.count(each => has_run(each)) + told.cleanup.count(each => has_run(each))
+}
+
+spec fn has_run(each: SentenceResult) -> Bool { each.outcome is :passed | :failed(_) }
 
 spec fn all_passed(all: [SentenceResult]) -> Bool {
   every each in all { each.outcome is :passed }

@@ -1,5 +1,5 @@
 // Compares whole runs with a model that's written from the spec, and calls none of the package.
-import sentences { Outcome, Phrases }
+import sentences { Outcome, Phrases, Status }
 
 // What a sentence does. `from_row` works or crashes as its example row says.
 type Act = work | crash | from_row | unknown | tie
@@ -7,9 +7,11 @@ type Acts = List<Act> where it.size <= 3
 data Written { first: Act, more: Acts, cleanup: Acts, rows: Rows }
 type Rows = List<Bool> where it.size <= 3
 type WrittenList = List<Written> where 1 <= it.size <= 4
+data WrittenFeature { background: Acts, cleanup: Acts, scenarios: WrittenList }
+type WrittenFeatures = List<WrittenFeature> where 1 <= it.size <= 3
 
 data Line { number: Int, act: Act }
-data Expected { line: Int, steps: List<Line>, cleanup: List<Line> }
+data Expected { source: Text, line: Int, steps: List<Line>, cleanup: List<Line> }
 data Crash {}
 
 // Writes a section, in which each sentence ends with the number of its own line.
@@ -72,17 +74,18 @@ fn tidied(acts: [Act], is_tidy: Bool) -> List<Act> {
   acts.map(act => if is_tidy and act is :unknown | :tie { Act.work } else { act })
 }
 
-test "a run agrees with the model" (background: Acts, cleanup: Acts, written: WrittenList) {
-  is_tidy = each(false, true)
+// Returns a feature's text, and the scenarios that it stands for.
+fn write_feature(source: Str, feature: WrittenFeature, is_tidy: Bool) -> (Text, List<Expected>) {
   var lines = List<Text>(), expected = List<Expected>()
-  before = write(edit lines, "Background:", tidied(background, is_tidy))
-  after = write(edit lines, "Cleanup:", tidied(cleanup, is_tidy))
-  for one in written {
+  before = write(edit lines, "Background:", tidied(feature.background, is_tidy))
+  after = write(edit lines, "Cleanup:", tidied(feature.cleanup, is_tidy))
+  for one in feature.scenarios {
     heading_line = lines.size + 1
     steps = write(edit lines, "Scenario:", tidied([one.first].list() + one.more, is_tidy))
     own_cleanup = write(edit lines, "Cleanup:", tidied(one.cleanup, is_tidy))
     if one.rows.is_empty() {
       expected.push(Expected {
+        source,
         line: heading_line,
         steps: before + steps,
         cleanup: own_cleanup + after,
@@ -95,11 +98,28 @@ test "a run agrees with the model" (background: Acts, cleanup: Acts, written: Wr
     for works in one.rows {
       lines.push(if works { "| work |" } else { "| crash |" })
       expected.push(Expected {
+        source,
         line: lines.size,
         steps: before + filled(steps, works),
         cleanup: filled(own_cleanup, works) + after,
       })
     }
+  }
+
+  (lines.join("\n"), expected)
+}
+
+fn model_status(outcomes: [Outcome]) -> Status {
+  if outcomes.any(outcome => outcome is :undefined | :ambiguous) { return :blocked }
+  if outcomes.all(outcome => outcome is :passed) { :passed } else { :failed }
+}
+
+fn expect_the_model(written: [WrittenFeature], is_tidy: Bool) {
+  var features = List<sentences.Feature>(), expected = List<Expected>()
+  for at, feature in written {
+    (text, scenarios) = write_feature("f{at}", feature, is_tidy)
+    features.push(sentences.parse("f{at}", text))
+    expected.append(scenarios)
   }
 
   var phrases = Phrases<Bool>.new()
@@ -111,7 +131,7 @@ test "a run agrees with the model" (background: Acts, cleanup: Acts, written: Wr
 
   // Each step is noted with the number of steps that its state had seen before it.
   var trace = List<(Int, Int)>()
-  plan = sentences.plan(phrases, [sentences.parse("f", lines.join("\n"))])
+  plan = sentences.plan(phrases, features)
   report = plan.run(
     () => 0,
     (edit seen, step) => {
@@ -127,9 +147,30 @@ test "a run agrees with the model" (background: Acts, cleanup: Acts, written: Wr
     (outcomes, executed) = model_run(scenario)
     result = report.scenarios[at]
     expect (result.steps + result.cleanup).map(each => each.outcome) == outcomes
+    expect result.source == scenario.source and result.status == model_status(outcomes)
+    expect result.steps.map(each => each.sentence.line) == scenario.steps.map(line => line.number)
+    expect result.cleanup.map(each => each.sentence.line)
+      == scenario.cleanup.map(line => line.number)
     for seen, line in executed { expected_trace.push((seen, line)) }
     if outcomes.any(outcome => outcome is not :passed) { all_passed = false }
   }
 
   expect trace == expected_trace and report.has_passed() == all_passed
+}
+
+test "a run agrees with the model" (written: WrittenFeatures) {
+  expect_the_model(written, is_tidy: each(false, true))
+}
+
+// Generated runs are short, so this one has 40 features, whose scenarios end in every way.
+test "a long run agrees with the model" {
+  scenarios: WrittenList = [
+    Written { first: :from_row, more: [:work], cleanup: [:work], rows: [true, false, true] },
+    Written { first: :work, more: [], cleanup: [:from_row, :work], rows: [false, true] },
+    Written { first: :work, more: [:unknown], cleanup: [], rows: [] },
+    Written { first: :work, more: [], cleanup: [:tie], rows: [] },
+  ]
+
+  feature = WrittenFeature { background: [:work], cleanup: [:work], scenarios }
+  expect_the_model(List.filled(40, feature), is_tidy: false)
 }
