@@ -11,6 +11,7 @@ import ./src/results
 import ./src/steps
 import ./src/syntax
 import ./src/templates
+import ./src/wording
 
 // The programmer's side: templates, and the steps that they make of sentences.
 pub type Phrases<Tag> = phrases.Phrases<Tag>
@@ -54,6 +55,8 @@ pub fn parse(source: Str, text: Str) -> Feature fails SyntaxError { features.par
 // unused only if none of them uses it.
 pub fn plan<Tag: Owned + Copy>(known: Phrases<Tag>, all: [Feature]) -> Plan<Tag> {
   claim plans.is_plan_of(known, all, result.scenarios)
+  claim wording.are_the_problems(result.scenarios, result.problems)
+  claim wording.are_the_unused(known, result.scenarios, result.unused)
 
   plans.make(known, all)
 }

@@ -6,8 +6,8 @@ import ./reports { Report }
 import ./results { ScenarioResult }
 import ./running
 import ./steps { Step }
-import ./suggestions { Suggestions }
 import ./syntax { Sentence }
+import ./wording
 
 pub type Plan<Tag: Owned> {
   pub readonly scenarios: List<BoundScenario<Tag>>,
@@ -46,6 +46,8 @@ Problem is Shown {
 
 pub fn make<Tag: Owned + Copy>(known: Phrases<Tag>, all: [Feature]) -> Plan<Tag> {
   claim is_plan_of(known, all, result.scenarios)
+  claim wording.are_the_problems(result.scenarios, result.problems)
+  claim wording.are_the_unused(known, result.scenarios, result.unused)
 
   var scenarios = List<BoundScenario<Tag>>()
   for feature in all {
@@ -53,9 +55,9 @@ pub fn make<Tag: Owned + Copy>(known: Phrases<Tag>, all: [Feature]) -> Plan<Tag>
   }
 
   Plan {
-    problems: find_problems(scenarios),
-    suggestions: suggest(scenarios),
-    unused: find_unused(known, scenarios),
+    problems: wording.find_problems(scenarios),
+    suggestions: wording.suggest(scenarios),
+    unused: wording.find_unused(known, scenarios),
     scenarios,
   }
 }
@@ -152,50 +154,4 @@ spec fn are_bound_from<Tag: Owned + Copy>(
 
 fn bind_all<Tag: Owned + Copy>(known: Phrases<Tag>, all: [Sentence]) -> List<BoundSentence<Tag>> {
   all.map(sentence => BoundSentence { sentence, binding: known.bind(sentence.text) })
-}
-
-fn each_sentence<Tag: Owned>(scenarios: [BoundScenario<Tag>], visit: fn(Str, BoundSentence<Tag>)) {
-  for scenario in scenarios {
-    for bound in scenario.steps { visit(scenario.source, bound) }
-    for bound in scenario.cleanup { visit(scenario.source, bound) }
-  }
-}
-
-// A sentence that several scenarios share is listed once.
-fn find_problems<Tag: Owned>(scenarios: [BoundScenario<Tag>]) -> List<Problem> {
-  var problems = Set<Problem>()
-  each_sentence(scenarios, (source, bound) => {
-    rivals: List<Text> = match bound.binding {
-      :bound(_) => return
-      :undefined => []
-      :ambiguous(rivals) => rivals
-    }
-
-    problems.add(Problem { source, line: bound.sentence.line, text: bound.sentence.text, rivals })
-  })
-
-  problems.keys()
-}
-
-fn suggest<Tag: Owned>(scenarios: [BoundScenario<Tag>]) -> List<Text> {
-  var found = Suggestions()
-  each_sentence(scenarios, (_, bound) => if bound.binding is :undefined {
-    found.add(bound.sentence)
-  })
-
-  found.templates()
-}
-
-// The rivals for an ambiguous sentence count as used, since at least one of them is needed.
-fn find_unused<Tag: Owned>(known: Phrases<Tag>, scenarios: [BoundScenario<Tag>]) -> List<Text> {
-  var used = Set<Text>()
-  each_sentence(scenarios, (_, bound) => {
-    match bound.binding {
-      :bound(step) => used.add(step.template)
-      :undefined => {}
-      :ambiguous(rivals) => used.extend(rivals)
-    }
-  })
-
-  known.templates().filter(template => not used.has(template))
 }

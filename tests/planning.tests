@@ -73,3 +73,12 @@ test "registering the suggestions binds every sentence" {
 test "an ambiguous sentence gets no suggestion" {
   expect plan_of(["a", "a"], ["Scenario:\nGiven a"]).suggestions.is_empty()
 }
+
+test "bad wording is found in every feature, and in a cleanup as in a step" {
+  text = "Scenario:\nGiven a\nCleanup:\nThen b"
+  plan = plan_of([], [text, text])
+  expect plan.problems.map(problem => "{problem}")
+    == ["f0:2: undefined: a", "f0:4: undefined: b", "f1:2: undefined: a", "f1:4: undefined: b"]
+
+  expect plan.suggestions == ["a", "b"]
+}

@@ -1,0 +1,134 @@
+// Finds the sentences that can't run, templates to suggest for them, and templates that nothing
+// uses.
+import ./phrases { Phrases }
+import ./plans { BoundScenario, BoundSentence, Problem }
+import ./suggestions { Suggestions }
+
+// A sentence that several scenarios share is listed once.
+pub fn find_problems<Tag: Owned>(scenarios: [BoundScenario<Tag>]) -> List<Problem> {
+  claim are_the_problems(scenarios, result)
+
+  var problems = Set<Problem>()
+  for done, scenario in scenarios {
+    invariant every problem: Problem {
+      problems.has(problem) == has_problem(scenarios[..done], problem)
+    }
+
+    add_problems(edit problems, scenario.source, scenario.steps)
+    add_problems(edit problems, scenario.source, scenario.cleanup)
+  }
+
+  problems.keys()
+}
+
+fn add_problems<Tag: Owned>(edit problems: Set<Problem>, source: Str, all: [BoundSentence<Tag>]) {
+  claim every problem: Problem {
+    problems.has(problem) == ((old problems).has(problem) or tells_of_one(problem, source, all))
+  }
+
+  for bound in all {
+    rivals: List<Text> = match bound.binding {
+      :bound(_) => continue
+      :undefined => []
+      :ambiguous(rivals) => rivals
+    }
+
+    problems.add(Problem { source, line: bound.sentence.line, text: bound.sentence.text, rivals })
+  }
+}
+
+// Each sentence that isn't bound is listed, and nothing else is.
+pub spec fn are_the_problems<Tag: Owned>(
+  scenarios: [BoundScenario<Tag>],
+  listed: [Problem],
+) -> Bool {
+  every problem: Problem { listed.has(problem) == has_problem(scenarios, problem) }
+}
+
+spec fn has_problem<Tag: Owned>(scenarios: [BoundScenario<Tag>], problem: Problem) -> Bool {
+  any scenario in scenarios {
+    tells_of_one(problem, scenario.source, scenario.steps)
+      or tells_of_one(problem, scenario.source, scenario.cleanup)
+  }
+}
+
+spec fn tells_of_one<Tag: Owned>(problem: Problem, source: Str, all: [BoundSentence<Tag>]) -> Bool {
+  problem.source == source and any each in all {
+    problem.line == each.sentence.line
+      and problem.text == each.sentence.text
+      and match each.binding {
+        :bound(_) => false
+        :undefined => problem.rivals.size == 0
+        :ambiguous(rivals) => problem.rivals == rivals
+      }
+  }
+}
+
+pub fn suggest<Tag: Owned>(scenarios: [BoundScenario<Tag>]) -> List<Text> {
+  var found = Suggestions()
+  for scenario in scenarios {
+    add_suggestions(edit found, scenario.steps)
+    add_suggestions(edit found, scenario.cleanup)
+  }
+
+  found.templates()
+}
+
+fn add_suggestions<Tag: Owned>(edit found: Suggestions, all: [BoundSentence<Tag>]) {
+  for bound in all {
+    if bound.binding is :undefined { found.add(bound.sentence) }
+  }
+}
+
+// The rivals for an ambiguous sentence count as used, since at least one of them is needed.
+pub fn find_unused<Tag: Owned>(known: Phrases<Tag>, scenarios: [BoundScenario<Tag>]) -> List<Text> {
+  claim are_the_unused(known, scenarios, result)
+
+  var used = Set<Text>()
+  for done, scenario in scenarios {
+    invariant every template: Text { used.has(template) == is_used(scenarios[..done], template) }
+
+    add_used(edit used, scenario.steps)
+    add_used(edit used, scenario.cleanup)
+  }
+
+  known.templates().filter(template => not used.has(template))
+}
+
+fn add_used<Tag: Owned>(edit used: Set<Text>, all: [BoundSentence<Tag>]) {
+  claim every template: Text {
+    used.has(template) == ((old used).has(template) or is_used_by_one(all, template))
+  }
+
+  for bound in all {
+    match bound.binding {
+      :bound(step) => used.add(step.template)
+      :undefined => {}
+      :ambiguous(rivals) => used.extend(rivals)
+    }
+  }
+}
+
+pub spec fn are_the_unused<Tag: Owned>(
+  known: Phrases<Tag>,
+  scenarios: [BoundScenario<Tag>],
+  listed: [Text],
+) -> Bool {
+  listed == known.templates().filter(template => not is_used(scenarios, template))
+}
+
+spec fn is_used<Tag: Owned>(scenarios: [BoundScenario<Tag>], template: Text) -> Bool {
+  any scenario in scenarios {
+    is_used_by_one(scenario.steps, template) or is_used_by_one(scenario.cleanup, template)
+  }
+}
+
+spec fn is_used_by_one<Tag: Owned>(all: [BoundSentence<Tag>], template: Text) -> Bool {
+  any each in all {
+    match each.binding {
+      :bound(step) => step.template == template
+      :undefined => false
+      :ambiguous(rivals) => rivals.has(template)
+    }
+  }
+}
