@@ -16,6 +16,15 @@ pub type Value = int(Int) | decimal(decimal.Unbounded) | text(Text)
 
 // Returns none if `text` doesn't fit a blank of this kind.
 pub fn Kind.read(self, text: Str) -> Value? {
+  claim if result is some(value) {
+    match self {
+      :int => value is :int(number) and parsed_int(text) == number
+      :decimal => value is :decimal(_)
+      :word => value is :text(word) and word == text
+      :quoted => value is :text(_)
+    }
+  }
+
   match self {
     :int => if is_number(text) { :int(try text.to_int()) } else { none }
     :decimal => if is_number(text) { :decimal(try decimal.Unbounded.read(text)) } else { none }

@@ -1,6 +1,6 @@
 // The templates that a programmer has registered, and the binding of one sentence to them.
 import ./choice
-import ./specificity { is_best }
+import ./specificity { is_best, is_unbeaten }
 import ./steps { Step }
 import ./templates { Template, TemplateError }
 import ./words
@@ -14,6 +14,11 @@ pub fn Phrases.new() -> Phrases<Tag> { Phrases { known: [], tags: [] } }
 
 // Several templates may share a tag. Two that clash are reported with the sentences that fit both.
 pub fn Phrases.add(edit self, template: Str, take tag: Tag) fails TemplateError {
+  claim if fails { identical(self, old self) }
+  claim if succeeds { @known == old @known + [templates.parse(template)] }
+  claim if succeeds { identical(@tags, old @tags + [tag]) }
+  claim if templates.parse(template) returns _ { succeeds }
+
   @known.push(templates.parse(template))
   @tags.push(tag)
 }
@@ -27,7 +32,19 @@ pub fn Phrases.bind<Tag: Owned + Copy>(self, sentence: Str) -> Binding<Tag> {
   claim (result is :undefined) == every template in @known { not template.fits(said) }
   claim (result is :bound(_)) == any at in 0..@known.size { is_best(@known, said, at) }
   claim if result is :bound(step) {
-    any at in 0..@known.size { is_best(@known, said, at) and identical(step.tag, @tags[at]) }
+    any at in 0..@known.size {
+      is_best(@known, said, at)
+        and identical(step.tag, @tags[at])
+        and step.template == @known[at].text
+        and templates.are_read_from(@known[at], said, step.arguments)
+    }
+  }
+
+  claim if result is :ambiguous(rivals) {
+    rivals.size >= 2 and every text: Text {
+      rivals.has(text)
+        == any at in 0..@known.size { is_unbeaten(@known, said, at) and @known[at].text == text }
+    }
   }
 
   sentence_words = words.split(sentence)

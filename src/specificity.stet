@@ -17,7 +17,7 @@ pub spec fn are_the_unbeaten(known: [Template], sentence: [Str], rivals: [Size])
 }
 
 // The template at `at` fits the sentence, and no other one that does beats it.
-spec fn is_unbeaten(known: [Template], sentence: [Str], at: Int) -> Bool {
+pub spec fn is_unbeaten(known: [Template], sentence: [Str], at: Int) -> Bool {
   0 <= at < known.size and known[at].fits(sentence) and every other in 0..known.size {
     if known[other].fits(sentence) { not beats(known[other], known[at]) }
   }

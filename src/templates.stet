@@ -106,12 +106,26 @@ fn escape(fixed: Str) -> Text { fixed.replace(`{`, `{{`).replace(`}`, `}}`) }
 pub fn Blank.fixed_chars(self) -> Int { @prefix.char_count() + @suffix.char_count() }
 
 fn Blank.read(self, word: Str) -> Value? {
+  claim if result is not none {
+    any text: Text {
+      word == @prefix + text + @suffix and identical(@kind.read(text), result)
+    }
+  }
+
+  claim every text: Text {
+    if word == @prefix + text + @suffix { identical(result, @kind.read(text)) }
+  }
+
   after_prefix = try word.strip_prefix(@prefix)
   @kind.read(try after_prefix.strip_suffix(@suffix))
 }
 
 // Returns what a sentence's words put in the blanks, or none if they don't fit.
 pub fn Template.read(self, sentence: [Str]) -> List<Argument>? {
+  claim (result is not none)
+    == (sentence.size == @slots.size and every at, slot in @slots { slot.takes(sentence[at]) })
+  claim if result is some(arguments) { are_read_from(self, sentence, arguments) }
+
   if sentence.size != @slots.size { return none }
 
   // Most templates differ in a fixed word, which is far cheaper to compare than a blank is to read.
@@ -130,3 +144,25 @@ pub fn Template.read(self, sentence: [Str]) -> List<Argument>? {
 }
 
 pub fn Template.fits(self, sentence: [Str]) -> Bool { @read(sentence) is not none }
+
+spec fn Slot.takes(self, word: Str) -> Bool {
+  match self {
+    :fixed(fixed) => fixed == word
+    :blank(blank) => blank.read(word) is not none
+  }
+}
+
+// There's an argument for each blank, in order, with the value of the word that's in its place.
+pub spec fn are_read_from(template: Template, sentence: [Str], arguments: [Argument]) -> Bool {
+  sentence.size == template.slots.size
+    and arguments.size == count_blanks(template.slots)
+    and every at, slot in template.slots {
+      if slot is :blank(blank) {
+        arguments.get(count_blanks(template.slots[..at])) is some(argument)
+          and argument.name == blank.name
+          and identical(blank.read(sentence[at]), some(argument.value))
+      }
+    }
+}
+
+spec fn count_blanks(slots: [Slot]) -> Int { slots.count(slot => slot is :blank(_)) }
