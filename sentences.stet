@@ -49,7 +49,11 @@ pub type Outcome = results.Outcome
 
 // Reads a feature, and expands it into scenarios. `source` names it in results, as a file name
 // does.
-pub fn parse(source: Str, text: Str) -> Feature fails SyntaxError { features.parse(source, text) }
+pub fn parse(source: Str, text: Str) -> Feature fails SyntaxError {
+  claim if succeeds { features.keeps_every_sentence(text, result.scenarios) }
+
+  features.parse(source, text)
+}
 
 // Binds every sentence without running any. Pass all of the features at once, since a template is
 // unused only if none of them uses it.

@@ -35,6 +35,8 @@ pub fn read_table(section: Section) -> List<Example> fails Fault {
 }
 
 pub fn Example.fill(self, sentence: Sentence) -> Sentence fails Fault {
+  claim if succeeds { result.line == sentence.line }
+
   (text, fills) = @fill_text(sentence.text, sentence.line)
   if unicode.trim(text).is_empty() { fail Fault { line: @line, reason: :empty_sentence } }
   Sentence { ..sentence, text, fills }

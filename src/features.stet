@@ -1,6 +1,6 @@
 // Turns a feature's text into the scenarios that it stands for.
 import ./examples { Example }
-import ./syntax { Fault, Section, Sentence, SyntaxError }
+import ./syntax { Fault, Section, Sentence, SyntaxError, has_line }
 
 pub type Feature {
   pub readonly source: Text,
@@ -23,19 +23,60 @@ data Document {
 data Draft { scenario: Scenario, is_outline: Bool, examples: List<Example> = [] }
 
 pub fn parse(source: Str, text: Str) -> Feature fails SyntaxError {
+  claim if succeeds { keeps_every_sentence(text, result.scenarios) }
+
   read_feature(source, text) catch fault {
     fail SyntaxError { source, line: fault.line, reason: fault.reason }
   }
 }
 
 fn read_feature(source: Str, text: Str) -> Feature fails Fault {
+  claim if succeeds { keeps_every_sentence(text, result.scenarios) }
+
+  sections = syntax.read_sections(text)
   var document = Document {}
-  for at, section in syntax.read_sections(text) { document.add(section, is_first: at == 0) }
+  for at, section in sections {
+    invariant every line: Int {
+      document.has(line) == syntax.has_sentence(sections[..at], line)
+    }
+
+    document.add(section, is_first: at == 0)
+  }
+
   if document.drafts.is_empty() { fail Fault { line: 1, reason: :no_scenarios } }
   Feature { source, title: document.title, scenarios: expand(document) }
 }
 
+// Each sentence of the text is in some scenario, and no other line is taken for one.
+pub spec fn keeps_every_sentence(text: Str, scenarios: [Scenario]) -> Bool {
+  every line: Int {
+    is_in_one(scenarios, line) == syntax.is_sentence_at(text.lines(), line)
+  }
+}
+
+spec fn is_in_one(scenarios: [Scenario], line: Int) -> Bool {
+  any scenario in scenarios { scenario.has(line) }
+}
+
+spec fn Scenario.has(self, line: Int) -> Bool { has_line(@steps, line) or has_line(@cleanup, line) }
+
+spec fn Document.has(self, line: Int) -> Bool {
+  @shares(line) or any draft in @drafts { draft.scenario.has(line) }
+}
+
+spec fn Document.shares(self, line: Int) -> Bool {
+  has_line(@background, line) or has_line(@cleanup, line)
+}
+
 fn Document.add(edit self, section: Section, is_first: Bool) fails Fault {
+  proved require section.is_tidy()
+
+  claim if succeeds {
+    every line: Int {
+      @has(line) == ((old self).has(line) or has_line(section.sentences, line))
+    }
+  }
+
   misplaced = Fault { line: section.line, reason: :misplaced_heading }
   match section.heading {
     :feature => {
@@ -81,8 +122,21 @@ fn expand(document: Document) -> List<Scenario> fails Fault {
       == document.drafts.flat_map(draft => scenario_lines(draft))
   }
 
+  claim if succeeds and document.drafts.size > 0 {
+    every line: Int { is_in_one(result, line) == document.has(line) }
+  }
+
   var scenarios = List<Scenario>()
-  for draft in document.drafts { scenarios.append(expand_draft(document, draft)) }
+  for done, draft in document.drafts {
+    invariant every line: Int {
+      is_in_one(scenarios, line)
+        == ((done > 0 and document.shares(line))
+          or any each in document.drafts[..done] { each.scenario.has(line) })
+    }
+
+    scenarios.append(expand_draft(document, draft))
+  }
+
   scenarios
 }
 
@@ -98,6 +152,16 @@ spec fn scenario_lines(draft: Draft) -> [Int] {
 fn expand_draft(document: Document, draft: Draft) -> List<Scenario> fails Fault {
   claim if succeeds {
     result.map(scenario => scenario.line) == scenario_lines(draft)
+  }
+
+  claim if succeeds {
+    every scenario in result { is_made_from(document, draft.scenario, scenario) }
+  }
+
+  claim if succeeds {
+    every line: Int {
+      is_in_one(result, line) == (document.shares(line) or draft.scenario.has(line))
+    }
   }
 
   if draft.examples.is_empty() {
@@ -116,8 +180,18 @@ fn expand_draft(document: Document, draft: Draft) -> List<Scenario> fails Fault 
   scenarios
 }
 
+// The background comes first and the shared cleanup last, around the scenario's own sentences.
+spec fn is_made_from(document: Document, written: Scenario, made: Scenario) -> Bool {
+  lines_of(made.steps) == lines_of(document.background) + lines_of(written.steps)
+    and lines_of(made.cleanup) == lines_of(written.cleanup) + lines_of(document.cleanup)
+}
+
+spec fn lines_of(all: [Sentence]) -> [Int] { all.map(each => each.line) }
+
 fn fill(scenario: Scenario, example: Example) -> Scenario fails Fault {
   claim if succeeds { result.line == example.line }
+  claim if succeeds { lines_of(result.steps) == lines_of(scenario.steps) }
+  claim if succeeds { lines_of(result.cleanup) == lines_of(scenario.cleanup) }
 
   Scenario {
     title: example.fill_text(scenario.title, scenario.line).0,

@@ -63,8 +63,24 @@ SyntaxError is Shown {
 pub data Fault { line: Int, reason: SyntaxProblem }
 
 pub fn read_sections(text: Str) -> List<Section> fails Fault {
+  claim if succeeds {
+    every line: Int {
+      has_sentence(result, line) == is_sentence_at(text.lines(), line)
+    }
+  }
+
+  claim if succeeds {
+    every section in result { section.is_tidy() }
+  }
+
   var sections = List<Section>()
   for index, raw in text.lines() {
+    invariant every at: Int {
+      has_sentence(sections, at) == (at <= index and is_sentence_at(text.lines(), at))
+    }
+
+    invariant every section in sections { section.is_tidy() }
+
     line = index + 1
     content = unicode.trim(raw)
     if content.is_empty() or content.starts_with("#") { continue }
@@ -75,12 +91,37 @@ pub fn read_sections(text: Str) -> List<Section> fails Fault {
     } else if edit sections.last() is some(section) {
       section.add(content, line)
     } else {
-      is_sentence = read_sentence(content, line) is not none
-      fail Fault { line, reason: if is_sentence { :misplaced_sentence } else { :unknown_line } }
+      is_misplaced = read_sentence(content, line) is not none
+      fail Fault { line, reason: if is_misplaced { :misplaced_sentence } else { :unknown_line } }
     }
   }
 
   sections
+}
+
+// Lines count from 1.
+pub spec fn is_sentence_at(lines: [Str], line: Int) -> Bool {
+  1 <= line <= lines.size and is_sentence(unicode.trim(lines[line - 1]), line)
+}
+
+spec fn is_sentence(content: Str, line: Int) -> Bool {
+  content.size > 0
+    and not content.starts_with("#")
+    and read_heading(content, line) is none
+    and read_sentence(content, line) is not none
+}
+
+pub spec fn has_sentence(sections: [Section], line: Int) -> Bool {
+  any section in sections { has_line(section.sentences, line) }
+}
+
+pub spec fn has_line(all: [Sentence], line: Int) -> Bool {
+  any each in all { each.line == line }
+}
+
+pub spec fn Section.is_tidy(self) -> Bool {
+  (@sentences.size == 0 or @heading is not :feature | :examples)
+    and (@rows.size == 0 or @heading is :examples)
 }
 
 // Only a feature may have a description. Anywhere else, skipping free text would let a mistyped
