@@ -24,6 +24,7 @@ data Draft { scenario: Scenario, is_outline: Bool, examples: List<Example> = [] 
 
 pub fn parse(source: Str, text: Str) -> Feature fails SyntaxError {
   claim if succeeds { keeps_every_sentence(text, result.scenarios) }
+  claim if succeeds { expands_every_row(text, result.scenarios) }
 
   read_feature(source, text) catch fault {
     fail SyntaxError { source, line: fault.line, reason: fault.reason }
@@ -32,12 +33,21 @@ pub fn parse(source: Str, text: Str) -> Feature fails SyntaxError {
 
 fn read_feature(source: Str, text: Str) -> Feature fails Fault {
   claim if succeeds { keeps_every_sentence(text, result.scenarios) }
+  claim if succeeds { expands_every_row(text, result.scenarios) }
 
   sections = syntax.read_sections(text)
   var document = Document {}
   for at, section in sections {
     invariant every line: Int {
       document.has(line) == syntax.has_sentence(sections[..at], line)
+    }
+
+    invariant every line: Int {
+      count_examples(document.drafts, line) == syntax.count_examples(sections[..at], line)
+    }
+
+    invariant every draft in document.drafts {
+      not syntax.is_row_at(text.lines(), draft.scenario.line)
     }
 
     document.add(section, is_first: at == 0)
@@ -47,27 +57,6 @@ fn read_feature(source: Str, text: Str) -> Feature fails Fault {
   Feature { source, title: document.title, scenarios: expand(document) }
 }
 
-// Each sentence of the text is in some scenario, and no other line is taken for one.
-pub spec fn keeps_every_sentence(text: Str, scenarios: [Scenario]) -> Bool {
-  every line: Int {
-    is_in_one(scenarios, line) == syntax.is_sentence_at(text.lines(), line)
-  }
-}
-
-spec fn is_in_one(scenarios: [Scenario], line: Int) -> Bool {
-  any scenario in scenarios { scenario.has(line) }
-}
-
-spec fn Scenario.has(self, line: Int) -> Bool { has_line(@steps, line) or has_line(@cleanup, line) }
-
-spec fn Document.has(self, line: Int) -> Bool {
-  @shares(line) or any draft in @drafts { draft.scenario.has(line) }
-}
-
-spec fn Document.shares(self, line: Int) -> Bool {
-  has_line(@background, line) or has_line(@cleanup, line)
-}
-
 fn Document.add(edit self, section: Section, is_first: Bool) fails Fault {
   proved require section.is_tidy()
 
@@ -75,6 +64,18 @@ fn Document.add(edit self, section: Section, is_first: Bool) fails Fault {
     every line: Int {
       @has(line) == ((old self).has(line) or has_line(section.sentences, line))
     }
+  }
+
+  claim if succeeds {
+    every line: Int {
+      count_examples(@drafts, line)
+        == count_examples(old @drafts, line) + section.count_examples(line)
+    }
+  }
+
+  claim every draft in @drafts {
+    draft.scenario.line == section.line
+      or any before in old @drafts { before.scenario.line == draft.scenario.line }
   }
 
   misplaced = Fault { line: section.line, reason: :misplaced_heading }
@@ -120,6 +121,14 @@ fn expand(document: Document) -> List<Scenario> fails Fault {
   claim if succeeds {
     result.map(scenario => scenario.line)
       == document.drafts.flat_map(draft => scenario_lines(draft))
+  }
+
+  claim if succeeds {
+    every line: Int {
+      if every draft in document.drafts { draft.scenario.line != line } {
+        result.count(scenario => scenario.line == line) == count_examples(document.drafts, line)
+      }
+    }
   }
 
   claim if succeeds and document.drafts.size > 0 {
@@ -203,4 +212,39 @@ fn fill(scenario: Scenario, example: Example) -> Scenario fails Fault {
 
 fn Document.with_shared_parts(self, scenario: Scenario) -> Scenario {
   Scenario { ..scenario, steps: @background + scenario.steps, cleanup: scenario.cleanup + @cleanup }
+}
+
+// Each sentence of the text is in some scenario, and no other line is taken for one.
+pub spec fn keeps_every_sentence(text: Str, scenarios: [Scenario]) -> Bool {
+  every line: Int {
+    is_in_one(scenarios, line) == syntax.is_sentence_at(text.lines(), line)
+  }
+}
+
+// Each row of the text is exactly one scenario, unless it names the columns, and then it's none.
+pub spec fn expands_every_row(text: Str, scenarios: [Scenario]) -> Bool {
+  every line: Int {
+    if syntax.is_row_at(text.lines(), line) {
+      scenarios.count(scenario => scenario.line == line)
+        == Int(syntax.is_example_at(text.lines(), line))
+    }
+  }
+}
+
+spec fn count_examples(drafts: [Draft], line: Int) -> Int {
+  drafts.sum(draft => draft.examples.count(example => example.line == line))
+}
+
+spec fn is_in_one(scenarios: [Scenario], line: Int) -> Bool {
+  any scenario in scenarios { scenario.has(line) }
+}
+
+spec fn Scenario.has(self, line: Int) -> Bool { has_line(@steps, line) or has_line(@cleanup, line) }
+
+spec fn Document.has(self, line: Int) -> Bool {
+  @shares(line) or any draft in @drafts { draft.scenario.has(line) }
+}
+
+spec fn Document.shares(self, line: Int) -> Bool {
+  has_line(@background, line) or has_line(@cleanup, line)
 }

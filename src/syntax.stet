@@ -73,6 +73,16 @@ pub fn read_sections(text: Str) -> List<Section> fails Fault {
     every section in result { section.is_tidy() }
   }
 
+  claim if succeeds {
+    every section in result { not is_row_at(text.lines(), section.line) }
+  }
+
+  claim if succeeds {
+    every line: Int {
+      count_examples(result, line) == Int(is_example_at(text.lines(), line))
+    }
+  }
+
   var sections = List<Section>()
   for index, raw in text.lines() {
     invariant every at: Int {
@@ -80,6 +90,12 @@ pub fn read_sections(text: Str) -> List<Section> fails Fault {
     }
 
     invariant every section in sections { section.is_tidy() }
+    invariant every section in sections { not is_row_at(text.lines(), section.line) }
+    invariant ends_in_row(text.lines(), index)
+      == (sections.last() is some(last) and last.rows.size > 0)
+    invariant every at: Int {
+      count_examples(sections, at) == Int(at <= index and is_example_at(text.lines(), at))
+    }
 
     line = index + 1
     content = unicode.trim(raw)
@@ -97,31 +113,6 @@ pub fn read_sections(text: Str) -> List<Section> fails Fault {
   }
 
   sections
-}
-
-// Lines count from 1.
-pub spec fn is_sentence_at(lines: [Str], line: Int) -> Bool {
-  1 <= line <= lines.size and is_sentence(unicode.trim(lines[line - 1]), line)
-}
-
-spec fn is_sentence(content: Str, line: Int) -> Bool {
-  content.size > 0
-    and not content.starts_with("#")
-    and read_heading(content, line) is none
-    and read_sentence(content, line) is not none
-}
-
-pub spec fn has_sentence(sections: [Section], line: Int) -> Bool {
-  any section in sections { has_line(section.sentences, line) }
-}
-
-pub spec fn has_line(all: [Sentence], line: Int) -> Bool {
-  any each in all { each.line == line }
-}
-
-pub spec fn Section.is_tidy(self) -> Bool {
-  (@sentences.size == 0 or @heading is not :feature | :examples)
-    and (@rows.size == 0 or @heading is :examples)
 }
 
 // Only a feature may have a description. Anywhere else, skipping free text would let a mistyped
@@ -187,4 +178,66 @@ fn read_row(text: Str, line: Int) -> Row fails Fault {
   }
 
   Row { line, cells }
+}
+
+// The rest is for claims. Lines count from 1.
+pub spec fn is_sentence_at(lines: [Str], line: Int) -> Bool {
+  1 <= line <= lines.size and is_sentence(unicode.trim(lines[line - 1]), line)
+}
+
+spec fn is_sentence(content: Str, line: Int) -> Bool {
+  content.size > 0
+    and not content.starts_with("#")
+    and read_heading(content, line) is none
+    and read_sentence(content, line) is not none
+}
+
+pub spec fn is_row_at(lines: [Str], line: Int) -> Bool {
+  1 <= line <= lines.size and is_row(unicode.trim(lines[line - 1]), line)
+}
+
+spec fn is_row(content: Str, line: Int) -> Bool {
+  content.starts_with("|")
+    and read_heading(content, line) is none
+    and read_sentence(content, line) is none
+}
+
+// A row is an example if it's below another row. Otherwise it names the columns.
+pub spec fn is_example_at(lines: [Str], line: Int) -> Bool {
+  is_row_at(lines, line) and ends_in_row(lines, line - 1)
+}
+
+// The first `count` lines end with a row, apart from blank lines and comments.
+spec fn ends_in_row(lines: [Str], count: Int) -> Bool {
+  decreases count
+
+  if count < 1 or count > lines.size { return false }
+  content = unicode.trim(lines[count - 1])
+  if content.size == 0 or content.starts_with("#") {
+    ends_in_row(lines, count - 1)
+  } else {
+    is_row(content, count)
+  }
+}
+
+pub spec fn count_examples(sections: [Section], line: Int) -> Int {
+  sections.sum(section => section.count_examples(line))
+}
+
+pub spec fn Section.count_examples(self, line: Int) -> Int {
+  if @rows.size == 0 { 0 } else { @rows[1..].count(row => row.line == line) }
+}
+
+pub spec fn has_sentence(sections: [Section], line: Int) -> Bool {
+  any section in sections { has_line(section.sentences, line) }
+}
+
+pub spec fn has_line(all: [Sentence], line: Int) -> Bool {
+  any each in all { each.line == line }
+}
+
+// It holds nothing that its heading has no use for, and that would be dropped.
+pub spec fn Section.is_tidy(self) -> Bool {
+  (@sentences.size == 0 or @heading is not :feature | :examples)
+    and (@rows.size == 0 or @heading is :examples)
 }
