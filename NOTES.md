@@ -26,4 +26,5 @@
 - A feature with no scenario, a heading with no sentence below it, and an outline or a table with no row of values are refused, since each would pass without checking anything.
 - Headings may be in any case, but a sentence's keyword has to be capitalized. `Example:`, `Scenario Template:` and `Scenarios:` are accepted as in Gherkin, and a plain `Scenario:` may have examples.
 - Text after `Background:`, `Cleanup:` or `Examples:` is a title, and is ignored. After the first two, it's refused if it starts with a sentence's keyword.
+- A line ends with LF or CR LF. It's refused if it holds another break, such as a lone CR or a word processor's, with a sentence, a row or a heading after it.
 - A cleanup step can still wait for up to 5 seconds after the run's task is canceled.

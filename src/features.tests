@@ -175,3 +175,15 @@ test "an accepted feature loses no sentence, and has each row once" (pieces: Lis
     }
   }
 }
+
+test "a line can't hide behind a break that only an editor shows" {
+  stray = each("\r", "\u{b}", "\u{c}", "\u{85}", "\u{2028}", "\u{2029}")
+  hidden = each("Then c", "| 1 |", "Scenario: d")
+  expect refusal("Scenario: a{stray}{hidden}\nGiven b") == (1, :stray_line_break)
+  expect refusal("Scenario: a\nGiven b\n# one{stray}# two{stray}  {hidden}")
+    == (3, :stray_line_break)
+  expect refusal("Feature:\nAs a grocer{stray}{hidden}\nScenario:\nGiven b")
+    == (2, :stray_line_break)
+}
+
+expect refusal("Feature: a\u{2028}As a grocer\r\r\nScenario: b\r\r\n\u{c}Given c\r") is none

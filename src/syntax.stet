@@ -36,6 +36,7 @@ pub type SyntaxProblem =
   | no_examples
   | repeated_column(Text)
   | unknown_column(Text)
+  | stray_line_break
 
 SyntaxError is Shown {
   fn text(self) -> Text {
@@ -53,6 +54,7 @@ SyntaxError is Shown {
       :no_examples => "this needs an Examples table with a row of names and a row of values"
       :repeated_column(name) => "two columns are named {name}"
       :unknown_column(name) => "the examples have no column for <{name}>"
+      :stray_line_break => "this line has a break in it that isn't a plain newline, so retype that"
     }
 
     "{@source}:{@line}: {reason}"
@@ -99,6 +101,9 @@ pub fn read_sections(text: Str) -> List<Section> fails Fault {
 
     line = index + 1
     content = unicode.trim(raw)
+    prove is_example_at(text.lines(), line)
+      == (is_row(content, line) and sections.last() is some(last) and last.rows.size > 0)
+    if hides_line(content, line) { fail Fault { line, reason: :stray_line_break } }
     if content.is_empty() or content.starts_with("#") { continue }
 
     if read_heading(content, line) is some(section) {
@@ -118,6 +123,15 @@ pub fn read_sections(text: Str) -> List<Section> fails Fault {
 // Only a feature may have a description. Anywhere else, skipping free text would let a mistyped
 // keyword drop a step without anyone noticing.
 fn Section.add(edit self, content: Str, line: Int) fails Fault {
+  spec is_example =
+    content.starts_with("|") and read_sentence(content, line) is none and old @rows.size > 0
+
+  claim if succeeds {
+    every at: Int {
+      @count_examples(at) == (old self).count_examples(at) + Int(is_example and at == line)
+    }
+  }
+
   if read_sentence(content, line) is some(sentence) {
     if @heading is :feature | :examples { fail Fault { line, reason: :misplaced_sentence } }
     if sentence.text.is_empty() { fail Fault { line, reason: :empty_sentence } }
@@ -133,6 +147,30 @@ fn Section.add(edit self, content: Str, line: Int) fails Fault {
 // Nothing shows the title of a background or a cleanup, so a step there would be lost unnoticed.
 fn Section.hides_sentence(self) -> Bool {
   @heading is :background | :cleanup and read_sentence(@title, @line) is not none
+}
+
+// An editor may start a new line where `lines` doesn't. A sentence, a row or a heading there would
+// be lost in the title or the comment before it.
+fn hides_line(content: Str, line: Int) -> Bool {
+  var rest = cut_at_break(content).1
+  while not rest.is_empty() {
+    (piece, after) = cut_at_break(unicode.trim(rest))
+    if piece.starts_with("|") { return true }
+    if read_sentence(piece, line) is not none or read_heading(piece, line) is not none {
+      return true
+    }
+
+    rest = after
+  }
+
+  false
+}
+
+fn cut_at_break(text: Str) -> (Str, Str) {
+  unicode.split_prefix_where(
+    text,
+    char => char is not '\r' | '\u{b}' | '\u{c}' | '\u{85}' | '\u{2028}' | '\u{2029}',
+  )
 }
 
 // Case is ignored, so that a scenario in lower case isn't taken for a feature's description.
