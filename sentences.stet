@@ -69,5 +69,7 @@ pub fn plan<Tag: Owned + Copy>(known: Phrases<Tag>, all: [Feature]) -> Plan<Tag>
 // Fails a step unless two values are equal. An `expect` would end the whole test instead, and the
 // scenario's cleanup wouldn't run.
 pub fn check_equal<T: Equal + Shown>(actual: T, expected: T) fails Mismatch {
+  claim fails == (actual != expected)
+
   if actual != expected { fail Mismatch { expected: "{expected}", actual: "{actual}" } }
 }

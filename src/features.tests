@@ -41,6 +41,13 @@ test "text from a word processor reads the same" {
   expect listed(feature.scenarios[0].steps) == "2 Given a shop"
 }
 
+test "Gherkin's other headings are accepted, and a scenario's title may read like a sentence" {
+  feature = parse("f", "Scenario Template: When <a>\nGiven <a>\nScenarios:\n|a|\n|1|")
+  [only] = feature.scenarios else panic("expected one scenario")
+  expect only.title == "When 1" and listed(only.steps) == "2 Given 1"
+  expect refusal("Scenario Template:\nGiven a") == (1, :no_examples)
+}
+
 fn refusal(text: Str) -> (Int, SyntaxProblem)? {
   _ = parse("f", text) catch error { return (error.line, error.reason) }
   none
@@ -105,11 +112,39 @@ fn filled(sentence: Str, cells: Str) -> Text {
 
 test filled {
   "<a><b> <a>", "|é|2|"                => "é2 é"
+  "< a> <a > <a>", "|1|2|"             => "< a> <a > 1"
+  "<a> # <b>", "|1|2|"                 => "1 # 2"
   "<a> <b>", "|<b>|<a>|"               => "<b> <a>"
   "x < <a> > y <> <<b>>", "|1|2|"      => "x < 1 > y <> <2>"
   "<a> <b>", `| x\|y | C:\dir\ |`      => `x|y C:\dir\`
   `"<a>" <b>`, `| a 5" nail | "x y" |` => `"a 5"" nail" "x y"`
   `say "<a>"`, "|||"                   => `say ""`
+}
+
+// These are the pieces that mean something to a table or a placeholder.
+table CellPiece | written: Str | value: Str {
+  letter        | "é"          | "é"
+  spaced        | "x  y"       | "x  y"
+  bar           | `\|`         | "|"
+  backslash     | `\n`         | `\n`
+  hash          | "#"          | "#"
+  colon         | ":"          | ":"
+  placeholder   | "<c0>"       | "<c0>"
+}
+
+test "each cell goes to its own column's placeholder" (cells: List<List<CellPiece>>) {
+  var sentence = "x", names = "|x|", row = "|x|", expected = "x"
+  for at, cell in cells {
+    sentence += ";<c{at}>"
+    names += " c{at} |"
+    row += " {cell.map(piece => piece.written).join("")} |"
+    expected += ";{cell.map(piece => piece.value).join("")}"
+  }
+
+  feature =
+    parse("f", "Scenario:\nGiven {sentence}\nCleanup:\nThen {sentence}\nExamples:\n{names}\n{row}")
+  [only] = feature.scenarios else panic("expected one scenario")
+  expect (only.steps + only.cleanup).map(each => each.text) == [expected, expected]
 }
 
 test "a quoted placeholder gives back exactly its cell" (value: Text) {

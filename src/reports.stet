@@ -36,6 +36,14 @@ pub fn Report.scenario_at(self, source: Str, line: Int) -> read ScenarioResult? 
 
 // Returns what happened to the sentence on a line, once for each scenario that it's part of.
 pub fn Report.outcomes_at(self, source: Str, line: Int) -> List<Outcome> {
+  claim result == @scenarios
+    .filter(scenario => scenario.source == source)
+    .flat_map(
+      scenario => (scenario.steps + scenario.cleanup)
+        .filter(each => each.sentence.line == line)
+        .map(each => each.outcome)
+    )
+
   var outcomes = List<Outcome>()
   for scenario in @scenarios {
     if scenario.source != source { continue }

@@ -19,6 +19,7 @@ test suggestion {
   "I pay $5.00, or (-3%)."     => `I pay ${number:decimal}, or ({number2:int}%).`
   `I tell "Ann 2" ("a ""b""")` => `I tell {text:quoted} ({text2:quoted})`
   "A4 2nd .5 1,000 2027-01-07" => "A4 2nd .5 1,000 2027-01-07"
+  "from +3 to -4"              => `from {number:int} to {number2:int}`
   "99999999999999999999"       => `{number:decimal}`
   `{a:int} {4}`                => `{{a:int}} {{{number:int}}}`
 }
@@ -30,6 +31,16 @@ test "an example's values become blanks that are named after its columns" {
 
   expect suggested([filled("at <a>:<unit: price>", "9", "30")]) == [`at {a:word}`]
   expect suggested([filled("I buy <a>", "red figs", "")]) == ["I buy red figs"]
+}
+
+test "a value with a quote mark in it stays as it's written" {
+  expect suggested([filled("a <a> nail", `x"`, "")]) == [`a x" nail`]
+}
+
+test "a blank's name is never one that a column has taken" {
+  example = Example { line: 2, values: Map.of_pairs([("number2", "1")]) }
+  expect suggested([example.fill(plain("<number2> 2 3"))])
+    == [`{number2:int} {number:int} {number3:int}`]
 }
 
 test "sentences of one shape share a suggestion" {

@@ -31,6 +31,7 @@ test refusal {
   `a n:int}`           => :stray_brace
   `{int}`              => :malformed_blank("int")
   `{:int}`             => :malformed_blank(":int")
+  `{a{b:int}`          => :malformed_blank(`a{b:int`)
   `{n:float}`          => :unknown_kind("float")
   `{n:int} {n:word}`   => :repeated_name("n")
   `at {h:int}:{m:int}` => :two_blanks_in_word(`{h:int}:{m:int}`)
@@ -39,4 +40,20 @@ test refusal {
 test "a refusal names the template and says what to write" {
   expect "{TemplateError { template: `I buy {int}`, reason: :malformed_blank("int") }}"
     == "can't use the template `I buy \{int}`: \{int} needs a name and a type, as in \{count:int}"
+}
+
+test "slots that are written out read back the same" (kinds: List<Kind?>, around: List<Bool>) {
+  fixed = around.map(is_left => if is_left { `{` } else { `}` }).join("") + "é"
+  var slots: List<Slot> = [:fixed(fixed)]
+  for at, kind in kinds {
+    slots.push(
+      if kind is some(blank) {
+        :blank(Blank { name: "n{at}", kind: blank, prefix: fixed, suffix: fixed })
+      } else {
+        :fixed("x")
+      }
+    )
+  }
+
+  expect parse(write(slots)).slots == slots
 }

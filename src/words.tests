@@ -6,6 +6,7 @@ test split {
   `"a b" "" "c d"`           => [`"a b"`, `""`, `"c d"`]
   `"say ""hi"" now" please`  => [`"say ""hi"" now"`, "please"]
   `("a b") name="c d"`       => [`("a b")`, `name="c d"`]
+  `["a b"] x:"c d"`          => [`["a b"]`, `x:"c`, `d"`]
   `a 5" nail and a 3" screw` => ["a", `5"`, "nail", "and", "a", `3"`, "screw"]
   `an "open quote`           => ["an", `"open`, "quote"]
 }

@@ -52,3 +52,15 @@ test "a template that's refused isn't registered" {
   phrases.add("hello", :greet)
   expect phrases.bind("hello") is :bound(step) and step.tag == :greet
 }
+
+test "a blank is found by its whole name, and keeps its sign" {
+  var phrases = Phrases<Tag>.new()
+  phrases.add(`{count2:int} {count:int}`, :buy)
+  :bound(step) = phrases.bind("1 -2") else panic("it isn't bound")
+  expect step.int("count") == -2 and step.decimal<Usd>("count") == -2 and step.get("c") is none
+}
+
+test "a mistake about a blank names the blank and its template" {
+  error = BlankError { template: `I buy {n:int}`, name: "m", reason: :missing }
+  expect "{error}" == "the blank m of `I buy \{n:int}` doesn't exist"
+}

@@ -82,3 +82,33 @@ test "bad wording is found in every feature, and in a cleanup as in a step" {
 
   expect plan.suggestions == ["a", "b"]
 }
+
+// Sentences that are made of these often share a shape, or fit each other's suggestions.
+table Word           | written: Str {
+  plain              | "fig"
+  int                | "7"
+  decimal            | "0.5"
+  price              | "$7,"
+  quoted             | `"a b"`
+  brace              | `{n:int}`
+  placeholder        | "<a>"
+  quoted_placeholder | `"<a>"`
+}
+
+type Wording = List<Word> where 1 <= it.size <= 3
+
+test "no sentence is undefined once the suggestions are registered" (
+  first: Wording,
+  more: List<Wording>,
+) {
+  var text = "Scenario:\n"
+  for wording in [first].list() + more {
+    text += "Given {wording.map(word => word.written).join(" ")}\n"
+  }
+
+  text += "Examples:\n| a |\n| 7 |\n| fig |\n| red figs |\n| 5\" |"
+
+  suggestions = plan_of([], [text]).suggestions
+  plan = plan_of(suggestions.map(each => each[..]), [text])
+  expect plan.suggestions.is_empty() and plan.problems.all(problem => problem.rivals.size >= 2)
+}
