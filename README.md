@@ -81,7 +81,7 @@ A blank is `{name:type}`, so write templates between backticks.
 
 - A template is matched word by word. Case and punctuation count. The keyword and the amount of space between words don't.
 - A word may have one blank with fixed text around it, as in `${price:decimal},`. Write `{{` or `}}` for a brace.
-- If several templates fit, the one with more fixed words wins. With as many, one wins if it's narrower in some word and wider in none. A fixed word is narrowest, then the blank with more fixed text around it, and then `int`, `decimal` and `word`, in that order. If none beats all the rest, the sentence is ambiguous.
+- If several templates fit, the one with more fixed words wins. With as many, one wins if it's narrower in some word and wider in none. A fixed word is narrowest, then the blank with more fixed text around it, and then `int`, `decimal` and `word`, in that order. `quoted` ranks with `word`. If none beats all the rest, the sentence is ambiguous.
 
 ## Features
 The format is the core of Gherkin, plus `Cleanup:`. Indentation means nothing, and a line that starts with `#` is a comment.
@@ -97,13 +97,37 @@ The format is the core of Gherkin, plus `Cleanup:`. Indentation means nothing, a
 Tags, `Rule:`, doc strings and tables under a step aren't supported. Outside a description, any line that isn't understood is refused, and never skipped.
 
 ## What's proved
-- A sentence is bound exactly when one template that fits it is more specific than all the others that do, and it gets that template's tag. It's undefined exactly when none fits. Of two templates that differ only in their blanks' names, neither is chosen. What fits, the rest of what counts as more specific, and the values in blanks are only tested.
-- No step of a scenario runs, and no state is made for it, if one of its sentences isn't bound.
-- Any other scenario asks for one new state, and runs its steps in order. After a step fails, no later step runs, and those are reported as skipped. Then every cleanup step runs, in order, whatever has failed.
-- A scenario passes exactly when all of its steps and its cleanup ran and none failed. `verify` succeeds exactly when there's a scenario and all of them passed.
-- Each row that was read from an accepted table becomes exactly one scenario, and each scenario gets exactly one result. Reading the rows from the text, attaching tables to their scenarios and filling in values are only tested.
+**Reading a feature** (`sentences.parse`)
+- If a text is accepted, each line that reads as a sentence is in at least one scenario, and no other line is.
+- Each table row below another row is exactly one scenario, and the row that names the columns is none.
+- A scenario's steps are the background and then its own, and its cleanup is its own and then the shared one.
 
-The proofs of binding and running are checked for the demo's types, and for Int tags and states with a step function that may fail at any call (proved.stet). They suppose that your steps don't panic.
+These claims follow sentences and rows by their line numbers, and rely on the parser's own idea of what a line is. Only tested: telling headings, sentences and rows apart, which texts are refused, which heading a sentence or a table belongs to, a sentence's text, and filling in values.
+
+**Binding** (`phrases.add`, `phrases.bind`, `sentences.plan`)
+- A template fits exactly when the sentence has as many words, the fixed words and the text around the blanks match, and each blank's type reads what's left.
+- A sentence is bound exactly when one template that fits it beats all the others that do, by the rule under Templates. The proofs have their own statement of that rule (src/specificity.stet). The step has the tag that the template was registered with, and a value for each blank from the word in its place.
+- It's undefined exactly when no template fits. Otherwise it's ambiguous, and its rivals are the two or more templates that nothing beats. Of two templates that differ only in their blanks' names, neither is chosen.
+- A plan has every scenario of every feature, in order, with each step and cleanup sentence bound in that way. Its `problems` are exactly the sentences that aren't bound, and its `unused` are exactly the templates that no sentence is bound to or tied over.
+
+Only tested: reading a template's text, splitting a sentence into words, which words each type accepts, the values of `decimal` and `quoted` blanks, and the methods of `Step`.
+
+**Running a scenario**
+- If one of its sentences isn't bound, neither of your functions is called, and it's reported as blocked.
+- Any other asks for one new state, which its first step gets. `execute` is called with each of its steps, in order, until a call fails. The later steps are reported as skipped. Then it's called with every cleanup step, in order, whatever has failed, and with nothing else.
+- A sentence is reported as passed exactly when its call returned, and as failed exactly when that failed. A scenario passes exactly when all of its sentences did.
+
+**A whole run** (`plan.run`)
+- Each scenario gets exactly one result, in order, which is the one that running it gave. `outcomes_at` returns those results' outcomes for a line.
+- One state is asked for each scenario that isn't blocked. `execute` only gets steps of such scenarios, and is called as many times as there are sentences reported as passed or failed.
+- A run passes exactly when there's a scenario, none is blocked and no call of `execute` fails. Then there were as many calls as sentences. `verify` succeeds exactly when it passes.
+
+Which step each call gets is proved for one scenario's run, and for a run of several it's only tested, beyond what's above. So is a failure's text, and that later steps get the state as the earlier ones left it.
+
+The generic code is proved for the demo's types, and for Int tags and states. The claims about calls of your two functions are proved for a pair that may do anything to an Int state and fail at any call (proved.stet). All of them are about calls that return, so they suppose that your steps don't panic.
+
+## What's checked at run time
+The package isn't proved never to panic. Its indexes and sums are guarded where they aren't proved, and it checks that a chosen template fits, and that a step is bound before it's executed.
 
 ## What's only tested
-Reading features and templates, adding the shared background and cleanup, suggestions, the lists of problems and unused templates, and the report's text. Generated features are run against a model, generated sentences have to fit their suggestions, and test/large.stet runs 100,000 example rows against 1,000 templates, which takes about 7 seconds and 200 MB.
+Besides the parts named above: suggestions, listing each problem once, `scenario_at`, the report's text, dropping each state, and cleanup after a cancel. Generated runs of several features are compared with a model, and so is the choice among generated templates. Generated sentences have to fit their suggestions. test/large.stet runs 100,000 example rows against 1,000 templates, which takes about 7 seconds and 200 MB.
