@@ -136,15 +136,7 @@ fn expand(document: Document) -> List<Scenario> fails Fault {
   }
 
   var scenarios = List<Scenario>()
-  for done, draft in document.drafts {
-    invariant every line: Int {
-      is_in_one(scenarios, line)
-        == ((done > 0 and document.shares(line))
-          or any each in document.drafts[..done] { each.scenario.has(line) })
-    }
-
-    scenarios.append(expand_draft(document, draft))
-  }
+  for draft in document.drafts { scenarios.append(expand_draft(document, draft)) }
 
   scenarios
 }

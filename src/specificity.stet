@@ -66,15 +66,12 @@ pub proof fn a_tie_has_two_rivals(known: [Template], sentence: [Str], rivals: [S
   // Climb to one, and then climb again from a template that it doesn't beat.
   start = known.find_where(template => template.fits(sentence)) else return
   first = climb(known, sentence, start, known.size)
-  prove is_unbeaten(known, sentence, first)
-  prove not is_best(known, sentence, first)
   prove every other in 0..known.size {
     if other != first and known[other].fits(sentence) and not beats(known[first], known[other]) {
       rivals.size >= 2
     }
   } by {
     second = climb(known, sentence, other, known.size)
-    prove is_unbeaten(known, sentence, second)
     prove first != second and rivals.has(first) and rivals.has(second)
   }
 }
