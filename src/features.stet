@@ -131,6 +131,12 @@ fn expand(document: Document) -> List<Scenario> fails Fault {
     }
   }
 
+  claim if succeeds {
+    every scenario in result {
+      any draft in document.drafts { is_made_from(document, draft.scenario, scenario) }
+    }
+  }
+
   claim if succeeds and document.drafts.size > 0 {
     every line: Int { is_in_one(result, line) == document.has(line) }
   }

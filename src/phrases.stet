@@ -24,7 +24,11 @@ pub fn Phrases.add(edit self, template: Str, take tag: Tag) fails TemplateError 
 }
 
 // Returns the templates as they were written, in the order that they were added.
-pub fn Phrases.templates(self) -> List<Text> { @known.map(template => template.text) }
+pub fn Phrases.templates(self) -> List<Text> {
+  claim result.size == @known.size and every at, text in result { text == @known[at].text }
+
+  @known.map(template => template.text)
+}
 
 pub fn Phrases.bind<Tag: Owned + Copy>(self, sentence: Str) -> Binding<Tag> {
   spec said = words.split(sentence)
