@@ -23,3 +23,47 @@ test "a title has its cell as it's written" {
   feature = sentences.parse("f", "Scenario: A \"<a>\"\nGiven b\nExamples:\n|a|\n|5\" nail|")
   expect feature.scenarios[0].title == `A "5" nail"`
 }
+
+// What may come before the opening mark, as it's written in the outline and as it's filled in.
+table Lead   | written: Str | filled: Str | opens_quote: Bool {
+  nothing    | ""           | ""          | true
+  bracket    | "("          | "("         | true
+  equals     | "to="        | "to="       | true
+  colon      | "to:"        | "to:"       | false
+  json       | `{"to":`     | `{"to":`    | false
+  empty_cell | "<empty>"    | ""          | true
+  cell       | `<to (")>`   | "to="       | true
+}
+
+table Piece | written: Str {
+  letter    | "é"
+  mark      | `"`
+  two_marks | `""`
+  bracket   | "("
+  spaced    | "x y"
+}
+
+test "a cell between any two marks arrives unchanged" (lead: Lead, pieces: List<Piece>) {
+  cell = pieces.map(piece => piece.written).join("")
+  (left, right) = each(("", ""), ("Mr-", "!"), ("Dear ", " again"))
+  quoted = "\"{left}<the cell>{right}\""
+  header = `| the cell | empty | to (") |`
+  row = "| {cell} | | to= |"
+  sentence = "say {lead.written}{quoted},"
+  before = "say {lead.filled.replace(`{`, `{{`)}"
+
+  // A quoted text with a space in it is only one word if its first mark opens a quote.
+  value = "{left}{cell}{right}"
+  is_one_word = lead.opens_quote or not value.has(' ')
+  expect arrival("{before}\{v:quoted},", sentence, header, row)
+    == if is_one_word { some(value) } else { none }
+
+  if is_one_word {
+    is_word = not cell.is_empty() and not cell.starts_with(`"`) and not cell.has(' ')
+    expect arrival("{before}\"{left}\{v:word}{right}\",", sentence, header, row)
+      == if is_word { some(cell) } else { none }
+  }
+
+  feature = sentences.parse("f", "Scenario: {sentence}\nGiven a\nExamples:\n{header}\n{row}")
+  expect feature.scenarios[0].title == "say {lead.filled}\"{value}\","
+}
