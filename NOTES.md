@@ -21,8 +21,8 @@
 - In a suggestion, quoted texts, numbers and one-word example values become blanks. Two suggestions never differ only in their blanks' names.
 - A whole number that's too large for an Int doesn't fit `int`, so it may go to a `decimal` or `word` template.
 - A placeholder is `<name>` with no space at either end of the name. It's only filled in a scenario that has examples, where one with no column is refused. The shared background and cleanup are never filled, and a cell's value is never searched for more placeholders.
-- A cell's value that's put between quote marks arrives unchanged, even if it has quote marks of its own.
-- A quote opens only at the start of a word, or after `(`, `[` or `=`. A mark that opens nothing, or is never closed, is an ordinary character.
+- A cell's value that's put between quote marks arrives unchanged, even if it has quote marks of its own. That holds for a `quoted` blank, for a `word` blank between a template's own marks, as in `"Dear {who:word}"`, and for a title. A `word` blank that takes in a whole quote, such as `to="Ann"`, gets it as a sentence writes it, with the inner marks doubled.
+- A quote opens only at the start of a word, or after `(`, `[` or `=`. A mark that opens nothing, or is never closed, is an ordinary character. So a `quoted` blank after other text, as in `from:{name:quoted}`, only fits a text with no space or quote mark in it.
 - A feature with no scenario, a heading with no sentence below it, and an outline or a table with no row of values are refused, since each would pass without checking anything.
 - Headings may be in any case, but a sentence's keyword has to be capitalized. `Example:`, `Scenario Template:` and `Scenarios:` are accepted as in Gherkin, and a plain `Scenario:` may have examples.
 - Text after `Background:`, `Cleanup:` or `Examples:` is a title, and is ignored. After the first two, it's refused if it starts with a sentence's keyword.

@@ -34,25 +34,37 @@ pub fn read_table(section: Section) -> List<Example> fails Fault {
   examples
 }
 
+// Between quote marks, a value's own marks are written twice, so that they can't end the quote.
 pub fn Example.fill(self, sentence: Sentence) -> Sentence fails Fault {
   claim if succeeds { result.line == sentence.line }
 
-  (text, fills) = @fill_text(sentence.text, sentence.line)
+  // Whether a mark opens a quote can depend on the value before it, so the quotes are found with
+  // the values in place, and without the values' own marks.
+  (draft, places) = @fill_text(sentence.text, sentence.line, (_, value) => value.replace(`"`, "'"))
+  quotes = words.quoted_spans(draft)
+  (text, fills) = @fill_text(sentence.text, sentence.line, (nth, value) => {
+    if words.is_inside(quotes, places[nth].start) { words.escape(value) } else { value }
+  })
+
   if unicode.trim(text).is_empty() { fail Fault { line: @line, reason: :empty_sentence } }
   Sentence { ..sentence, text, fills }
 }
 
-// A value is never searched for more placeholders, and between quote marks it can't end the quote.
+pub fn Example.fill_title(self, title: Str, line: Int) -> Text fails Fault {
+  @fill_text(title, line, (_, value) => value).0
+}
+
+// `write` gives the text for the nth placeholder's value, which is never searched for more of them.
 // An unknown column is refused, since a quoted blank would otherwise take the typo as its value.
-pub fn Example.fill_text(self, text: Str, line: Int) -> (Text, List<Fill>) fails Fault {
-  quotes = words.quoted_spans(text)
+fn Example.fill_text(self, text: Str, line: Int, write: fn(Size, Str) -> Text) -> (Text, List<Fill>)
+    fails Fault {
   var filled = "", fills = List<Fill>(), done = 0
-  for span in placeholders(text) {
+  for nth, span in placeholders(text) {
     column = text[span.start + 1..span.end - 1]
     value = @values.get(column) else fail Fault { line, reason: :unknown_column(column) }
     filled += text[done..span.start]
     start = filled.size
-    filled += if words.is_inside(quotes, span.start) { words.escape(value) } else { value }
+    filled += write(nth, value)
     fills.push(Fill { column, start, end: filled.size })
     done = span.end
   }

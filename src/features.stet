@@ -201,7 +201,7 @@ fn fill(scenario: Scenario, example: Example) -> Scenario fails Fault {
   claim if succeeds { lines_of(result.cleanup) == lines_of(scenario.cleanup) }
 
   Scenario {
-    title: example.fill_text(scenario.title, scenario.line).0,
+    title: example.fill_title(scenario.title, scenario.line),
     line: example.line,
     steps: scenario.steps.map(sentence => example.fill(sentence)),
     cleanup: scenario.cleanup.map(sentence => example.fill(sentence)),

@@ -149,8 +149,8 @@ test "each cell goes to its own column's placeholder" (cells: List<List<CellPiec
 
 test "a quoted placeholder gives back exactly its cell" (value: Text) {
   example = Example { line: 1, values: Map.of_pairs([("a", value)]) }
-  (sentence, _) = example.fill_text(`say "<a>" "twice"`, 1)
-  expect words.split(sentence).map(words.unquote) == [none, some(value), some("twice")]
+  sentence = example.fill(Sentence { line: 1, keyword: "Given", text: `say "<a>" "twice"` })
+  expect words.split(sentence.text).map(words.unquote) == [none, some(value), some("twice")]
 }
 
 fn table_refusal(rows: Str) -> (Int, SyntaxProblem)? {

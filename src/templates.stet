@@ -108,16 +108,30 @@ pub fn Blank.fixed_chars(self) -> Int { @prefix.char_count() + @suffix.char_coun
 fn Blank.read(self, word: Str) -> Value? {
   claim if result is not none {
     any text: Text {
-      word == @prefix + text + @suffix and identical(@kind.read(text), result)
+      word == @prefix + text + @suffix and identical(@read_inside(text), result)
     }
   }
 
   claim every text: Text {
-    if word == @prefix + text + @suffix { identical(result, @kind.read(text)) }
+    if word == @prefix + text + @suffix { identical(result, @read_inside(text)) }
   }
 
   after_prefix = try word.strip_prefix(@prefix)
-  @kind.read(try after_prefix.strip_suffix(@suffix))
+  @read_inside(try after_prefix.strip_suffix(@suffix))
+}
+
+// Reads the text that's in the blank's place. A mark is written twice only where a quote is open.
+fn Blank.read_inside(self, text: Str) -> Value? {
+  if is_in_quote(@prefix, @suffix) { return @kind.read(words.unescape(text)) }
+
+  // No quote opens in from:"a""b", so nothing tells whether its value has one mark or two.
+  if @kind is :quoted and not words.can_open_after(@prefix) and text.count(`"`) > 2 { return none }
+  @kind.read(text)
+}
+
+// Says whether a blank stands between its template's own marks, as in `"Dear {who:word}"`.
+fn is_in_quote(prefix: Str, suffix: Str) -> Bool {
+  words.is_inside(words.quoted_spans("{prefix}x{suffix}"), prefix.size)
 }
 
 // Returns what a sentence's words put in the blanks, or none if they don't fit.

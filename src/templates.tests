@@ -17,6 +17,10 @@ test values {
   `a{x:word}a`, "aa"                              => none
   `a {n:int}" nail`, `a 5" nail`                  => [:int(5)]
   `I see "Dear {who:word}"`, `I see "Dear Ann"`   => [:text("Ann")]
+  `I see "{size:word}"`, `I see "5"""`            => [:text(`5"`)]
+  `I see {size:word}"`, `I see 5"""`              => [:text(`5""`)]
+  `"say {what:quoted}"`, `"say ""hi"""`           => [:text("hi")]
+  `a"={what:quoted}a"`, `a"=""a"`                 => [:text("")]
   `{{}} and {{{n:int}}}`, `{} and {4}`            => [:int(4)]
 }
 

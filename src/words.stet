@@ -11,7 +11,7 @@ pub data Span { start: Size, end: Size }
 pub fn quoted_spans(text: Str) -> List<Span> {
   var spans = List<Span>(), at = 0
   while at < text.size {
-    if opens_quote(text, at) and quote_end(text, at) is some(end) {
+    if text[at] == '"' and can_open_after(text[..at]) and quote_end(text, at) is some(end) {
       spans.push(Span { start: at, end })
       at = end
     } else {
@@ -23,9 +23,8 @@ pub fn quoted_spans(text: Str) -> List<Span> {
 }
 
 // Only a mark that begins something opens a quote, so the one in `a 5" nail` doesn't.
-fn opens_quote(text: Str, at: Size) -> Bool {
-  if text[at] != '"' { return false }
-  var before = text[..at]
+pub fn can_open_after(text: Str) -> Bool {
+  var before = text
   previous = before.next_back() else return true
   previous.is_space() or previous is '(' | '[' | '='
 }
@@ -75,8 +74,10 @@ pub fn split(text: Str) -> List<Str> { spans(text).map(span => text[span.start..
 // Returns `text` as it's written between quote marks.
 pub fn escape(text: Str) -> Text { text.replace(`"`, `""`) }
 
+pub fn unescape(text: Str) -> Text { text.replace(`""`, `"`) }
+
 // Returns what a quoted text says, or none if `text` isn't exactly one quoted text.
 pub fn unquote(text: Str) -> Text? {
   if not text.starts_with(`"`) or quote_end(text, 0) != text.size { return none }
-  text[1..text.size - 1].replace(`""`, `"`)
+  unescape(text[1..text.size - 1])
 }

@@ -43,7 +43,7 @@ fn timed<E>(name: Str, work: fn() fails E) fails E {
 fn main() {
   timed("100,000 rows and 1,000 templates", () => many_rows(1_000, 100_000))
   timed("100,000 unknown sentences", () => many_unknown_sentences(100_000))
-  for piece in [`7 `, `<a> `, `"<a>" `, `<a>`, `("`, `<`, `{`, "a\r"] {
+  for piece in [`7 `, `<a> `, `"<a>" `, `<a>`, `("`, `5" `, `x"<a>"`, `"`, `<`, `{`, "a\r"] {
     timed("a sentence of 100,000 times {piece.trim()}", () => long_sentence(piece, 100_000))
   }
 }

@@ -13,8 +13,10 @@ fn arrival(template: Str, sentence: Str, header: Str, row: Str) -> Text? {
 test arrival {
   `I order "{v:word}" nails`, `I order "<a>" nails`, "|a|", `|5"|`           => `5"`
   `I see "Dear {v:word}"`, `I see "Dear <a>"`, "|a|", `|O"Neil|`             => `O"Neil`
-  `I find from:{v:quoted}`, `I find from:"<a>"`, "|a|", `|a""b|`             => `a""b`
-  `I find from:{v:quoted}`, `I find from:"<a>"`, "|a|", `|5"|`               => `5"`
+  `I find from:{v:quoted}`, `I find from:"<a>"`, "|a|", `|a""b|`             => none
+  `I find from:{v:quoted}`, `I find from:"<a>"`, "|a|", `|5"|`               => none
+  `I find from:"{v:word}"`, `I find from:"<a>"`, "|a|", `|a""b|`             => `a""b`
+  `I post {v:word}`, `I post {"to":"<a>"}`, "|a|", `|O\"Neil|`               => `{"to":"O\"Neil"}`
   `I find {v:quoted}`, `I find <sign>"<a>"`, "|sign|a|", `||a""b|`           => `a""b`
   `I cut {n:int} {v:quoted}`, `I cut <w (")> "<a>"`, `|w (")|a|`, `|1|a""b|` => `a""b`
 }
@@ -52,11 +54,12 @@ test "a cell between any two marks arrives unchanged" (lead: Lead, pieces: List<
   sentence = "say {lead.written}{quoted},"
   before = "say {lead.filled.replace(`{`, `{{`)}"
 
-  // A quoted text with a space in it is only one word if its first mark opens a quote.
+  // Where no quote opens, a space ends the word, and a `quoted` blank takes no further marks.
   value = "{left}{cell}{right}"
   is_one_word = lead.opens_quote or not value.has(' ')
+  is_quoted = is_one_word and (lead.opens_quote or not value.has('"'))
   expect arrival("{before}\{v:quoted},", sentence, header, row)
-    == if is_one_word { some(value) } else { none }
+    == if is_quoted { some(value) } else { none }
 
   if is_one_word {
     is_word = not cell.is_empty() and not cell.starts_with(`"`) and not cell.has(' ')
