@@ -175,6 +175,12 @@ test table_refusal {
 
 expect refusal("Examples:\n| a |\n| 1 |") == (1, :misplaced_heading)
 
+test "a row on a heading's line isn't dropped as its title" {
+  expect refusal("Scenario:\nGiven a\nExamples: | try |\n| 1 |\n| 2 |") == (3, :misplaced_row)
+  expect refusal("Scenario:\nGiven a\nExamples:\n| try |\n| 1 |\nCleanup: | 2 |\nThen b")
+    == (6, :misplaced_row)
+}
+
 type Piece = scenario | outline | background | cleanup | examples | row | sentence | comment
 
 table piece_text(piece: Piece) -> Str {
