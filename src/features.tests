@@ -217,6 +217,19 @@ test "an accepted feature loses no sentence, and has each row once" (pieces: Lis
   }
 }
 
+test "a lost line ending never costs a row of values its scenario" (pieces: List<(Piece, Bool)>) {
+  var text: Text = piece_text(:scenario)
+  for (piece, is_joined) in pieces {
+    (first, rest) = piece_text(piece).cut('\n')
+    longer = "{text}{first}{if is_joined { " " } else { "\n" }}{rest else ""}"
+    if longer.ends_with("\n") and refusal(longer) is none { text = longer }
+  }
+
+  lines = text.lines()
+  from_rows = parse("f", text).scenarios.count(scenario => lines[scenario.line - 1] == "|1|")
+  expect from_rows == text.count("|1|")
+}
+
 test "a line can't hide behind a break that only an editor shows" {
   stray = each("\r", "\u{b}", "\u{c}", "\u{85}", "\u{2028}", "\u{2029}")
   hidden = each("Then c", "| 1 |", "Scenario: d")
