@@ -25,6 +25,6 @@
 - A quote opens only at the start of a word, or after `(`, `[` or `=`. A mark that opens nothing, or is never closed, is an ordinary character. So a `quoted` blank after other text, as in `from:{name:quoted}`, only fits a text with no space or quote mark in it.
 - A feature with no scenario, a heading with no sentence below it, and an outline or a table with no row of values are refused, since each would pass without checking anything.
 - Headings may be in any case, but a sentence's keyword has to be capitalized. `Example:`, `Scenario Template:` and `Scenarios:` are accepted as in Gherkin, and a plain `Scenario:` may have examples.
-- Text after `Background:`, `Cleanup:` or `Examples:` is a title, and is ignored. After the first two, it's refused if it starts with a sentence's keyword.
+- Text after `Background:`, `Cleanup:` or `Examples:` is a title, and is ignored. It's refused if it starts with a bar, or after the first two, with a sentence's keyword.
 - A line ends with LF or CR LF. It's refused if it holds another break, such as a lone CR or a word processor's, with a sentence, a row or a heading after it.
 - A cleanup step can still wait for up to 5 seconds after the run's task is canceled.

@@ -108,6 +108,7 @@ pub fn read_sections(text: Str) -> List<Section> fails Fault {
 
     if read_heading(content, line) is some(section) {
       if section.hides_sentence() { fail Fault { line, reason: :misplaced_sentence } }
+      if section.hides_row() { fail Fault { line, reason: :misplaced_row } }
       sections.push(section)
     } else if edit sections.last() is some(section) {
       section.add(content, line)
@@ -147,6 +148,11 @@ fn Section.add(edit self, content: Str, line: Int) fails Fault {
 // Nothing shows the title of a background or a cleanup, so a step there would be lost unnoticed.
 fn Section.hides_sentence(self) -> Bool {
   @heading is :background | :cleanup and read_sentence(@title, @line) is not none
+}
+
+// A row there would be lost too, and after `Examples:` the next one would be taken for the names.
+fn Section.hides_row(self) -> Bool {
+  @heading is :background | :cleanup | :examples and @title.starts_with("|")
 }
 
 // An editor may start a new line where `lines` doesn't. A sentence, a row or a heading there would
