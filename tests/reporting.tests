@@ -1,4 +1,5 @@
 import sentences { NotPassed, Phrases, Report, Step }
+import tasks
 
 type Tag = add | check
 
@@ -84,4 +85,17 @@ test "verify's failure begins with what went wrong" {
   report_of([sums]).verify() catch failure { message = "{failure}" }
   expect message.starts_with("failed  f0:10 Adding 2\n") and not message.contains("Adding 1")
   expect message.ends_with("2 scenarios: 1 passed, 1 failed, 0 blocked")
+}
+
+// A caller may ask about every line, so copying the report for each would take minutes.
+test "a lookup needs no memory for the sentences that it passes over" {
+  long = "Given {"x".repeat(1 << 20)}\n"
+  report = report_of(["Scenario:\n{long}Cleanup:\n{long}Scenario:\nWhen I add 1"])
+  line = each(0..=7)
+  found = tasks.isolated(
+    limits: tasks.Limits { memory: 1 << 18 },
+    () => (report.outcomes_at("f0", line).size, report.scenario_at("f0", line) is not none),
+  )
+
+  expect found == (Int(line is 2 | 4 | 6), line is 1 | 5)
 }
