@@ -63,7 +63,7 @@ demo/ is a whole program, whose report shows a failure, a suggestion and an unus
 | `sentences.plan(phrases, features)` | Binds every sentence and runs nothing. The plan has `problems` (undefined and ambiguous sentences), `suggestions` (templates for the undefined ones) and `unused` templates. |
 | `plan.run(new_state, execute)` | Runs the scenarios in order. The report has the plan's three lists, and `scenarios`, with each sentence's line and outcome. |
 | `report.verify()`, `report.has_passed()` | A run passes if there's a scenario and all of them passed. Otherwise `verify` fails, with a text of what went wrong. `"{report}"` is the whole report. |
-| `report.outcomes_at(source, line)`, `report.scenario_at(source, line)` | Find results by a sentence's line, or by a scenario's. An example's scenario has the line of its row. |
+| `report.outcomes_at(source, line)`, `report.scenario_at(source, line)` | Find results by a sentence's line, or by a scenario's. An example's scenario has the line of its row. Each call searches the whole report, so to go through a very large one, loop over `scenarios`. |
 
 A step fails when `execute` fails, with any failure that can be printed. **A panic or a false `expect` isn't a failure:** it ends the whole run, with no cleanup steps, so compare values with `sentences.check_equal`. `new_state` can't fail, so put setup that might in a background step. The state is dropped after each scenario, which runs its type's own `cleanup` if it has one.
 

@@ -47,12 +47,20 @@ pub fn Report.outcomes_at(self, source: Str, line: Int) -> List<Outcome> {
   var outcomes = List<Outcome>()
   for scenario in @scenarios {
     if scenario.source != source { continue }
-    for each in scenario.steps + scenario.cleanup {
-      if each.sentence.line == line { outcomes.push(each.outcome) }
-    }
+    add_outcomes(edit outcomes, scenario.steps, line)
+    add_outcomes(edit outcomes, scenario.cleanup, line)
   }
 
   outcomes
+}
+
+fn add_outcomes(edit outcomes: List<Outcome>, all: [SentenceResult], line: Int) {
+  claim outcomes
+    == old outcomes + all.filter(each => each.sentence.line == line).map(each => each.outcome)
+
+  for each in all {
+    if each.sentence.line == line { outcomes.push(each.outcome) }
+  }
 }
 
 Report is Shown {

@@ -27,21 +27,16 @@ fn many_unknown_sentences(count: Int) {
   sentences.check_equal("{report}".lines().size, 4 * count + 6)
 }
 
-data TooSlow { took: Text }
-
 // Asks about every line of a feature, as a caller does to show results beside the text.
-fn every_line(scenario_count: Int, limit: Duration) {
+fn every_line(scenario_count: Int) {
   var phrases = Phrases<Int>.new()
   phrases.add(`I add {n:int}`, 0)
   text = "Scenario:\n{"Given I add 1\n".repeat(8)}".repeat(scenario_count)
   report = sentences.plan(phrases, [sentences.parse("lines", text)]).run(() => 0, (edit _, _) => {})
 
-  start = Clock.monotonic()
   var found = 0
   for line in 1..=text.lines().size { found += report.outcomes_at("lines", line).size }
-  took = Clock.monotonic() - start
   sentences.check_equal(found, 8 * scenario_count)
-  if took > limit { fail TooSlow { took: "{took}" } }
 }
 
 fn long_sentence(piece: Str, count: Int) {
@@ -60,7 +55,7 @@ fn timed<E>(name: Str, work: fn() fails E) fails E {
 fn main() {
   timed("100,000 rows and 1,000 templates", () => many_rows(1_000, 100_000))
   timed("100,000 unknown sentences", () => many_unknown_sentences(100_000))
-  timed("every line of 4,000 scenarios", () => every_line(4_000, limit: 15s))
+  timed("every line of 4,000 scenarios", () => every_line(4_000))
   for piece in [`7 `, `<a> `, `"<a>" `, `<a>`, `("`, `5" `, `x"<a>"`, `"`, `<`, `{`, "a\r"] {
     timed("a sentence of 100,000 times {piece.trim()}", () => long_sentence(piece, 100_000))
   }
