@@ -46,6 +46,14 @@ test "a refusal names the template and says what to write" {
     == "can't use the template `I buy \{int}`: \{int} needs a name and a type, as in \{count:int}"
 }
 
+test "two blanks in a quoted text aren't blamed on a missing space" {
+  var message = ""
+  _ = parse(`I see "{a:int} of {b:int}"`) catch error { message = "{error}" }
+  expect message.ends_with(
+    `"{a:int} of {b:int}" has two blanks, but a word or a quoted text can only hold one`
+  )
+}
+
 test "slots that are written out read back the same" (kinds: List<Kind?>, around: List<Bool>) {
   fixed = around.map(is_left => if is_left { `{` } else { `}` }).join("") + "é"
   var slots: List<Slot> = [:fixed(fixed)]
