@@ -80,7 +80,7 @@ A blank is `{name:type}`, so write templates between backticks.
 | `quoted` | `"Ann Lee"`. Write a quote mark inside it twice | `step.text("name")` |
 
 - A template is matched word by word. Case and punctuation count. The keyword and the amount of space between words don't.
-- A word may have one blank with fixed text around it, as in `${price:decimal},`. Write `{{` or `}}` for a brace.
+- A word may have one blank with fixed text around it, as in `${price:decimal},`. A quoted text counts as one word. Write `{{` or `}}` for a brace.
 - If several templates fit, the one with more fixed words wins. With as many, one wins if it's narrower in some word and wider in none. A fixed word is narrowest, then the blank with more fixed text around it, and then `int`, `decimal` and `word`, in that order. `quoted` ranks with `word`. If none beats all the rest, the sentence is ambiguous.
 
 ## Features

@@ -31,7 +31,8 @@ TemplateError is Shown {
       :malformed_blank(inside) => "\{{inside}} needs a name and a type, as in \{count:int}"
       :unknown_kind(kind) => "the type {kind} isn't int, decimal, word or quoted"
       :repeated_name(name) => "two blanks are named {name}"
-      :two_blanks_in_word(word) => "the blanks in {word} need a space between them"
+      :two_blanks_in_word(word) =>
+        "{word} has two blanks, but a word or a quoted text can only hold one"
     }
 
     "can't use the template `{@template}`: {reason}"
