@@ -110,7 +110,7 @@ These claims follow sentences and rows by their line numbers, and rely on the pa
 - It's undefined exactly when no template fits. Otherwise it's ambiguous, and its rivals are the two or more templates that nothing beats. Of two templates that differ only in their blanks' names, neither is chosen.
 - A plan has every scenario of every feature, in order, with each step and cleanup sentence bound in that way. Its `problems` are exactly the sentences that aren't bound, and its `unused` are exactly the templates that no sentence is bound to or tied over.
 
-Only tested: reading a template's text, splitting a sentence into words, which words each type accepts, the values of `decimal` and `quoted` blanks, and the methods of `Step`.
+Only tested: reading a template's text, splitting a sentence into words, which words each type accepts, the values of `decimal` and `quoted` blanks, any value with a doubled quote mark in it, and the methods of `Step`.
 
 **Running a scenario**
 - If one of its sentences isn't bound, neither of your functions is called, and it's reported as blocked.

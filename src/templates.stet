@@ -123,6 +123,9 @@ fn Blank.read(self, word: Str) -> Value? {
 
 // Reads the text that's in the blank's place. A mark is written twice only where a quote is open.
 fn Blank.read_inside(self, text: Str) -> Value? {
+  claim text.contains(`""`) or identical(result, @kind.read(text))
+
+  if not text.contains(`""`) { return @kind.read(text) }
   if is_in_quote(@prefix, @suffix) { return @kind.read(words.unescape(text)) }
 
   // No quote opens in from:"a""b", so nothing tells whether its value has one mark or two.
