@@ -73,6 +73,12 @@ test refusal {
   "Scenario: a\nGiven b\nCleanup:\nThen c\nCleanup:\nThen d" => (5, :misplaced_heading)
 }
 
+test "a feature and its refusal keep the source's name as it's given" (source: Text) {
+  name = " {source} "
+  expect parse(name, "Scenario:\nGiven a").source == name
+  expect parse(name, "") fails SyntaxError { source: reported, .. } and reported == name
+}
+
 test "a refusal says where it is" {
   expect "{SyntaxError { source: "shop.feature", line: 3, reason: :empty_section }}"
     == "shop.feature:3: there's no sentence under this heading"
