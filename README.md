@@ -77,7 +77,7 @@ A blank is `{name:type}`, so write templates between backticks.
 | `int` | `7`, `-3`, `+12`, within an Int's range | `step.int("name")` |
 | `decimal` | Those, and `0.25`, at any size | `step.decimal<Usd>("name")`, for your own Decimal type. It fails and never rounds |
 | `word` | Anything that has no spaces and doesn't start with `"` | `step.text("name")` |
-| `quoted` | `"Ann Lee"`. Write a quote mark inside it twice | `step.text("name")` |
+| `quoted` | `"Ann Lee"`. Write a quote mark inside it twice. If it has a space or a mark in it, it has to start a word, or follow `(`, `[` or `=` | `step.text("name")` |
 
 - A template is matched word by word. Case and punctuation count. The keyword and the amount of space between words don't.
 - A word may have one blank with fixed text around it, as in `${price:decimal},`. A quoted text counts as one word. Write `{{` or `}}` for a brace.
@@ -88,13 +88,13 @@ The format is the core of Gherkin, plus `Cleanup:`. Indentation means nothing, a
 
 | Heading | Below it |
 |-|-|
-| `Feature:` (optional) | Any description |
+| `Feature:` (optional) | A description, in which no line may begin as a sentence, a row or a heading does |
 | `Background:` | Sentences that begin every scenario. It goes above the first one |
 | `Scenario:` or `Scenario Outline:` | Sentences, each starting with Given, When, Then, And or But |
 | `Examples:` | A table whose first row names the columns. Each other row is one scenario, with its values in place of `<column>` in the outline's title, steps and cleanup. Write `\|` for a bar in a cell |
 | `Cleanup:` | Sentences that all run at the end, whatever failed. **Above the first scenario it's shared by all of them, and below a scenario it's that one's alone.** A scenario's own goes first |
 
-Tags, `Rule:`, doc strings and tables under a step aren't supported. Outside a description, any line that isn't understood is refused, and never skipped.
+Tags, `Rule:`, doc strings and tables under a step aren't supported. Outside a description, any line that isn't understood is refused, and never skipped. Inside one it's ignored, so a tag above the first scenario does nothing.
 
 ## What's proved
 **Reading a feature** (`sentences.parse`)
@@ -130,4 +130,4 @@ The generic code is proved for the demo's types, and for Int tags and states. Th
 The package isn't proved never to panic. Its indexes and sums are guarded where they aren't proved, and it checks that a chosen template fits, and that a step is bound before it's executed.
 
 ## What's only tested
-Besides the parts named above: suggestions, listing each problem once, `scenario_at`, the report's text, dropping each state, and cleanup after a cancel. Generated runs of several features are compared with a model, and so is the choice among generated templates. Generated sentences have to fit their suggestions. test/large.stet runs 100,000 example rows against 1,000 templates, which takes about 7 seconds and 200 MB.
+Besides the parts named above: suggestions, listing each problem once, `scenario_at`, the report's text, dropping each state, and cleanup after a cancel. Generated runs of several features are compared with a model, and so is the choice among generated templates. Generated sentences have to fit their suggestions, and generated cells have to arrive unchanged from between quote marks. test/large.stet runs 100,000 example rows against 1,000 templates, which takes about 5 seconds and 200 MB, and looks up every line of 4,000 scenarios, which takes about 6 seconds.
