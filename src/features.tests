@@ -247,3 +247,42 @@ test "a line can't hide behind a break that only an editor shows" {
 }
 
 expect refusal("Feature: a\u{2028}As a grocer\r\r\nScenario: b\r\r\n\u{c}Given c\r") is none
+
+fn description_refusal(lines: Str) -> (Int, SyntaxProblem)? {
+  refusal("Feature: Shop\n{lines}\nScenario: Open\nGiven a shop")
+}
+
+test "a mistyped first scenario isn't skipped as description" {
+  mistyped = each(
+    "Scenario 1: Empty",
+    "Scenario1: Empty",
+    "GIVEN a shop",
+    "Given: a shop",
+    "when it rains",
+    "Background",
+    "@skip",
+  )
+
+  expect description_refusal(mistyped) is some((2, _))
+  expect description_refusal("Senario: Empty\ngiven a shop") is some((3, _))
+}
+
+test "a description may hold prose that's close to a keyword" {
+  feature = parse(
+    "f",
+    """
+      Feature: Shop
+        As a grocer I want to know the stock
+        and the takings.
+        * Examples are below.
+        Givens are few.
+        Feature flags are off.
+        # when it rains
+      Scenario: When the shop is empty
+        Given a shop
+      """,
+  )
+
+  [only] = feature.scenarios else panic("expected one scenario")
+  expect only.title == "When the shop is empty" and listed(only.steps) == "9 Given a shop"
+}
