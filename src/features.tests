@@ -286,3 +286,65 @@ test "a description may hold prose that's close to a keyword" {
   [only] = feature.scenarios else panic("expected one scenario")
   expect only.title == "When the shop is empty" and listed(only.steps) == "9 Given a shop"
 }
+
+type Casing = as_usual | lower | upper | swapped
+
+fn in_case(word: Str, casing: Casing) -> Text {
+  match casing {
+    :as_usual => word
+    :lower => word.lower_ascii()
+    :upper => word.upper_ascii()
+    :swapped => word[..1].lower_ascii() + word[1..].upper_ascii()
+  }
+}
+
+// What may come between a line's first word and the rest.
+table Gap | written: Str {
+  space   | " "
+  colon   | ": "
+  number  | " 1: "
+  digit   | "1: "
+  dash    | "—"
+  comma   | ", "
+}
+
+table Opening | written: Str {
+  given       | "Given"
+  when        | "When"
+  then        | "Then"
+  background  | "Background"
+  cleanup     | "Cleanup"
+  scenario    | "Scenario"
+  outline     | "Scenario Outline"
+  scenarios   | "Scenarios"
+  example     | "Example"
+  examples    | "Examples"
+  tag         | "@slow"
+}
+
+test "however a first scenario is typed, its lines are used or refused" (
+  typed: List<(Opening, Casing, Gap)>,
+) {
+  var text = "Feature: f\nAs a grocer\n"
+  for (opening, casing, gap) in typed {
+    line = "{in_case(opening.written, casing)}{gap.written}a shop"
+    longer = "{text}  {line}\n"
+
+    // A line that's refused is left out, so that the later ones get tried.
+    feature = parse("f", longer + "Given a\nScenario:\nGiven b") catch _ {
+      parse("f", longer + "Scenario:\nGiven b") catch _ { continue }
+    }
+
+    // It's used if it's a sentence of some scenario, or the heading of the sentence below it.
+    number = longer.lines().size
+    kept = feature.scenarios.flat_map(each => (each.steps + each.cleanup).map(step => step.line))
+    expect kept.has(number) or (kept.has(number + 1) and gap.written.has(':'))
+    text = longer
+  }
+}
+
+test "a word that only begins with a keyword is prose" (casing: Casing, gap: Gap) {
+  word = each(Opening.all.filter(opening => opening is not :outline | :tag)).written
+  line = "{in_case(word, casing)}{each("ish", "é")}{gap.written}a shop"
+  expect description_refusal(line) is none
+}
