@@ -6,7 +6,6 @@
 - **Who writes a scenario's cleanup?** The spec names one function for steps, so here a cleanup is sentences under a `Cleanup:` heading, which that function runs.
 - **Should cleanup follow a step that panics?** Here a panic or a false `expect` ends the whole run, with no cleanup steps and no report, so rule 3 only covers steps that fail. Surviving one would take a task for each scenario, and a step could then change nothing outside its state.
 - **Should a canceled run start more scenarios?** Here it does, and all of their cleanups share 5 seconds, so a later scenario can set something up that its cleanup has no time to remove. Stopping would need a new status for those that never started.
-- **How strict should a description and a title be?** Here they're free text, which bends rule 6. Above the first heading after `Feature:`, a scenario with a mistyped heading and keywords (`Scenario 1:` and `GIVEN a shop`) is skipped as description, and so is `@skip`, whose scenario runs. The sentence in `Scenario: Given a shop` is a title, and doesn't run. Refusing these would refuse some honest prose too.
 - **Should a quote open after `:` or `,`?** Here it doesn't, so `from:"Ann Lee"` is two words, and doesn't fit `from:{name:quoted}`. Opening one would suit searches and JSON, but would change how existing sentences split.
 - **Should a placeholder that's left unfilled, or filled with nothing, be refused?** Here `"<name>"` in a background reaches the step as `<name>`, and an empty cell turns `I delete <kind> files` into `I delete files`, which may fit another template. Gherkin does both too.
 
@@ -31,6 +30,8 @@
 - A quote opens only at the start of a word, or after `(`, `[` or `=`. A mark that opens nothing, or is never closed, is an ordinary character. So a `quoted` blank after other text, as in `from:{name:quoted}`, only fits a text with no space or quote mark in it.
 - A feature with no scenario, a heading with no sentence below it, and an outline or a table with no row of values are refused, since each would pass without checking anything.
 - Headings may be in any case, but a sentence's keyword has to be capitalized. `Example:`, `Scenario Template:` and `Scenarios:` are accepted as in Gherkin, and a plain `Scenario:` may have examples.
+- A description's line that reads as a sentence, such as `When it rains`, is refused as a misplaced sentence, and its message doesn't suggest rewording it.
+- A feature's or a scenario's title is free text, so the sentence in `Scenario: Given a shop` is a title, and doesn't run.
 - Text after `Background:`, `Cleanup:` or `Examples:` is a title, and is ignored. It's refused if it starts with a bar, or after the first two, with a sentence's keyword.
 - A line ends with LF or CR LF. It's refused if it holds another break, such as a lone CR or a word processor's, with a sentence, a row or a heading after it.
 - A cleanup step can still wait for up to 5 seconds after the run's task is canceled.

@@ -88,13 +88,17 @@ The format is the core of Gherkin, plus `Cleanup:`. Indentation means nothing, a
 
 | Heading | Below it |
 |-|-|
-| `Feature:` (optional) | A description, in which no line may begin as a sentence, a row or a heading does |
+| `Feature:` (optional) | A description, which is skipped. See below for what it can't hold |
 | `Background:` | Sentences that begin every scenario. It goes above the first one |
 | `Scenario:` or `Scenario Outline:` | Sentences, each starting with Given, When, Then, And or But |
 | `Examples:` | A table whose first row names the columns. Each other row is one scenario, with its values in place of `<column>` in the outline's title, steps and cleanup. Write `\|` for a bar in a cell |
 | `Cleanup:` | Sentences that all run at the end, whatever failed. **Above the first scenario it's shared by all of them, and below a scenario it's that one's alone.** A scenario's own goes first |
 
-Tags, `Rule:`, doc strings and tables under a step aren't supported. Outside a description, any line that isn't understood is refused, and never skipped. Inside one it's ignored, so a tag above the first scenario does nothing.
+Tags, `Rule:`, doc strings and tables under a step aren't supported. Outside a description, any line that isn't understood is refused, and never skipped.
+
+So that a mistyped first scenario isn't skipped, a description's line is refused if it starts with `@`, or if the run of letters that it starts with is, in any case, Given, When, Then, Background, Cleanup, Scenario, Scenarios, Example or Examples. So is one that reads as a sentence or a row. If it's honest prose, such as `when it rains`, reword it or make it a comment.
+
+**A first scenario still slips past if none of its lines starts in those ways.** Its heading has to be misspelled (`Senario: Empty`) or follow something else (`1. Scenario: Empty`), and each of its sentences has to be misspelled (`Gvien a shop`), follow something else (`* Given a shop`), or start with a miscased And or But (`and a till`).
 
 ## What's proved
 **Reading a feature** (`sentences.parse`)

@@ -263,8 +263,14 @@ test "a mistyped first scenario isn't skipped as description" {
     "@skip",
   )
 
-  expect description_refusal(mistyped) is some((2, _))
-  expect description_refusal("Senario: Empty\ngiven a shop") is some((3, _))
+  expect description_refusal(mistyped) == (2, :keyword_in_description)
+  expect description_refusal("Senario: Empty\ngiven a shop") == (3, :keyword_in_description)
+  expect description_refusal("Given a shop") == (2, :misplaced_sentence)
+}
+
+test "a refused description says how to keep honest prose" {
+  error = SyntaxError { source: "f", line: 2, reason: :keyword_in_description }
+  expect "{error}".ends_with("reword the line or make it a comment")
 }
 
 test "a description may hold prose that's close to a keyword" {

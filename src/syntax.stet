@@ -37,6 +37,7 @@ pub type SyntaxProblem =
   | repeated_column(Text)
   | unknown_column(Text)
   | stray_line_break
+  | keyword_in_description
 
 SyntaxError is Shown {
   fn text(self) -> Text {
@@ -55,6 +56,8 @@ SyntaxError is Shown {
       :repeated_column(name) => "two columns are named {name}"
       :unknown_column(name) => "the examples have no column for <{name}>"
       :stray_line_break => "this line has a break in it that isn't a plain newline, so retype that"
+      :keyword_in_description =>
+        "this starts like a heading, a sentence or a tag, so reword the line or make it a comment"
     }
 
     "{@source}:{@line}: {reason}"
@@ -142,7 +145,18 @@ fn Section.add(edit self, content: Str, line: Int) fails Fault {
     @rows.push(read_row(cells, line))
   } else if @heading is not :feature {
     fail Fault { line, reason: :unknown_line }
+  } else if starts_like_scenario(content) {
+    fail Fault { line, reason: :keyword_in_description }
   }
+}
+
+// A mistyped first scenario would pass for a description, and be lost. And and But are left out,
+// since prose often starts a line with them.
+fn starts_like_scenario(content: Str) -> Bool {
+  word = unicode.split_prefix_where(content, unicode.is_letter).0.lower_ascii()
+  content.starts_with("@")
+    or word is "given" | "when" | "then" | "background" | "cleanup"
+    or word is "scenario" | "scenarios" | "example" | "examples"
 }
 
 // Nothing shows the title of a background or a cleanup, so a step there would be lost unnoticed.
