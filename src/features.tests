@@ -354,3 +354,13 @@ test "a word that only begins with a keyword is prose" (casing: Casing, gap: Gap
   line = "{in_case(word, casing)}{each("ish", "é")}{gap.written}a shop"
   expect description_refusal(line) is none
 }
+
+const greeting = "Scenario Outline: Greeting\nWhen I greet \"<name>\"\nExamples:\n| name |\n| Ann |"
+
+test "a column's placeholder is refused in a sentence that's never filled" {
+  heading = each("Background:", "Cleanup:", "Scenario: First")
+  text = "{heading}\nGiven a customer \"<name>\"\n{greeting}"
+  expect parse("f", text) fails SyntaxError(error)
+    and error.line == 2
+    and "{error}".contains("<name>")
+}

@@ -70,3 +70,24 @@ test "a cell between any two marks arrives unchanged" (lead: Lead, pieces: List<
   feature = sentences.parse("f", "Scenario: {sentence}\nGiven a\nExamples:\n{header}\n{row}")
   expect feature.scenarios[0].title == "say {lead.filled}\"{value}\","
 }
+
+test "text in angle brackets that names no column arrives as it's written" {
+  written = each("<b>", "<Name>")
+  var phrases = Phrases<Int>.new()
+  phrases.add(`a customer {who:quoted}`, 0)
+  feature = sentences.parse(
+    "f",
+    """
+      Background:
+        Given a customer "{written}"
+      Scenario Outline: Greeting
+        When I greet "<name>"
+        Examples:
+          | name |
+          | Ann  |
+      """,
+  )
+
+  binding = sentences.plan(phrases, [feature]).scenarios[0].steps[0].binding
+  expect binding is :bound(step) and step.text("who") == written
+}
