@@ -7,7 +7,6 @@
 - **Should cleanup follow a step that panics?** Here a panic or a false `expect` ends the whole run, with no cleanup steps and no report, so rule 3 only covers steps that fail. Surviving one would take a task for each scenario, and a step could then change nothing outside its state.
 - **Should a canceled run start more scenarios?** Here it does, and all of their cleanups share 5 seconds, so a later scenario can set something up that its cleanup has no time to remove. Stopping would need a new status for those that never started.
 - **Should a quote open after `:` or `,`?** Here it doesn't, so `from:"Ann Lee"` is two words, and doesn't fit `from:{name:quoted}`. Opening one would suit searches and JSON, but would change how existing sentences split.
-- **Should a placeholder that's left unfilled, or filled with nothing, be refused?** Here `"<name>"` in a background reaches the step as `<name>`, and an empty cell turns `I delete <kind> files` into `I delete files`, which may fit another template. Gherkin does both too.
 
 ## Rules that must always hold
 1. A sentence that fits two equally specific templates is reported as ambiguous and never run.
@@ -24,7 +23,8 @@
 - A problem is listed once for each source, line and wording, however many scenarios share it.
 - In a suggestion, quoted texts, numbers and one-word example values become blanks. Two suggestions never differ only in their blanks' names.
 - A whole number that's too large for an Int doesn't fit `int`, so it may go to a `decimal` or `word` template.
-- A placeholder is `<name>` with no space at either end of the name. It's only filled in a scenario that has examples, where one with no column is refused. The shared background and cleanup are never filled, and a cell's value is never searched for more placeholders.
+- A placeholder is `<name>` with no space at either end of the name. It's only filled in a scenario that has examples, where one with no column is refused. A cell's value is never searched for more placeholders, and a title that isn't filled keeps them as they're written.
+- An empty cell fills in nothing, so `I delete <kind> files` becomes `I delete files`, which may fit another template.
 - A cell's value that's put between quote marks arrives unchanged, even if it has quote marks of its own. That holds for a `quoted` blank, for a `word` blank between a template's own marks, as in `"Dear {who:word}"`, and for a title. A `word` blank that takes in a whole quote, such as `to="Ann"`, gets it as a sentence writes it, with the inner marks doubled.
 - `\|` is a cell's only escape. Unlike in Gherkin, `\n` and `\\` stay as they're written.
 - A quote opens only at the start of a word, or after `(`, `[` or `=`. A mark that opens nothing, or is never closed, is an ordinary character. So a `quoted` blank after other text, as in `from:{name:quoted}`, only fits a text with no space or quote mark in it.

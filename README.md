@@ -96,6 +96,8 @@ The format is the core of Gherkin, plus `Cleanup:`. Indentation means nothing, a
 
 Tags, `Rule:`, doc strings and tables under a step aren't supported. Outside a description, any line that isn't understood is refused, and never skipped.
 
+The sentences of the background, the shared cleanup and a scenario with no examples are never filled. The first of them with a placeholder that's named exactly as a column of any table in the feature is refused. Other text in angle brackets there, such as `<b>`, reaches the step as it's written.
+
 So that a mistyped first scenario isn't skipped, a description's line is refused if it starts with `@`, or if the run of letters that it starts with is, in any case, Given, When, Then, Background, Cleanup, Scenario, Scenarios, Example or Examples. So is one that reads as a sentence or a row. If it's honest prose, such as `when it rains`, reword it or make it a comment.
 
 **A first scenario still slips past if none of its lines starts in those ways.** Its heading has to be misspelled (`Senario: Empty`) or follow something else (`1. Scenario: Empty`), and each of its sentences has to be misspelled (`Gvien a shop`), follow something else (`* Given a shop`), or start with a miscased And or But (`and a till`).

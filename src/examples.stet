@@ -60,7 +60,7 @@ fn Example.fill_text(self, text: Str, line: Int, write: fn(Size, Str) -> Text) -
     fails Fault {
   var filled = "", fills = List<Fill>(), done = 0
   for nth, span in placeholders(text) {
-    column = text[span.start + 1..span.end - 1]
+    column = name_at(text, span)
     value = @values.get(column) else fail Fault { line, reason: :unknown_column(column) }
     filled += text[done..span.start]
     start = filled.size
@@ -70,6 +70,16 @@ fn Example.fill_text(self, text: Str, line: Int, write: fn(Size, Str) -> Text) -
   }
 
   (filled + text[done..], fills)
+}
+
+// Returns the name of the first placeholder in `text` that's one of `columns`.
+pub fn find_column(text: Str, columns: Set<Text>) -> Str? {
+  span = try placeholders(text).first_where(each => columns.has(name_at(text, each)))
+  name_at(text, span)
+}
+
+fn name_at(text: Str, placeholder: words.Span) -> Str {
+  text[placeholder.start + 1..placeholder.end - 1]
 }
 
 // A name has no space at either end, so "a < b and c > d" has no placeholder.

@@ -54,7 +54,33 @@ fn read_feature(source: Str, text: Str) -> Feature fails Fault {
   }
 
   if document.drafts.is_empty() { fail Fault { line: 1, reason: :no_scenarios } }
-  Feature { source, title: document.title, scenarios: expand(document) }
+  scenarios = expand(document)
+  refuse_unfilled(document, sections)
+  Feature { source, title: document.title, scenarios }
+}
+
+// A step would get the placeholder itself for a value. Other text in angle brackets may be meant as
+// it's written, such as an HTML tag.
+fn refuse_unfilled(document: Document, sections: [Section]) fails Fault {
+  var columns = Set<Text>()
+  for section in sections {
+    if section.rows.first() is some(header) { columns.extend(header.cells) }
+  }
+
+  var never_filled = document.background + document.cleanup
+  for draft in document.drafts {
+    if draft.examples.is_empty() {
+      never_filled += draft.scenario.steps + draft.scenario.cleanup
+    }
+  }
+
+  // The shared cleanup may be above the background.
+  never_filled.sort_by(sentence => sentence.line)
+  for sentence in never_filled {
+    if examples.find_column(sentence.text, columns) is some(name) {
+      fail Fault { line: sentence.line, reason: :unfilled_column(name) }
+    }
+  }
 }
 
 fn Document.add(edit self, section: Section, is_first: Bool) fails Fault {

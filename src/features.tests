@@ -89,7 +89,7 @@ test "each row of each table is one scenario, even if it repeats another" {
     "f",
     """
       Background:
-        Given a <count> sign
+        Given a <sale> sign
       Scenario Outline: Selling <count>
         When I sell <count> <fruit name>
         Examples: some
@@ -108,7 +108,7 @@ test "each row of each table is one scenario, even if it repeats another" {
   expect feature.scenarios.map(scenario => "{scenario.line} {scenario.title}")
     == ["7 Selling 1", "9 Selling 1", "14 Selling 3"]
 
-  expect listed(feature.scenarios[2].steps) == "2 Given a <count> sign; 4 When I sell 3 pears"
+  expect listed(feature.scenarios[2].steps) == "2 Given a <sale> sign; 4 When I sell 3 pears"
   expect listed(feature.scenarios[2].cleanup) == "11 Then I refund 3"
 }
 

@@ -38,6 +38,7 @@ pub type SyntaxProblem =
   | unknown_column(Text)
   | stray_line_break
   | keyword_in_description
+  | unfilled_column(Text)
 
 SyntaxError is Shown {
   fn text(self) -> Text {
@@ -58,6 +59,8 @@ SyntaxError is Shown {
       :stray_line_break => "this line has a break in it that isn't a plain newline, so retype that"
       :keyword_in_description =>
         "this starts like a heading, a sentence or a tag, so reword the line or make it a comment"
+      :unfilled_column(name) =>
+        "<{name}> names a column, but is only filled in a scenario that has its own examples"
     }
 
     "{@source}:{@line}: {reason}"

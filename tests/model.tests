@@ -15,13 +15,13 @@ data Expected { source: Text, line: Int, steps: List<Line>, cleanup: List<Line> 
 data Crash {}
 
 // Writes a section, in which each sentence ends with the number of its own line.
-fn write(edit lines: List<Text>, heading: Str, acts: [Act]) -> List<Line> {
+fn write(edit lines: List<Text>, heading: Str, acts: [Act], column: Str) -> List<Line> {
   if acts.is_empty() { return [] }
   lines.push(heading)
   var written = List<Line>()
   for act in acts {
     verb = match act {
-      :from_row => "<verb>"
+      :from_row => "<{column}>"
       :work | :crash | :unknown | :tie => act.name
     }
 
@@ -77,12 +77,16 @@ fn tidied(acts: [Act], is_tidy: Bool) -> List<Act> {
 // Returns a feature's text, and the scenarios that it stands for.
 fn write_feature(source: Str, feature: WrittenFeature, is_tidy: Bool) -> (Text, List<Expected>) {
   var lines = List<Text>(), expected = List<Expected>()
-  before = write(edit lines, "Background:", tidied(feature.background, is_tidy))
-  after = write(edit lines, "Cleanup:", tidied(feature.cleanup, is_tidy))
+
+  // A placeholder that's never filled can't name a column. placeholders.tests covers that refusal.
+  unfilled = if feature.scenarios.all(one => one.rows.is_empty()) { "verb" } else { "other" }
+  before = write(edit lines, "Background:", tidied(feature.background, is_tidy), unfilled)
+  after = write(edit lines, "Cleanup:", tidied(feature.cleanup, is_tidy), unfilled)
   for one in feature.scenarios {
     heading_line = lines.size + 1
-    steps = write(edit lines, "Scenario:", tidied([one.first].list() + one.more, is_tidy))
-    own_cleanup = write(edit lines, "Cleanup:", tidied(one.cleanup, is_tidy))
+    column = if one.rows.is_empty() { unfilled } else { "verb" }
+    steps = write(edit lines, "Scenario:", tidied([one.first].list() + one.more, is_tidy), column)
+    own_cleanup = write(edit lines, "Cleanup:", tidied(one.cleanup, is_tidy), column)
     if one.rows.is_empty() {
       expected.push(Expected {
         source,
