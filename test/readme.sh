@@ -60,3 +60,30 @@ expected 8, but got 7
 I buy {number:int} figs
 3 scenarios: 1 passed, 1 failed, 1 blocked
 END
+
+# Suggestions can be pasted as they're printed, whatever they hold and however long they are.
+long=$(seq -s ' step' 1 500)
+add_to_feature <<END > awkward
+    Scenario: Awkward
+      When I post \\{"to":"Zoë"} to C:\\\\new\\\\tab
+      And I saw a 5" nail's café for €2.50
+      And I take step$long
+END
+cp awkward shop/src/shop.tests
+fails
+sed -n '/^Suggested templates:$/,/^3 scenarios/p' printed | sed '1d;$d;/^$/d' > suggested
+[ "$(wc -l < suggested)" = 3 ] || give_up "there should be three suggestions"
+sed 's/.*/  phrases.add(`&`, :close)/' suggested > pasted
+sed '/var phrases/r pasted' awkward > shop/src/shop.tests
+passes
+
+# A run of nothing has no failed scenario to show, and still doesn't pass.
+sed 's/\[sentences.parse(.*)\]/[]/' example > shop/src/shop.tests
+fails
+echo "0 scenarios: 0 passed, 0 failed, 0 blocked" | prints
+
+# With -v, no line of a long report is left out.
+seq 1 2000 | sed 's/.*/      | 3 | 1& |/' | add_to_feature > shop/src/shop.tests
+fails -v
+seq 1 2000 | sed 's/.*/expected 1&, but got 7/' | prints
+echo "2002 scenarios: 2 passed, 2000 failed, 0 blocked" | prints
