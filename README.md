@@ -49,9 +49,11 @@ test "the shop's scenarios pass" {
   phrases.add(`the shop closes`, :close)
 
   plan = sentences.plan(phrases, [sentences.parse("shop.feature", feature_text)])
-  plan.run(() => Shop {}, execute).verify()
+  sentences.expect_passed(plan.run(() => Shop {}, execute))
 }
 ```
+
+If the run doesn't pass, `expect_passed` fails the test and prints what went wrong, line by line, with suggestions that you can copy. **The test runner limits how much of that you see.** A plain `stet test` cuts it after about 30 lines in a package, or 55 in a program, and if several tests fail, it only shows the first one's. `stet test -v` prints all of them in full. Either way, it leaves out empty lines, and escapes characters that could disturb a terminal.
 
 demo/ is a whole program, whose report shows a failure, a suggestion and an unused template. Run it with `stet run demo/main.stet`.
 
@@ -62,7 +64,8 @@ demo/ is a whole program, whose report shows a failure, a suggestion and an unus
 | `sentences.parse(source, text)` | Reads and expands a feature, or fails with a `SyntaxError` that has its line. |
 | `sentences.plan(phrases, features)` | Binds every sentence and runs nothing. The plan has `problems` (undefined and ambiguous sentences), `suggestions` (templates for the undefined ones) and `unused` templates. |
 | `plan.run(new_state, execute)` | Runs the scenarios in order. The report has the plan's three lists, and `scenarios`, with each sentence's line and outcome. |
-| `report.verify()`, `report.has_passed()` | A run passes if there's a scenario and all of them passed. Otherwise `verify` fails, with a text of what went wrong. `"{report}"` is the whole report. |
+| `report.verify()`, `report.has_passed()` | A run passes if there's a scenario and all of them passed. Otherwise `verify` fails with a `NotPassed`, which a program can catch, and whose text says what went wrong. `"{report}"` is the whole report. |
+| `sentences.expect_passed(report)` | Ends a test as above, and only tests can call it. If a test leaves `verify`'s failure uncaught instead, the runner prints it as one escaped line. |
 | `report.outcomes_at(source, line)`, `report.scenario_at(source, line)` | Find results by a sentence's line, or by a scenario's. An example's scenario has the line of its row. Each call searches the whole report, so to go through a very large one, loop over `scenarios`. |
 
 A step fails when `execute` fails, with any failure that can be printed. **A panic or a false `expect` isn't a failure:** it ends the whole run, with no cleanup steps, so compare values with `sentences.check_equal`. `new_state` can't fail, so put setup that might in a background step. The state is dropped after each scenario, which runs its type's own `cleanup` if it has one.
@@ -136,4 +139,4 @@ The generic code is proved for the demo's types, and for Int tags and states. Th
 The package isn't proved never to panic. Its indexes and sums are guarded where they aren't proved, and it checks that a chosen template fits, and that a step is bound before it's executed.
 
 ## What's only tested
-Besides the parts named above: suggestions, listing each problem once, `scenario_at`, the report's text, dropping each state, and cleanup after a cancel. Generated runs of several features are compared with a model, and so is the choice among generated templates. Generated sentences have to fit their suggestions, and generated cells have to arrive unchanged from between quote marks. test/large.stet runs 100,000 example rows against 1,000 templates, which takes about 5 seconds and 200 MB, and looks up every line of 4,000 scenarios, which takes about 6 seconds.
+Besides the parts named above: suggestions, listing each problem once, `scenario_at`, the report's text, dropping each state, and cleanup after a cancel. Generated runs of several features are compared with a model, and so is the choice among generated templates. Generated sentences have to fit their suggestions, and generated cells have to arrive unchanged from between quote marks. test/readme.sh runs the first example in a project of its own, and reads what its failures print. test/large.stet runs 100,000 example rows against 1,000 templates, which takes about 5 seconds and 200 MB, and looks up every line of 4,000 scenarios, which takes about 6 seconds.

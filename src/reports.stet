@@ -20,8 +20,8 @@ NotPassed is Shown {
   fn text(self) -> Text { @report }
 }
 
-// Fails unless the run has passed. It's meant for the end of a test, so its text leaves out the
-// scenarios that passed, which could bury the one that didn't.
+// Fails unless the run has passed. Its text leaves out the scenarios that passed, which could bury
+// the one that didn't.
 pub fn Report.verify(self) fails NotPassed {
   claim succeeds == (@scenarios.size > 0 and every each in @scenarios { each.status is :passed })
 

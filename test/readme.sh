@@ -86,4 +86,4 @@ echo "0 scenarios: 0 passed, 0 failed, 0 blocked" | prints
 seq 1 2000 | sed 's/.*/      | 3 | 1& |/' | add_to_feature > shop/src/shop.tests
 fails -v
 seq 1 2000 | sed 's/.*/expected 1&, but got 7/' | prints
-echo "2002 scenarios: 2 passed, 2000 failed, 0 blocked" | prints
+echo "2,002 scenarios: 2 passed, 2000 failed, 0 blocked" | prints
