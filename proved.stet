@@ -3,13 +3,15 @@ import ./sentences {
   BoundScenario, BoundSentence, Plan, Report, ScenarioResult, SentenceResult, Step,
 }
 import ./src/choice
+import ./src/plans
 import ./src/running
 import ./src/templates { Slot, Template }
 
 // A function that takes closures is proved only for the ones that it's given, and can't make claims
-// about their calls. So this port stands for the programmer's two functions. A step may fail at any
-// call, and may change the state in any way.
+// about their calls. So this port stands for the programmer's functions. A step may fail at any
+// call, and may change the state in any way. The wish to stop may come and go.
 pub port AnySteps {
+  should_stop() -> Bool
   new_state() -> Int
   execute(edit state: Int, step: Step<Int>) fails AnyFailure
 }
@@ -19,6 +21,8 @@ pub data AnyFailure { message: Text }
 // What the programmer's functions see of a whole run, and how its report tells of that.
 pub fn run_any_steps(plan: Plan<Int>) -> Report {
   claim AnySteps.execute.calls.size == running.perform.calls.size
+  claim (AnySteps.execute never failed) == (running.perform never failed)
+  claim AnySteps.new_state.calls.size == running.make_state.calls.size
   claim AnySteps.new_state.calls.size == plan.scenarios.count(each => each.is_bound())
   claim AnySteps.execute.calls.size == result.scenarios.sum(each => running.count_run(each))
 
@@ -37,6 +41,47 @@ pub fn run_any_steps(plan: Plan<Int>) -> Report {
   }
 
   plan.run(() => AnySteps.new_state(), (edit state, step) => AnySteps.execute(edit state, step))
+}
+
+// The same, for a run that can be told to stop.
+pub fn run_any_steps_until(plan: Plan<Int>) -> Report {
+  spec started = result.scenarios.count(each => each.status is :passed | :failed)
+
+  // So `run_until`'s claims about these calls are about the programmer's functions.
+  claim was_told_to_stop() == plans.was_told_to_stop()
+  claim (AnySteps.execute never failed) == (running.perform never failed)
+  claim AnySteps.should_stop.calls.size == running.ask_to_stop.calls.size
+  claim AnySteps.new_state.calls.size == running.make_state.calls.size
+  claim AnySteps.execute.calls.size == running.perform.calls.size
+
+  // It asks for each start, and at no other time but the one at which it's told to stop.
+  claim AnySteps.should_stop.calls.size == started + Int(was_told_to_stop())
+  claim was_told_to_stop() == any each in result.scenarios { each.status is :stopped }
+
+  // Each scenario that got a state has had all of its cleanup.
+  claim AnySteps.new_state.calls.size == started
+  claim AnySteps.execute.calls.size == result.scenarios.sum(each => running.count_run(each))
+  claim every at, each in result.scenarios {
+    if each.status is :passed | :failed {
+      each.cleanup.size == plan.scenarios[at].cleanup.size
+        and every told in each.cleanup { told.outcome is :passed | :failed(_) }
+    }
+  }
+
+  claim result.has_passed()
+    == (plan.scenarios.size > 0
+      and plan.scenarios.all(each => each.is_bound())
+      and AnySteps.execute never failed
+      and not was_told_to_stop())
+  claim if result.has_passed() {
+    AnySteps.execute.calls.size == plan.scenarios.sum(each => each.steps.size + each.cleanup.size)
+  }
+
+  plan.run_until(
+    () => AnySteps.should_stop(),
+    () => AnySteps.new_state(),
+    (edit state, step) => AnySteps.execute(edit state, step),
+  )
 }
 
 // What the programmer's functions see of one scenario, and how its result tells of that.
@@ -87,6 +132,8 @@ pub fn run_any_scenario(scenario: BoundScenario<Int>) -> ScenarioResult {
     (edit state, step) => AnySteps.execute(edit state, step),
   )
 }
+
+spec fn was_told_to_stop() -> Bool { AnySteps.should_stop returned true }
 
 spec fn has_step(scenario: BoundScenario<Int>, step: Step<Int>) -> Bool {
   any each in scenario.steps + scenario.cleanup {

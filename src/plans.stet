@@ -72,6 +72,9 @@ pub fn Plan.run<Tag: Owned, State, E: Shown>(
   new_state: fn() -> State,
   execute: fn(edit State, Step<Tag>) fails E,
 ) -> Report {
+  claim not was_told_to_stop()
+  claim running.make_state.calls.size == @scenarios.count(each => each.is_bound())
+
   // Each scenario gets one result, which is the one that its own run gave.
   claim result.scenarios.size == @scenarios.size
   claim every at, told in result.scenarios { running.is_result_of(@scenarios[at], told) }
@@ -89,13 +92,77 @@ pub fn Plan.run<Tag: Owned, State, E: Shown>(
   claim result.problems == @problems and result.suggestions == @suggestions
   claim result.unused == @unused
 
+  @run_until(() => false, new_state, execute)
+}
+
+// Is like `run`, but asks `should_stop` before each scenario that it would start. Once that returns
+// true it isn't asked again, and each scenario that's left is stopped, unless it's blocked.
+pub fn Plan.run_until<Tag: Owned, State, E: Shown>(
+  self,
+  should_stop: fn() -> Bool,
+  new_state: fn() -> State,
+  execute: fn(edit State, Step<Tag>) fails E,
+) -> Report {
+  // Each scenario gets one result. Up to the stop, that's the one that its own run gave.
+  claim result.scenarios.size == @scenarios.size
+  claim every at, told in result.scenarios {
+    running.is_result_of(@scenarios[at], told) or running.is_stopped_result_of(@scenarios[at], told)
+  }
+
+  claim running.run_scenario.calls.size <= @scenarios.size
+  claim every at, call in running.run_scenario.calls { call.result == result.scenarios[at] }
+  claim every at, told in result.scenarios {
+    (told.status is :stopped)
+      == (at >= running.run_scenario.calls.size and @scenarios[at].is_bound())
+  }
+
+  // Something is stopped exactly when the caller says so.
+  claim was_told_to_stop() == (running.run_scenario.calls.size < @scenarios.size)
+  claim was_told_to_stop() == any told in result.scenarios { told.status is :stopped }
+
+  // After that, none of the caller's functions is called.
+  claim before running.ask_to_stop { not was_told_to_stop() }
+  claim before running.make_state { not was_told_to_stop() }
+  claim before running.perform { not was_told_to_stop() }
+
+  // The caller is asked once before each scenario that gets a state, and never during one.
+  claim before running.make_state {
+    running.ask_to_stop.calls.size == running.make_state.calls.size + 1
+  }
+
+  claim before running.perform {
+    running.ask_to_stop.calls.size == running.make_state.calls.size
+  }
+
+  claim running.make_state.calls.size
+    == result.scenarios.count(told => told.status is :passed | :failed)
+  claim running.ask_to_stop.calls.size == running.make_state.calls.size + Int(was_told_to_stop())
+  claim if not was_told_to_stop() {
+    running.make_state.calls.size == @scenarios.count(each => each.is_bound())
+  }
+
+  claim running.perform.calls.size == result.scenarios.sum(told => running.count_run(told))
+  claim (every told in result.scenarios { told.status is :passed })
+    == (every each in @scenarios { each.is_bound() }
+      and running.perform never failed
+      and not was_told_to_stop())
+  claim if every told in result.scenarios { told.status is :passed } {
+    running.perform.calls.size == @scenarios.sum(each => each.steps.size + each.cleanup.size)
+  }
+
+  claim result.problems == @problems and result.suggestions == @suggestions
+  claim result.unused == @unused
+
   var results = List<ScenarioResult>()
   for scenario in @scenarios {
+    _ = running.ask_to_stop(should_stop)
     results.push(running.run_scenario(scenario, new_state, execute))
   }
 
   Report { scenarios: results, problems: @problems, suggestions: @suggestions, unused: @unused }
 }
+
+pub spec fn was_told_to_stop() -> Bool { running.ask_to_stop returned true }
 
 fn bind_scenario<Tag: Owned + Copy>(
   known: Phrases<Tag>,

@@ -68,8 +68,11 @@ Report is Shown {
 }
 
 fn Report.text_listing(self, listed: [ScenarioResult]) -> Text {
-  counts =
-    Status.all.map(status => "{@scenarios.count(each => each.status == status)} {status.name}")
+  counts = Status.all.filter_map(status => {
+    count = @scenarios.count(each => each.status == status)
+    if status is :stopped and count == 0 { none } else { "{count} {status.name}" }
+  })
+
   paragraphs: List<Text> = [
     listed.flat_map(scenario_lines).join("\n"),
     titled_list("Sentences that can't run:", @problems.map(problem => "{problem}")),

@@ -6,8 +6,9 @@ pub type Outcome = passed | failed(Text) | skipped | undefined | ambiguous
 
 pub data SentenceResult { sentence: Sentence, outcome: Outcome }
 
-// A scenario is `blocked` by an undefined or ambiguous sentence, and then none of it has run.
-pub type Status = passed | failed | blocked
+// A scenario is `blocked` by an undefined or ambiguous sentence, or else `stopped` if the run was
+// told to stop before it. Either way, none of it has run.
+pub type Status = passed | failed | blocked | stopped
 
 pub data ScenarioResult {
   source: Text,

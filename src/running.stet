@@ -71,12 +71,28 @@ pub fn run_scenario<Tag: Owned, State, E: Shown>(
 
 // The result names its scenario, has each of its sentences, and has the status that they add up to.
 pub spec fn is_result_of<Tag: Owned>(scenario: BoundScenario<Tag>, told: ScenarioResult) -> Bool {
+  tells_of(scenario, told)
+    and if scenario.is_bound() { is_finished(told) } else { is_blocked(told) }
+}
+
+// Only a scenario that could have run is stopped, and then each of its sentences is skipped.
+pub spec fn is_stopped_result_of<Tag: Owned>(
+  scenario: BoundScenario<Tag>,
+  told: ScenarioResult,
+) -> Bool {
+  tells_of(scenario, told)
+    and scenario.is_bound()
+    and told.status is :stopped
+    and every each in told.steps { each.outcome is :skipped }
+    and every each in told.cleanup { each.outcome is :skipped }
+}
+
+spec fn tells_of<Tag: Owned>(scenario: BoundScenario<Tag>, told: ScenarioResult) -> Bool {
   told.source == scenario.source
     and told.title == scenario.title
     and told.line == scenario.line
     and lists(scenario.steps, told.steps)
     and lists(scenario.cleanup, told.cleanup)
-    and if scenario.is_bound() { is_finished(told) } else { is_blocked(told) }
 }
 
 // A sentence is reported as undefined or as ambiguous exactly when it is.
@@ -159,7 +175,9 @@ fn run_cleanup_step<Tag: Owned, State, E: Shown>(
   :passed
 }
 
-// A claim can't name a closure's calls, so every call of the caller's two goes through these.
+// A claim can't name a closure's calls, so every call of the caller's three goes through these.
+pub fn ask_to_stop(should_stop: fn() -> Bool) -> Bool { should_stop() }
+
 fn make_state<State>(new_state: fn() -> State) -> State { new_state() }
 
 fn perform<Tag: Owned, State, E>(

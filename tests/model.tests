@@ -1,5 +1,5 @@
 // Compares whole runs with a model that's written from the spec, and calls none of the package.
-import sentences { Outcome, Phrases, Status }
+import sentences { Outcome, Phrases, Status, Step }
 
 // What a sentence does. `from_row` works or crashes as its example row says.
 type Act = work | crash | from_row | unknown | tie
@@ -43,17 +43,20 @@ fn filled(lines: [Line], row_works: Bool) -> List<Line> {
   })
 }
 
+fn is_blocked(scenario: Expected) -> Bool {
+  (scenario.steps + scenario.cleanup).any(line => line.act is :unknown | :from_row | :tie)
+}
+
 // Returns the outcomes of a scenario's sentences, and the lines that it executes.
-fn model_run(scenario: Expected) -> (List<Outcome>, List<Int>) {
+fn model_run(scenario: Expected, is_stopped: Bool) -> (List<Outcome>, List<Int>) {
   all = scenario.steps + scenario.cleanup
-  is_blocked = all.any(line => line.act is :unknown | :from_row | :tie)
   first_crash = scenario.steps.find_where(line => line.act is :crash) else all.size
   var outcomes = List<Outcome>(), executed = List<Int>()
   for at, line in all {
     outcome: Outcome = match line.act {
       :unknown | :from_row => :undefined
       :tie => :ambiguous
-      _ if is_blocked or first_crash < at < scenario.steps.size => :skipped
+      _ if is_blocked(scenario) or is_stopped or first_crash < at < scenario.steps.size => :skipped
       :crash => :failed("crash")
       else => :passed
     }
@@ -115,10 +118,19 @@ fn write_feature(source: Str, feature: WrittenFeature, is_tidy: Bool) -> (Text, 
 
 fn model_status(outcomes: [Outcome]) -> Status {
   if outcomes.any(outcome => outcome is :undefined | :ambiguous) { return :blocked }
+  if outcomes.all(outcome => outcome is :skipped) { return :stopped }
   if outcomes.all(outcome => outcome is :passed) { :passed } else { :failed }
 }
 
-fn expect_the_model(written: [WrittenFeature], is_tidy: Bool) {
+// Each step is noted with the number of steps that its state had seen before it.
+fn execute(edit trace: List<(Int, Int)>, edit seen: Int, step: Step<Bool>) {
+  trace.push((seen, step.int("line")))
+  seen += 1
+  if not step.tag { fail Crash {} }
+}
+
+// With `stop_after`, the caller says to stop just once, when that many scenarios have started.
+fn expect_the_model(written: [WrittenFeature], is_tidy: Bool, stop_after: Int? = none) {
   var features = List<sentences.Feature>(), expected = List<Expected>()
   for at, feature in written {
     (text, scenarios) = write_feature("f{at}", feature, is_tidy)
@@ -133,22 +145,26 @@ fn expect_the_model(written: [WrittenFeature], is_tidy: Bool) {
   phrases.add(`tie {line:int}`, true)
   phrases.add(`tie {other:int}`, true)
 
-  // Each step is noted with the number of steps that its state had seen before it.
-  var trace = List<(Int, Int)>()
+  var trace = List<(Int, Int)>(), asked = 0
   plan = sentences.plan(phrases, features)
-  report = plan.run(
-    () => 0,
-    (edit seen, step) => {
-      trace.push((seen, step.int("line")))
-      seen += 1
-      if not step.tag { fail Crash {} }
-    },
-  )
+  report = if stop_after is some(count) {
+    plan.run_until(
+      () => {
+        asked += 1
+        asked == count + 1
+      },
+      () => 0,
+      (edit seen, step) => execute(edit trace, edit seen, step),
+    )
+  } else {
+    plan.run(() => 0, (edit seen, step) => execute(edit trace, edit seen, step))
+  }
 
   expect report.scenarios.map(result => result.line) == expected.map(scenario => scenario.line)
-  var expected_trace = List<(Int, Int)>(), all_passed = true
+  var expected_trace = List<(Int, Int)>(), all_passed = true, started = 0
   for at, scenario in expected {
-    (outcomes, executed) = model_run(scenario)
+    (outcomes, executed) = model_run(scenario, is_stopped: stop_after == started)
+    if not executed.is_empty() { started += 1 }
     result = report.scenarios[at]
     expect (result.steps + result.cleanup).map(each => each.outcome) == outcomes
     expect result.source == scenario.source and result.status == model_status(outcomes)
@@ -166,6 +182,12 @@ test "a run agrees with the model" (written: WrittenFeatures) {
   expect_the_model(written, is_tidy: each(false, true))
 }
 
+type Starts = Int where 0 <= it <= 5
+
+test "a run that's told to stop agrees with the model" (written: WrittenFeatures, starts: Starts) {
+  expect_the_model(written, is_tidy: each(false, true), stop_after: starts)
+}
+
 // Generated runs are short, so this one has 40 features, whose scenarios end in every way.
 test "a long run agrees with the model" {
   scenarios: WrittenList = [
@@ -176,5 +198,5 @@ test "a long run agrees with the model" {
   ]
 
   feature = WrittenFeature { background: [:work], cleanup: [:work], scenarios }
-  expect_the_model(List.filled(40, feature), is_tidy: false)
+  expect_the_model(List.filled(40, feature), is_tidy: false, stop_after: each<Int?>(none, 101))
 }
