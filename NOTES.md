@@ -5,7 +5,6 @@
 - **When are two templates equally specific?** The spec doesn't say. Here the one with more fixed words wins. With as many, one wins only if it's narrower in some word and wider in none. Anything else is ambiguous.
 - **Who writes a scenario's cleanup?** The spec names one function for steps, so here a cleanup is sentences under a `Cleanup:` heading, which that function runs.
 - **Should cleanup follow a step that panics?** Here a panic or a false `expect` ends the whole run, with no cleanup steps and no report, so rule 3 only covers steps that fail. Surviving one would take a task for each scenario, and a step could then change nothing outside its state.
-- **Should a canceled run start more scenarios?** Here it does, and all of their cleanups share 5 seconds, so a later scenario can set something up that its cleanup has no time to remove. Stopping would need a new status for those that never started.
 - **Should a quote open after `:` or `,`?** Here it doesn't, so `from:"Ann Lee"` is two words, and doesn't fit `from:{name:quoted}`. Opening one would suit searches and JSON, but would change how existing sentences split.
 
 ## Rules that must always hold
@@ -16,6 +15,7 @@
 5. Each scenario starts from a fresh state, so none can affect another through it.
 6. A run passes only if every sentence that I wrote was run and passed. None is silently left out.
 7. A suggested template can be registered as it is, and then fits the sentence that it was suggested for.
+8. Every scenario that starts gets its cleanup, and none starts after I've told the run to stop.
 
 ## Other rules
 - A template is unused if no sentence is bound to it, even if it fits some and always loses. One that's in a tie, or that's bound in a blocked scenario, counts as used. Unused templates don't fail a run.

@@ -64,6 +64,7 @@ demo/ is a whole program, whose report shows a failure, a suggestion and an unus
 | `sentences.parse(source, text)` | Reads and expands a feature, or fails with a `SyntaxError` that has its line. |
 | `sentences.plan(phrases, features)` | Binds every sentence and runs nothing. The plan has `problems` (undefined and ambiguous sentences), `suggestions` (templates for the undefined ones) and `unused` templates. |
 | `plan.run(new_state, execute)` | Runs the scenarios in order. The report has the plan's three lists, and `scenarios`, with each sentence's line and outcome. |
+| `plan.run_until(should_stop, new_state, execute)` | The same, for a run that you may want to stop. See Stopping a run. |
 | `report.verify()`, `report.has_passed()` | A run passes if there's a scenario and all of them passed. Otherwise `verify` fails with a `NotPassed`, which a program can catch, and whose text says what went wrong. `"{report}"` is the whole report. |
 | `sentences.expect_passed(report)` | Ends a test as above, and only tests can call it. If a test leaves `verify`'s failure uncaught instead, the runner prints it as one escaped line. |
 | `report.outcomes_at(source, line)`, `report.scenario_at(source, line)` | Find results by a sentence's line, or by a scenario's. An example's scenario has the line of its row. Each call searches the whole report, so to go through a very large one, loop over `scenarios`. |
@@ -71,6 +72,22 @@ demo/ is a whole program, whose report shows a failure, a suggestion and an unus
 A step fails when `execute` fails, with any failure that can be printed. **A panic or a false `expect` isn't a failure:** it ends the whole run, with no cleanup steps, so compare values with `sentences.check_equal`. `new_state` can't fail, so put setup that might in a background step. The state is dropped after each scenario, which runs its type's own `cleanup` if it has one.
 
 A scenario with an undefined or ambiguous sentence is `blocked`, and none of it runs. The others still do. To run all or nothing, first check that `plan.problems` is empty.
+
+## Stopping a run
+`plan.run` starts every scenario even after its task is canceled, and all of their cleanups then share 5 seconds. So wherever there's a cancel or a time limit, use `run_until`. With `import tasks`, the example above would end like this:
+
+```stet
+  report = tasks.limit_waits(
+    30s,
+    () => plan.run_until(() => not tasks.yield_now(), () => Shop {}, execute),
+  )
+
+  sentences.expect_passed(report)
+```
+
+`tasks.yield_now` returns false once the task is past its time limit or canceled, so the same function serves for both. Unlike `tasks.is_canceled`, it notices a cancel even if your steps never wait.
+
+The run calls `should_stop` before each scenario that it would start, until it returns true. The scenario under way isn't interrupted by that, and gets its cleanup. Each one that's left is `stopped`, with no state made and every sentence skipped, unless it's blocked. A run with a stopped scenario doesn't pass, and its report's last line gains a count, as in `, 3 stopped`.
 
 ## Templates
 A blank is `{name:type}`, so write templates between backticks.
@@ -131,12 +148,17 @@ Only tested: reading a template's text, splitting a sentence into words, which w
 - One state is asked for each scenario that isn't blocked. `execute` only gets steps of such scenarios, and is called as many times as there are sentences reported as passed or failed.
 - A run passes exactly when there's a scenario, none is blocked and no call of `execute` fails. Then there were as many calls as sentences. `verify` succeeds exactly when it passes.
 
+**A run that can be stopped** (`plan.run_until`)
+- `should_stop` is called once before each scenario that starts, and at no other time but the one at which it returns true. After that, none of your functions is called.
+- Each scenario gets exactly one result, in order. Up to the stop, it's the one that running it gave, so each that got a state has had all of its cleanup. After it, a blocked one is blocked, and any other is stopped with every sentence skipped.
+- A scenario is stopped exactly when `should_stop` has returned true before it and it isn't blocked. A run passes exactly when `run`'s conditions hold and `should_stop` never returned true.
+
 Which step each call gets is proved for one scenario's run, and for a run of several it's only tested, beyond what's above. So is a failure's text, and that later steps get the state as the earlier ones left it.
 
-The generic code is proved for the demo's types, and for Int tags and states. The claims about calls of your two functions are proved for a pair that may do anything to an Int state and fail at any call (proved.stet). All of them are about calls that return, so they suppose that your steps don't panic.
+The generic code is proved for the demo's types, and for Int tags and states. The claims about calls of your functions are proved for ones that may do anything to an Int state, fail at any step and say to stop at any time (proved.stet). All of them are about calls that return, so they suppose that your steps don't panic.
 
 ## What's checked at run time
 The package isn't proved never to panic. Its indexes and sums are guarded where they aren't proved, and it checks that a chosen template fits, and that a step is bound before it's executed.
 
 ## What's only tested
-Besides the parts named above: suggestions, listing each problem once, `scenario_at`, the report's text, dropping each state, and cleanup after a cancel. Generated runs of several features are compared with a model, and so is the choice among generated templates. Generated sentences have to fit their suggestions, and generated cells have to arrive unchanged from between quote marks. test/readme.sh runs the first example in a project of its own, and reads what its failures print. test/large.stet runs 100,000 example rows against 1,000 templates, which takes about 5 seconds and 200 MB, and looks up every line of 4,000 scenarios, which takes about 6 seconds.
+Besides the parts named above: suggestions, listing each problem once, `scenario_at`, the report's text, dropping each state, and stopping and cleaning up after a cancel or a time limit. Generated runs of several features, some of them stopped, are compared with a model, and so is the choice among generated templates. Generated sentences have to fit their suggestions, and generated cells have to arrive unchanged from between quote marks. test/readme.sh runs this page's examples in a project of its own, and reads what their failures print. test/large.stet runs 100,000 example rows against 1,000 templates, which takes about 5 seconds and 200 MB, and looks up every line of 4,000 scenarios, which takes about 6 seconds.

@@ -153,10 +153,24 @@ pub fn Plan.run_until<Tag: Owned, State, E: Shown>(
   claim result.problems == @problems and result.suggestions == @suggestions
   claim result.unused == @unused
 
-  var results = List<ScenarioResult>()
-  for scenario in @scenarios {
-    _ = running.ask_to_stop(should_stop)
-    results.push(running.run_scenario(scenario, new_state, execute))
+  var results = List<ScenarioResult>(), is_stopped = false
+  for done, scenario in @scenarios {
+    invariant is_stopped == was_told_to_stop()
+    invariant running.ask_to_stop.calls.size == running.make_state.calls.size + Int(is_stopped)
+    invariant running.make_state.calls.size <= @scenarios[..done].count(each => each.is_bound())
+    invariant is_stopped
+      or running.make_state.calls.size == @scenarios[..done].count(each => each.is_bound())
+    invariant if every told in results { told.status is :passed } {
+      running.perform.calls.size
+        == @scenarios[..done].sum(each => each.steps.size + each.cleanup.size)
+    }
+
+    if not is_stopped and scenario.is_bound() { is_stopped = running.ask_to_stop(should_stop) }
+    if is_stopped {
+      results.push(running.not_started(scenario))
+    } else {
+      results.push(running.run_scenario(scenario, new_state, execute))
+    }
   }
 
   Report { scenarios: results, problems: @problems, suggestions: @suggestions, unused: @unused }

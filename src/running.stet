@@ -35,7 +35,7 @@ pub fn run_scenario<Tag: Owned, State, E: Shown>(
   claim is_result_of(scenario, result)
   claim perform.calls.size == count_run(result)
 
-  if not scenario.is_bound() { return blocked(scenario) }
+  if not scenario.is_bound() { return not_started(scenario) }
   var state = make_state(new_state)
 
   var steps = List<SentenceResult>(), has_failed = false
@@ -189,8 +189,9 @@ fn perform<Tag: Owned, State, E>(
   execute(edit state, step)
 }
 
-fn blocked<Tag: Owned>(scenario: BoundScenario<Tag>) -> ScenarioResult {
-  result_of(scenario, :blocked, scenario.steps.map(why_not_run), scenario.cleanup.map(why_not_run))
+pub fn not_started<Tag: Owned>(scenario: BoundScenario<Tag>) -> ScenarioResult {
+  status: Status = if scenario.is_bound() { :stopped } else { :blocked }
+  result_of(scenario, status, scenario.steps.map(why_not_run), scenario.cleanup.map(why_not_run))
 }
 
 fn why_not_run<Tag: Owned>(bound: BoundSentence<Tag>) -> SentenceResult {

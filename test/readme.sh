@@ -1,6 +1,6 @@
 #!/bin/sh
-# Runs README.md's first example in a project of its own, as a user would, and reads what the test
-# runner prints when it fails. No Stet test can see that.
+# Runs README.md's examples in a project of its own, as a user would, and reads what the test
+# runner prints when they fail. No Stet test can see that.
 set -eu
 
 package=$PWD
@@ -8,7 +8,11 @@ work=$(mktemp -d)
 trap 'rm -rf "$work"' EXIT
 cd "$work"
 
-awk '/^```stet$/ { inside = 1; next } inside && /^```$/ { exit } inside' "$package/README.md" > example
+code_block() {
+  awk -v nth="$1" '/^```/ { inside = /stet/ && ++seen == nth; next } inside' "$package/README.md"
+}
+
+code_block 1 > example
 stet new shop tool empty > /dev/null
 (cd shop && stet add "$package" acme/sentences > /dev/null)
 
@@ -87,3 +91,11 @@ seq 1 2000 | sed 's/.*/      | 3 | 1& |/' | add_to_feature > shop/src/shop.tests
 fails -v
 seq 1 2000 | sed 's/.*/expected 1&, but got 7/' | prints
 echo "2,002 scenarios: 2 passed, 2000 failed, 0 blocked" | prints
+
+# The second example replaces the end of the first. With no time at all, it starts nothing.
+{ echo "import tasks"; sed '/expect_passed/,$d' example; code_block 2; echo "}"; } > limited
+cp limited shop/src/shop.tests
+passes
+sed 's/30s/0s/' limited > shop/src/shop.tests
+fails
+echo "2 scenarios: 0 passed, 0 failed, 0 blocked, 2 stopped" | prints
