@@ -91,3 +91,17 @@ test "text in angle brackets that names no column arrives as it's written" {
   binding = sentences.plan(phrases, [feature]).scenarios[0].steps[0].binding
   expect binding is :bound(step) and step.text("who") == written
 }
+
+fn word_arrival(template: Str, sentence: Str) -> Text? {
+  arrival(template, sentence, "|unused|", "||")
+}
+
+expect word_arrival(`I post body:{v:word}`, `I post body:{"name":""}`) == `{"name":""}`
+
+test "a word that's outside its template's quotes arrives as it's written" (pieces: List<Piece>) {
+  word = "é" + pieces.filter(piece => piece is not :spaced).map(piece => piece.written).join("")
+  (prefix, suffix) =
+    each(("", ""), ("body:", ""), ("", ","), ("(", ")"), ("", `"`), (`"a"`, ""), (`to:"`, `"`))
+
+  expect word_arrival("say {prefix}\{v:word}{suffix}", "say {prefix}{word}{suffix}") == word
+}
