@@ -132,11 +132,12 @@ These claims follow sentences and rows by their line numbers, and rely on the pa
 
 **Binding** (`phrases.add`, `phrases.bind`, `sentences.plan`)
 - A template fits exactly when the sentence has as many words, the fixed words and the text around the blanks match, and each blank's type reads what's left.
+- That text is read as it's written, with two exceptions, both for doubled quote marks. Between a template's own marks, as in `"Dear {who:word}"`, each pair is read as one mark. Where no quote opens, as in `from:"a""b"`, a `quoted` blank doesn't fit a text with marks inside. A `word` blank's value is just the text that's read, so it's never changed unless its template has a mark on each side of it.
 - A sentence is bound exactly when one template that fits it beats all the others that do, by the rule under Templates. The proofs have their own statement of that rule (src/specificity.stet). The step has the tag that the template was registered with, and a value for each blank from the word in its place.
 - It's undefined exactly when no template fits. Otherwise it's ambiguous, and its rivals are the two or more templates that nothing beats. Of two templates that differ only in their blanks' names, neither is chosen.
 - A plan has every scenario of every feature, in order, with each step and cleanup sentence bound in that way. Its `problems` are exactly the sentences that aren't bound, and its `unused` are exactly the templates that no sentence is bound to or tied over.
 
-Only tested: reading a template's text, splitting a sentence into words, which words each type accepts, the values of `decimal` and `quoted` blanks, any value with a doubled quote mark in it, and the methods of `Step`.
+Only tested: reading a template's text, splitting a sentence into words, which marks open and close a quote, which words each type accepts, the values of `decimal` and `quoted` blanks, and the methods of `Step`.
 
 **Running a scenario**
 - If one of its sentences isn't bound, neither of your functions is called, and it's reported as blocked.

@@ -124,6 +124,20 @@ fn Blank.read(self, word: Str) -> Value? {
 // Reads the text that's in the blank's place. A mark is written twice only where a quote is open.
 fn Blank.read_inside(self, text: Str) -> Value? {
   claim text.contains(`""`) or identical(result, @kind.read(text))
+  claim if text.contains(`""`) {
+    if is_in_quote(@prefix, @suffix) {
+      identical(result, @kind.read(text.replace(`""`, `"`)))
+    } else if @kind is :quoted and not words.can_open_after(@prefix) and text.count(`"`) > 2 {
+      result is none
+    } else {
+      identical(result, @kind.read(text))
+    }
+  }
+
+  // Unless its template has a mark on each side of it, a word is never changed or turned away.
+  claim if @kind is :word and not (@prefix.has('"') and @suffix.has('"')) {
+    identical(result, @kind.read(text))
+  }
 
   if not text.contains(`""`) { return @kind.read(text) }
   if is_in_quote(@prefix, @suffix) { return @kind.read(words.unescape(text)) }
@@ -135,6 +149,8 @@ fn Blank.read_inside(self, text: Str) -> Value? {
 
 // Says whether a blank stands between its template's own marks, as in `"Dear {who:word}"`.
 fn is_in_quote(prefix: Str, suffix: Str) -> Bool {
+  claim if result { prefix.has('"') and suffix.has('"') }
+
   words.is_inside(words.quoted_spans("{prefix}x{suffix}"), prefix.size)
 }
 

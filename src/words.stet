@@ -9,6 +9,10 @@ pub data Span { start: Size, end: Size }
 // Returns where each quoted text is, including its quote marks. A mark that's never closed is an
 // ordinary character.
 pub fn quoted_spans(text: Str) -> List<Span> {
+  claim every span in result {
+    span.start < span.end <= text.size and text[span.start] == '"' and text[span.end - 1] == '"'
+  }
+
   var spans = List<Span>(), at = 0
   while at < text.size {
     if text[at] == '"' and can_open_after(text[..at]) and quote_end(text, at) is some(end) {
@@ -31,7 +35,7 @@ pub fn can_open_after(text: Str) -> Bool {
 
 // Returns the position just past the mark that closes the quote which opens at `start`.
 fn quote_end(text: Str, start: Size) -> Size? {
-  claim if result is some(end) { start + 2 <= end <= text.size }
+  claim if result is some(end) { start + 2 <= end <= text.size and text[end - 1] == '"' }
 
   var at = start + 1
   while at < text.size {
@@ -49,6 +53,10 @@ fn quote_end(text: Str, start: Size) -> Size? {
 
 // `spans` has to be in order.
 pub fn is_inside(spans: [Span], at: Int) -> Bool {
+  claim if result {
+    any span in spans { span.start <= at < span.end }
+  }
+
   spans.get(spans.partition_point(span => span.end <= at)) is some(span) and span.start <= at
 }
 
