@@ -1,11 +1,7 @@
 # Notes
 
 ## Open questions
-- **Does one undefined or ambiguous sentence stop every scenario?** The spec only says that it's caught before anything runs. Here it stops each scenario that holds it, from the first step, and the others run. A caller who wants all or nothing can ask the plan before running it.
-- **When are two templates equally specific?** The spec doesn't say. Here the one with more fixed words wins. With as many, one wins only if it's narrower in some word and wider in none. Anything else is ambiguous.
-- **Who writes a scenario's cleanup?** The spec names one function for steps, so here a cleanup is sentences under a `Cleanup:` heading, which that function runs.
-- **Should cleanup follow a step that panics?** Here a panic or a false `expect` ends the whole run, with no cleanup steps and no report, so rule 3 only covers steps that fail. Surviving one would take a task for each scenario, and a step could then change nothing outside its state.
-- **Should a quote open after `:` or `,`?** Here it doesn't, so `from:"Ann Lee"` is two words, and doesn't fit `from:{name:quoted}`. Opening one would suit searches and JSON, but would change how existing sentences split.
+None.
 
 ## Rules that must always hold
 1. A sentence that fits two equally specific templates is reported as ambiguous and never run.
@@ -18,6 +14,10 @@
 8. Every scenario that starts gets its cleanup, and none starts after I've told the run to stop.
 
 ## Other rules
+- Undefined or ambiguous wording blocks only the scenarios that hold it, and the others run.
+- Of two templates that fit, the one with more fixed words wins. With as many, one wins only if it's narrower in some word and wider in none. Otherwise they're equally specific.
+- A cleanup is sentences under a `Cleanup:` heading, which the function for steps runs.
+- A panic or a false `expect` in a step ends the whole run, with no cleanup steps and no report. Rules 3 and 8 cover steps that return or fail.
 - A template is unused if no sentence is bound to it, even if it fits some and always loses. One that's in a tie, or that's bound in a blocked scenario, counts as used. Unused templates don't fail a run.
 - Registering a template twice is allowed, and makes its sentences ambiguous.
 - A problem is listed once for each source, line and wording, however many scenarios share it.
@@ -27,11 +27,12 @@
 - An empty cell fills in nothing, so `I delete <kind> files` becomes `I delete files`, which may fit another template.
 - A cell's value that's put between quote marks arrives unchanged, even if it has quote marks of its own. That holds for a `quoted` blank, for a `word` blank between a template's own marks, as in `"Dear {who:word}"`, and for a title. A `word` blank that takes in a whole quote, such as `to="Ann"`, gets it as a sentence writes it, with the inner marks doubled.
 - `\|` is a cell's only escape. Unlike in Gherkin, `\n` and `\\` stay as they're written.
-- A quote opens only at the start of a word, or after `(`, `[` or `=`. A mark that opens nothing, or is never closed, is an ordinary character. So a `quoted` blank after other text, as in `from:{name:quoted}`, only fits a text with no space or quote mark in it.
+- A quote opens only at the start of a word, or after `(`, `[` or `=`, and so not after `:` or `,`. A mark that opens nothing, or is never closed, is an ordinary character. So a `quoted` blank after other text, as in `from:{name:quoted}`, only fits a text with no space or quote mark in it.
 - A feature with no scenario, a heading with no sentence below it, and an outline or a table with no row of values are refused, since each would pass without checking anything.
 - Headings may be in any case, but a sentence's keyword has to be capitalized. `Example:`, `Scenario Template:` and `Scenarios:` are accepted as in Gherkin, and a plain `Scenario:` may have examples.
 - A description's line that reads as a sentence, such as `When it rains`, is refused as a misplaced sentence, and its message doesn't suggest rewording it.
 - A feature's or a scenario's title is free text, so the sentence in `Scenario: Given a shop` is a title, and doesn't run.
 - Text after `Background:`, `Cleanup:` or `Examples:` is a title, and is ignored. It's refused if it starts with a bar, or after the first two, with a sentence's keyword.
 - A line ends with LF or CR LF. It's refused if it holds another break, such as a lone CR or a word processor's, with a sentence, a row or a heading after it.
+- A stopped scenario is listed in a report with all of its sentences, as a failed or a blocked one is.
 - A cleanup step can still wait for up to 5 seconds after the run's task is canceled.
