@@ -162,4 +162,4 @@ The generic code is proved for the demo's types, and for Int tags and states. Th
 The package isn't proved never to panic. Its indexes and sums are guarded where they aren't proved, and it checks that a chosen template fits, and that a step is bound before it's executed.
 
 ## What's only tested
-Besides the parts named above: suggestions, listing each problem once, `scenario_at`, the report's text, dropping each state, and stopping and cleaning up after a cancel or a time limit. Generated runs of several features, some of them stopped, are compared with a model, and so is the choice among generated templates. Generated sentences have to fit their suggestions, and generated cells have to arrive unchanged from between quote marks. test/readme.sh runs this page's examples in a project of its own, and reads what their failures print. test/large.stet runs 100,000 example rows against 1,000 templates, which takes about 5 seconds and 200 MB, and looks up every line of 4,000 scenarios, which takes about 6 seconds.
+Besides the parts named above: suggestions, listing each problem once, `scenario_at`, the report's text, dropping each state, and stopping and cleaning up after a cancel or a time limit. Generated runs of several features, some of them stopped, are compared with a model, and so is the choice among generated templates. Generated sentences have to fit their suggestions, and generated cells have to arrive unchanged from between quote marks. test/readme.sh runs this page's examples in a project of its own, and reads what their failures print. test/large.stet runs 100,000 example rows against 1,000 templates, which takes about 5 seconds and 200 MB, looks up every line of 4,000 scenarios, which takes about 6 seconds, and cancels a run of 100,000 whose steps never wait.

@@ -1,5 +1,6 @@
 // Runs a suite that's far larger than most, and sentences that are far longer, through built code.
 import sentences { Phrases }
+import tasks
 
 fn many_rows(template_count: Int, row_count: Int) {
   var phrases = Phrases<Int>.new()
@@ -39,6 +40,28 @@ fn every_line(scenario_count: Int) {
   sentences.check_equal(found, 8 * scenario_count)
 }
 
+// Its steps never wait, so only README's way of asking lets the other task cancel it. The feature
+// is also searched from end to end for mistyped lines and unfilled placeholders.
+fn canceled_run(count: Int) {
+  var phrases = Phrases<Int>.new()
+  phrases.add(`I see {tag:word}`, 0)
+  text = "Feature:\n{"As a grocer\n".repeat(count)}{"Scenario:\nGiven I see <b>\n".repeat(count)}"
+    + "Scenario:\nGiven I see <a>\nExamples:\n| a |\n| 1 |"
+  plan = sentences.plan(phrases, [sentences.parse("canceled", text)])
+  report = tasks.cancel_when(
+    () => plan.run_until(() => not tasks.yield_now(), () => 0, (edit _, _) => keep_busy(1ms)),
+    () => { _ = tasks.sleep(10ms) },
+  )
+
+  sentences.check_equal(report.scenarios.size, count + 1)
+  sentences.check_equal(report.scenarios[count].status, :stopped)
+}
+
+fn keep_busy(time: Duration) {
+  start = Clock.monotonic()
+  while Clock.monotonic() - start < time {}
+}
+
 fn long_sentence(piece: Str, count: Int) {
   feature = sentences.parse("long", "Scenario:\nGiven {piece.repeat(count)}\nExamples:\n|a|\n|1|")
   var phrases = Phrases<Int>.new()
@@ -56,6 +79,7 @@ fn main() {
   timed("100,000 rows and 1,000 templates", () => many_rows(1_000, 100_000))
   timed("100,000 unknown sentences", () => many_unknown_sentences(100_000))
   timed("every line of 4,000 scenarios", () => every_line(4_000))
+  timed("100,000 scenarios, canceled", () => canceled_run(100_000))
   for piece in [`7 `, `<a> `, `"<a>" `, `<a>`, `("`, `5" `, `x"<a>"`, `"`, `<`, `{`, "a\r"] {
     timed("a sentence of 100,000 times {piece.trim()}", () => long_sentence(piece, 100_000))
   }
