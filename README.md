@@ -120,7 +120,7 @@ The sentences of the background, the shared cleanup and a scenario with no examp
 
 So that a mistyped first scenario isn't skipped, a description's line is refused if it starts with `@`, or if the run of letters that it starts with is, in any case, Given, When, Then, Background, Cleanup, Scenario, Scenarios, Example or Examples. So is one that reads as a sentence or a row. If it's honest prose, such as `when it rains`, reword it or make it a comment.
 
-**A first scenario still slips past if none of its lines starts in those ways.** Its heading has to be misspelled (`Senario: Empty`) or follow something else (`1. Scenario: Empty`), and each of its sentences has to be misspelled (`Gvien a shop`), follow something else (`* Given a shop`), or start with a miscased And or But (`and a till`).
+**A first scenario still slips past if none of its lines starts in those ways.** Its heading has to be missing, be misspelled (`Senario: Empty`) or follow something else (`1. Scenario: Empty`), and each of its sentences has to be misspelled (`Gvien a shop`), follow something else (`* Given a shop`), or start with a miscased And or But (`and a till`).
 
 ## What's proved
 **Reading a feature** (`sentences.parse`)
@@ -162,4 +162,4 @@ The generic code is proved for the demo's types, and for Int tags and states. Th
 The package isn't proved never to panic. Its indexes and sums are guarded where they aren't proved, and it checks that a chosen template fits, and that a step is bound before it's executed.
 
 ## What's only tested
-Besides the parts named above: suggestions, listing each problem once, `scenario_at`, the report's text, dropping each state, and stopping and cleaning up after a cancel or a time limit. Generated runs of several features, some of them stopped, are compared with a model, and so is the choice among generated templates. Generated sentences have to fit their suggestions, and generated cells have to arrive unchanged from between quote marks. test/readme.sh runs this page's examples in a project of its own, and reads what their failures print. test/large.stet runs 100,000 example rows against 1,000 templates, which takes about 5 seconds and 200 MB, looks up every line of 4,000 scenarios, which takes about 6 seconds, and cancels a run of 100,000 whose steps never wait.
+Besides the parts named above: suggestions, listing each problem once, `scenario_at`, the report's text, dropping each state, and stopping and cleaning up after a cancel or a time limit. Generated runs of several features, some of them stopped, are compared with a model, and so is the choice among generated templates. Generated features have to lose no mistyped line and leave no column's placeholder unfilled, generated sentences have to fit their suggestions, and generated cells have to arrive unchanged from between quote marks. test/readme.sh runs this page's examples in a project of its own, and reads what their failures print. test/large.stet runs 100,000 example rows against 1,000 templates, which takes about 5 seconds and 200 MB, looks up every line of 4,000 scenarios, which takes about 6 seconds, and cancels a run of 100,000 whose steps never wait.
