@@ -1,7 +1,7 @@
 # Notes
 
 ## Open questions
-None.
+- Should a blank line end a sentence's table? For now it doesn't, as in examples. So two tables that are only a blank line or a comment apart are read as one, and the second one's names become a row.
 
 ## Rules that must always hold
 1. A sentence that fits two equally specific templates is reported as ambiguous and never run.
@@ -12,27 +12,35 @@ None.
 6. A run passes only if every sentence that I wrote was run and passed. None is silently left out.
 7. A suggested template can be registered as it is, and then fits the sentence that it was suggested for.
 8. Every scenario that starts gets its cleanup, and none starts after I've told the run to stop.
+9. A step gets every row and every line of text that I wrote below its sentence, in order, and no other's.
+10. A table that doesn't suit its template is found before anything runs, and no part of its scenario runs.
 
 ## Other rules
-- Undefined or ambiguous wording blocks only the scenarios that hold it, and the others run.
+- Undefined or ambiguous wording, or a mismatched table, blocks only the scenarios that hold it, and the others run.
 - Of two templates that fit, the one with more fixed words wins. With as many, one wins only if it's narrower in some word and wider in none. Otherwise they're equally specific.
 - A cleanup is sentences under a `Cleanup:` heading, which the function for steps runs.
 - A panic or a false `expect` in a step ends the whole run, with no cleanup steps and no report. Rules 3 and 8 cover steps that return or fail.
-- A template is unused if no sentence is bound to it, even if it fits some and always loses. One that's in a tie, or that's bound in a blocked scenario, counts as used. Unused templates don't fail a run.
+- A template is unused if no sentence is bound to it, even if it fits some and always loses. One that's in a tie, that's chosen for a mismatched sentence, or that's bound in a blocked scenario, counts as used. Unused templates don't fail a run.
 - Registering a template twice is allowed, and makes its sentences ambiguous.
-- A problem is listed once for each source, line and wording, however many scenarios share it.
+- A problem is listed once for each source, line and wording, however many scenarios share it. A table's is listed once for each source, line, column and cell's text, however the sentence above it is filled in.
 - In a suggestion, quoted texts, numbers and one-word example values become blanks. Two suggestions never differ only in their blanks' names.
 - A whole number that's too large for an Int doesn't fit `int`, so it may go to a `decimal` or `word` template.
-- A placeholder is `<name>` with no space at either end of the name. It's only filled in a scenario that has examples, where one with no column is refused. A cell's value is never searched for more placeholders, and a title that isn't filled keeps them as they're written.
+- A placeholder is `<name>` with no space at either end of the name. It's only filled in a scenario that has examples, where one with no column is refused, unless it's in a block and names no column of any examples. A cell's value is never searched for more placeholders, and a title that isn't filled keeps them as they're written.
 - An empty cell fills in nothing, so `I delete <kind> files` becomes `I delete files`, which may fit another template.
 - A cell's value that's put between quote marks arrives unchanged, even if it has quote marks of its own. That holds for a `quoted` blank, for a `word` blank between a template's own marks, as in `"Dear {who:word}"`, and for a title. A `word` blank that takes in a whole quote, such as `to="Ann"`, gets it as a sentence writes it, with the inner marks doubled.
 - `\|` is a cell's only escape. Unlike in Gherkin, `\n` and `\\` stay as they're written.
 - A quote opens only at the start of a word, or after `(`, `[` or `=`, and so not after `:` or `,`. A mark that opens nothing, or is never closed, is an ordinary character. So a `quoted` blank after other text, as in `from:{name:quoted}`, only fits a text with no space or quote mark in it.
-- A feature with no scenario, a heading with no sentence below it, and an outline or a table with no row of values are refused, since each would pass without checking anything.
+- A feature with no scenario, a heading with no sentence below it, and an outline or a table of examples with no row of values are refused, since each would pass without checking anything.
 - Headings may be in any case, but a sentence's keyword has to be capitalized. `Example:`, `Scenario Template:` and `Scenarios:` are accepted as in Gherkin, and a plain `Scenario:` may have examples.
 - A description's line that reads as a sentence, such as `When it rains`, is refused as a misplaced sentence, and its message doesn't suggest rewording it.
 - A feature's or a scenario's title is free text, so the sentence in `Scenario: Given a shop` is a title, and doesn't run.
 - Text after `Background:`, `Cleanup:` or `Examples:` is a title, and is ignored. It's refused if it starts with a bar, or after the first two, with a sentence's keyword.
-- A line ends with LF or CR LF. It's refused if it holds another break, such as a lone CR or a word processor's, with a sentence, a row or a heading after it.
+- A line ends with LF or CR LF. It's refused if it holds another break, such as a lone CR or a word processor's, with a sentence, a row or a heading after it. A block's text may hold any break, but its opening line can't have one before its word.
 - A stopped scenario is listed in a report with all of its sentences, as a failed or a blocked one is.
 - A cleanup step can still wait for up to 5 seconds after the run's task is canceled.
+- A line of `"""` or of backticks in a description is prose, and opens no block.
+- The word after a block's opening mark can't hold that mark, so `"""Hi"""` is refused. It would lose its text, and take the sentences below it for the block's.
+- A cell isn't trimmed again after it's filled, so `<sign> <n>` with an empty sign starts with a space, and isn't a number.
+- A table with a missing or an unexpected column still has the cells of its other columns checked.
+- A template's table or block can't have the name of one of its blanks. A column can.
+- A suggestion calls its block `body` and its table `rows`. Where several tables share it, the first is the first that a run would come to.
