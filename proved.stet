@@ -2,6 +2,7 @@
 import ./sentences {
   BoundScenario, BoundSentence, Plan, Report, ScenarioResult, SentenceResult, Step,
 }
+import ./src/attachments { Form }
 import ./src/choice
 import ./src/plans
 import ./src/running
@@ -159,11 +160,17 @@ spec fn is_call_of(at: Int, bound: BoundSentence<Int>, reported: SentenceResult)
 
 // This says what a tie is without the package's own measure: two templates that differ only in the
 // names of their blanks. Neither is ever chosen for a sentence that fits the other.
-pub proof fn twins_are_never_chosen(known: [Template], sentence: [Str], a: Size, b: Size) {
+pub proof fn twins_are_never_chosen(
+  known: [Template],
+  sentence: [Str],
+  below: Form,
+  a: Size,
+  b: Size,
+) {
   require a < known.size, b < known.size, a != b
-  require are_twins(known[a], known[b]), known[b].fits(sentence)
+  require are_twins(known[a], known[b]), known[b].fits(sentence, below)
 
-  claim choice.choose(known, sentence) != :chosen(a)
+  claim choice.choose(known, sentence, below) != :chosen(a)
 }
 
 spec fn are_twins(a: Template, b: Template) -> Bool {

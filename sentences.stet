@@ -2,7 +2,9 @@
 
 pub module
 
+import ./src/attachments
 import ./src/blanks
+import ./src/contents
 import ./src/features
 import ./src/phrases
 import ./src/plans
@@ -19,6 +21,7 @@ pub type Binding<Tag> = phrases.Binding<Tag>
 pub type Step<Tag> = steps.Step<Tag>
 pub type Argument = templates.Argument
 pub type Value = blanks.Value
+pub type Content = contents.Content
 pub type TemplateError = templates.TemplateError
 pub type TemplateProblem = templates.TemplateProblem
 pub type BlankError = steps.BlankError
@@ -30,6 +33,8 @@ pub type Feature = features.Feature
 pub type Scenario = features.Scenario
 pub type Sentence = syntax.Sentence
 pub type Fill = syntax.Fill
+pub type Attachment = attachments.Attachment
+pub type Block = attachments.Block
 pub type SyntaxError = syntax.SyntaxError
 pub type SyntaxProblem = syntax.SyntaxProblem
 

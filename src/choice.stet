@@ -1,4 +1,5 @@
 // Chooses among the templates that fit a sentence.
+import ./attachments { Form }
 import ./specificity { are_the_unbeaten, beats, has_narrower_word, is_best, is_narrower_word }
 import ./templates { Slot, Template }
 
@@ -7,23 +8,23 @@ pub type Choice = undefined | chosen(Size) | ambiguous(List<Size>)
 
 // Chooses the template that fits and is more specific than every other one that does. If there's
 // no such template, it returns the rivals that nothing beats.
-pub fn choose(known: [Template], sentence: [Str]) -> Choice {
-  claim (result is :undefined) == every template in known { not template.fits(sentence) }
-  claim (result is :chosen(_)) == any at in 0..known.size { is_best(known, sentence, at) }
-  claim if result is :chosen(at) { is_best(known, sentence, at) }
+pub fn choose(known: [Template], sentence: [Str], below: Form) -> Choice {
+  claim (result is :undefined) == every template in known { not template.fits(sentence, below) }
+  claim (result is :chosen(_)) == any at in 0..known.size { is_best(known, sentence, below, at) }
+  claim if result is :chosen(at) { is_best(known, sentence, below, at) }
 
   // Whatever counts as specific, no guess is made between two templates that are alike in it.
   claim if result is :chosen(at) {
     every other in 0..known.size {
-      if other != at and known[other].fits(sentence) { not is_tie(known[at], known[other]) }
+      if other != at and known[other].fits(sentence, below) { not is_tie(known[at], known[other]) }
     }
   }
 
   // A tie names at least two templates, which are those that nothing beats.
   claim if result is :ambiguous(rivals) { rivals.size >= 2 }
-  claim if result is :ambiguous(rivals) { are_the_unbeaten(known, sentence, rivals) }
+  claim if result is :ambiguous(rivals) { are_the_unbeaten(known, sentence, below, rivals) }
 
-  fitting = find_fitting(known, sentence)
+  fitting = find_fitting(known, sentence, below)
   if fitting.is_empty() { return :undefined }
   for at in fitting {
     if fitting.all(other => other == at or is_more_specific(known[at], known[other])) {
@@ -32,8 +33,8 @@ pub fn choose(known: [Template], sentence: [Str]) -> Choice {
   }
 
   rivals = find_unbeaten(known, fitting)
-  prove are_the_unbeaten(known, sentence, rivals)
-  proof specificity.a_tie_has_two_rivals(known, sentence, rivals)
+  prove are_the_unbeaten(known, sentence, below, rivals)
+  proof specificity.a_tie_has_two_rivals(known, sentence, below, rivals)
   :ambiguous(rivals)
 }
 
@@ -51,15 +52,15 @@ fn find_unbeaten(known: [Template], fitting: [Size]) -> List<Size> {
   fitting.filter(at => not fitting.any(other => is_more_specific(known[other], known[at])))
 }
 
-fn find_fitting(known: [Template], sentence: [Str]) -> List<Size> {
-  claim every at in result { at < known.size and known[at].fits(sentence) }
+fn find_fitting(known: [Template], sentence: [Str], below: Form) -> List<Size> {
+  claim every at in result { at < known.size and known[at].fits(sentence, below) }
   claim every at in 0..known.size {
-    if known[at].fits(sentence) { result.has(at) }
+    if known[at].fits(sentence, below) { result.has(at) }
   }
 
   var fitting = List<Size>()
   for at, template in known {
-    if template.fits(sentence) { fitting.push(at) }
+    if template.fits(sentence, below) { fitting.push(at) }
   }
 
   fitting

@@ -1,7 +1,7 @@
 import ./words
 
 fn choice(texts: [Str], sentence: Str) -> Choice {
-  choose(texts.map(templates.parse), words.split(sentence))
+  choose(texts.map(templates.parse), words.split(sentence), :nothing)
 }
 
 test choice {
@@ -68,7 +68,7 @@ fn model_choice<T>(all: [T], wins: fn(T, T) -> Bool) -> Choice {
 }
 
 test "the unbeaten templates are chosen or reported, in any order" (shapes: List<Shape>) {
-  expect choose(shapes.map(shape => templates.parse(shape_text(shape))), ["5", "5", "5"])
+  expect choose(shapes.map(shape => templates.parse(shape_text(shape))), ["5", "5", "5"], :nothing)
     == model_choice(shapes, model_beats)
 }
 
@@ -120,7 +120,7 @@ fn Pair.outranks(self, other: Pair) -> Bool {
 
 fn expect_the_ranked_choice(pairs: [Pair]) {
   known = pairs.map(pair => templates.parse("{pair.number.written} {pair.quote.written}"))
-  expect choose(known, ["-15", `("7")`]) == model_choice(pairs, (a, b) => a.outranks(b))
+  expect choose(known, ["-15", `("7")`], :nothing) == model_choice(pairs, (a, b) => a.outranks(b))
 }
 
 test "any two templates with fixed text and quotes are compared by their ranks" {

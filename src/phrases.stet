@@ -1,5 +1,7 @@
 // The templates that a programmer has registered, and the binding of one sentence to them.
+import ./attachments { Attachment }
 import ./choice
+import ./contents
 import ./specificity { is_best, is_unbeaten }
 import ./steps { Step }
 import ./templates { Template, TemplateError }
@@ -30,14 +32,19 @@ pub fn Phrases.templates(self) -> List<Text> {
   @known.map(template => template.text)
 }
 
-pub fn Phrases.bind<Tag: Owned + Copy>(self, sentence: Str) -> Binding<Tag> {
+pub fn Phrases.bind<Tag: Owned + Copy>(
+  self,
+  sentence: Str,
+  below: Frozen<Attachment>? = none,
+) -> Binding<Tag> {
   spec said = words.split(sentence)
+  spec form = attachments.form_of(below)
 
-  claim (result is :undefined) == every template in @known { not template.fits(said) }
-  claim (result is :bound(_)) == any at in 0..@known.size { is_best(@known, said, at) }
+  claim (result is :undefined) == every template in @known { not template.fits(said, form) }
+  claim (result is :bound(_)) == any at in 0..@known.size { is_best(@known, said, form, at) }
   claim if result is :bound(step) {
     any at in 0..@known.size {
-      is_best(@known, said, at)
+      is_best(@known, said, form, at)
         and identical(step.tag, @tags[at])
         and step.template == @known[at].text
         and templates.are_read_from(@known[at], said, step.arguments)
@@ -46,18 +53,20 @@ pub fn Phrases.bind<Tag: Owned + Copy>(self, sentence: Str) -> Binding<Tag> {
 
   claim if result is :ambiguous(rivals) {
     rivals.size >= 2 and every text: Text {
-      rivals.has(text)
-        == any at in 0..@known.size { is_unbeaten(@known, said, at) and @known[at].text == text }
+      rivals.has(text) == any at in 0..@known.size {
+        is_unbeaten(@known, said, form, at) and @known[at].text == text
+      }
     }
   }
 
   sentence_words = words.split(sentence)
-  match choice.choose(@known, sentence_words) {
+  match choice.choose(@known, sentence_words, attachments.form_of(below)) {
     :undefined => :undefined
     :ambiguous(rivals) => :ambiguous(rivals.map(at => @known[at].text))
     :chosen(at) => {
       arguments = @known[at].read(sentence_words) else panic("the chosen template fits")
-      :bound(Step { tag: @tags[at], template: @known[at].text, arguments })
+      content = contents.read(@known[at].ending, below)
+      :bound(Step { tag: @tags[at], template: @known[at].text, arguments, content })
     }
   }
 }

@@ -229,10 +229,13 @@ spec fn are_bound_from<Tag: Owned + Copy>(
   bound: [BoundSentence<Tag>],
 ) -> Bool {
   bound.size == all.size and every at, each in bound {
-    each.sentence == all[at] and identical(each.binding, known.bind(all[at].text))
+    each.sentence == all[at] and identical(each.binding, known.bind(all[at].text, all[at].below))
   }
 }
 
 fn bind_all<Tag: Owned + Copy>(known: Phrases<Tag>, all: [Sentence]) -> List<BoundSentence<Tag>> {
-  all.map(sentence => BoundSentence { sentence, binding: known.bind(sentence.text) })
+  all.map(sentence => BoundSentence {
+    sentence,
+    binding: known.bind(sentence.text, sentence.below),
+  })
 }

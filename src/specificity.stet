@@ -1,25 +1,31 @@
 // What README.md says about which template is more specific. It's only for claims, and shares
 // nothing with the code that chooses, so that a slip there can't change both.
+import ./attachments { Form }
 import ./blanks { Kind }
 import ./templates { Slot, Template }
 
 // The template at `at` fits the sentence, and beats every other one that does.
-pub spec fn is_best(known: [Template], sentence: [Str], at: Int) -> Bool {
-  0 <= at < known.size and known[at].fits(sentence) and every other in 0..known.size {
-    if other != at and known[other].fits(sentence) { beats(known[at], known[other]) }
+pub spec fn is_best(known: [Template], sentence: [Str], below: Form, at: Int) -> Bool {
+  0 <= at < known.size and known[at].fits(sentence, below) and every other in 0..known.size {
+    if other != at and known[other].fits(sentence, below) { beats(known[at], known[other]) }
   }
 }
 
-pub spec fn are_the_unbeaten(known: [Template], sentence: [Str], rivals: [Size]) -> Bool {
-  every at in rivals { is_unbeaten(known, sentence, at) } and every at in 0..known.size {
-    if is_unbeaten(known, sentence, at) { rivals.has(at) }
+pub spec fn are_the_unbeaten(
+  known: [Template],
+  sentence: [Str],
+  below: Form,
+  rivals: [Size],
+) -> Bool {
+  every at in rivals { is_unbeaten(known, sentence, below, at) } and every at in 0..known.size {
+    if is_unbeaten(known, sentence, below, at) { rivals.has(at) }
   }
 }
 
 // The template at `at` fits the sentence, and no other one that does beats it.
-pub spec fn is_unbeaten(known: [Template], sentence: [Str], at: Int) -> Bool {
-  0 <= at < known.size and known[at].fits(sentence) and every other in 0..known.size {
-    if known[other].fits(sentence) { not beats(known[other], known[at]) }
+pub spec fn is_unbeaten(known: [Template], sentence: [Str], below: Form, at: Int) -> Bool {
+  0 <= at < known.size and known[at].fits(sentence, below) and every other in 0..known.size {
+    if known[other].fits(sentence, below) { not beats(known[other], known[at]) }
   }
 }
 
@@ -56,44 +62,46 @@ spec fn is_narrower_kind(a: Kind, b: Kind) -> Bool {
 }
 
 // If a sentence fits some template and has no best one, at least two are unbeaten.
-pub proof fn a_tie_has_two_rivals(known: [Template], sentence: [Str], rivals: [Size]) {
-  require any template in known { template.fits(sentence) }
-  require every at in 0..known.size { not is_best(known, sentence, at) }
-  require are_the_unbeaten(known, sentence, rivals)
+pub proof fn a_tie_has_two_rivals(known: [Template], sentence: [Str], below: Form, rivals: [Size]) {
+  require any template in known { template.fits(sentence, below) }
+  require every at in 0..known.size { not is_best(known, sentence, below, at) }
+  require are_the_unbeaten(known, sentence, below, rivals)
 
   claim rivals.size >= 2
 
   // Climb to one, and then climb again from a template that it doesn't beat.
-  start = known.find_where(template => template.fits(sentence)) else return
-  first = climb(known, sentence, start, known.size)
+  start = known.find_where(template => template.fits(sentence, below)) else return
+  first = climb(known, sentence, below, start, known.size)
   prove every other in 0..known.size {
-    if other != first and known[other].fits(sentence) and not beats(known[first], known[other]) {
+    if other != first
+        and known[other].fits(sentence, below)
+        and not beats(known[first], known[other]) {
       rivals.size >= 2
     }
   } by {
-    second = climb(known, sentence, other, known.size)
+    second = climb(known, sentence, below, other, known.size)
     prove first != second and rivals.has(first) and rivals.has(second)
   }
 }
 
 // Goes from the template at `from` to each of the first `count` that fits and beats the last one.
-spec fn climb(known: [Template], sentence: [Str], from: Int, count: Int) -> Int {
-  require 0 <= from < known.size, known[from].fits(sentence), 0 <= count <= known.size
+spec fn climb(known: [Template], sentence: [Str], below: Form, from: Int, count: Int) -> Int {
+  require 0 <= from < known.size, known[from].fits(sentence, below), 0 <= count <= known.size
   decreases count
 
-  claim 0 <= result < known.size and known[result].fits(sentence)
+  claim 0 <= result < known.size and known[result].fits(sentence, below)
   claim result == from or beats(known[result], known[from])
   claim every other in 0..count {
-    if known[other].fits(sentence) { not beats(known[other], known[result]) }
+    if known[other].fits(sentence, below) { not beats(known[other], known[result]) }
   }
 
   if count == 0 { return from }
-  top = climb(known, sentence, from, count - 1)
+  top = climb(known, sentence, below, from, count - 1)
   next = count - 1
-  if not known[next].fits(sentence) or not beats(known[next], known[top]) { return top }
+  if not known[next].fits(sentence, below) or not beats(known[next], known[top]) { return top }
   proof beating_is_transitive(known[next], known[top], known[from])
   prove every other in 0..next {
-    if known[other].fits(sentence) { not beats(known[other], known[next]) }
+    if known[other].fits(sentence, below) { not beats(known[other], known[next]) }
   } by {
     beating_is_transitive(known[other], known[next], known[top])
   }

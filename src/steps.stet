@@ -1,9 +1,15 @@
 // A sentence that's bound to a tag, as the programmer's function gets it.
 import decimal
 import ./blanks { Value }
+import ./contents { Content }
 import ./templates { Argument }
 
-pub data Step<Tag: Owned> { tag: Tag, template: Text, arguments: List<Argument> }
+pub data Step<Tag: Owned> {
+  tag: Tag,
+  template: Text,
+  arguments: List<Argument>,
+  content: Frozen<Content>? = none,
+}
 
 // A mistake here fails the step and doesn't panic, so that the scenario's cleanup still runs.
 pub data BlankError { template: Text, name: Text, reason: BlankProblem }
@@ -26,6 +32,7 @@ BlankError is Shown {
 
 // Returns none if this step's template has no such blank, which another with its tag may have.
 pub fn Step.get(self, name: Str) -> read Value? {
+  if @content is some(:block(block)) and block.name == name { return block.value }
   @arguments.first_where(argument => argument.name == name)?.value
 }
 
@@ -45,7 +52,7 @@ pub fn Step.decimal<Tag: Owned, D: Decimal>(self, name: Str) -> D fails BlankErr
   exact.to<D>() else fail @error(name, :does_not_fit)
 }
 
-// Reads a word or a quoted blank.
+// Reads a word or a quoted blank, or a block.
 pub fn Step.text(self, name: Str) -> Text fails BlankError {
   :text(text) = @value(name) else fail @error(name, :not_a_text)
   text

@@ -49,7 +49,7 @@ test "sentences of one shape share a suggestion" {
 }
 
 fn expect_a_fit(sentence: Sentence) {
-  expect templates.parse(suggested([sentence])[0]).fits(words.split(sentence.text))
+  expect templates.parse(suggested([sentence])[0]).fits(words.split(sentence.text), :nothing)
 }
 
 test "any sentence fits its suggestion" (text: Text) { expect_a_fit(plain("x {text}")) }

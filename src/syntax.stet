@@ -1,12 +1,20 @@
 // Splits a feature's text into sections, each of which is a heading and the lines below it.
 import unicode
+import ./attachments { Attachment }
 
 const keywords: List<Text> = ["Given", "When", "Then", "And", "But"]
 
 pub type Heading = feature | background | scenario | outline | examples | cleanup
 
-// `text` is what follows the keyword, and `fills` is in the order of the text.
-pub data Sentence { line: Int, keyword: Text, text: Text, fills: List<Fill> = [] }
+// `text` is what follows the keyword, and `fills` is in the order of the text. What's `below` it is
+// shared, since a background's sentences are copied into every scenario.
+pub data Sentence {
+  line: Int,
+  keyword: Text,
+  text: Text,
+  fills: List<Fill> = [],
+  below: Frozen<Attachment>? = none,
+}
 
 // The bytes of a sentence's text that came from a column of an example.
 pub data Fill { column: Text, start: Size, end: Size }
@@ -39,6 +47,10 @@ pub type SyntaxProblem =
   | stray_line_break
   | keyword_in_description
   | unfilled_column(Text)
+  | misplaced_block
+  | unclosed_block
+  | text_after_mark
+  | second_attachment
 
 SyntaxError is Shown {
   fn text(self) -> Text {
@@ -61,6 +73,10 @@ SyntaxError is Shown {
         "this starts like a heading, a sentence or a tag, so reword the line or make it a comment"
       :unfilled_column(name) =>
         "<{name}> names a column, but is only filled in a scenario that has its own examples"
+      :misplaced_block => "a block has to be below a sentence"
+      :unclosed_block => "this block needs a line with only the same mark to close it"
+      :text_after_mark => "only one word may follow the mark, so start the text on the next line"
+      :second_attachment => "a sentence can only have one table or one block below it"
     }
 
     "{@source}:{@line}: {reason}"
@@ -91,8 +107,9 @@ pub fn read_sections(text: Str) -> List<Section> fails Fault {
     }
   }
 
-  var sections = List<Section>()
-  for index, raw in text.lines() {
+  lines = text.lines()
+  var sections = List<Section>(), unread: Size = 0
+  for index, raw in lines {
     invariant every at: Int {
       has_sentence(sections, at) == (at <= index and is_sentence_at(text.lines(), at))
     }
@@ -105,11 +122,12 @@ pub fn read_sections(text: Str) -> List<Section> fails Fault {
       count_examples(sections, at) == Int(at <= index and is_example_at(text.lines(), at))
     }
 
+    if index < unread { continue }
     line = index + 1
     content = unicode.trim(raw)
     prove is_example_at(text.lines(), line)
       == (is_row(content, line) and sections.last() is some(last) and last.rows.size > 0)
-    if hides_line(content, line) { fail Fault { line, reason: :stray_line_break } }
+    refuse_hidden_line(content, line)
     if content.is_empty() or content.starts_with("#") { continue }
 
     if read_heading(content, line) is some(section) {
@@ -117,7 +135,14 @@ pub fn read_sections(text: Str) -> List<Section> fails Fault {
       if section.hides_row() { fail Fault { line, reason: :misplaced_row } }
       sections.push(section)
     } else if edit sections.last() is some(section) {
-      section.add(content, line)
+      if read_sentence(content, line) is some(sentence) {
+        section.check_sentence(sentence)
+        (below, end) = attachments.read_below(lines, index + 1)
+        section.sentences.push(Sentence { ..sentence, below })
+        unread = end
+      } else {
+        section.add(content, line)
+      }
     } else {
       is_misplaced = read_sentence(content, line) is not none
       fail Fault { line, reason: if is_misplaced { :misplaced_sentence } else { :unknown_line } }
@@ -127,11 +152,18 @@ pub fn read_sections(text: Str) -> List<Section> fails Fault {
   sections
 }
 
+fn Section.check_sentence(self, sentence: Sentence) fails Fault {
+  line = sentence.line
+  if @heading is :feature | :examples { fail Fault { line, reason: :misplaced_sentence } }
+  if sentence.text.is_empty() { fail Fault { line, reason: :empty_sentence } }
+}
+
+// Adds a line that's no sentence, and that no sentence has taken as its own.
+//
 // Only a feature may have a description. Anywhere else, skipping free text would let a mistyped
 // keyword drop a step without anyone noticing.
 fn Section.add(edit self, content: Str, line: Int) fails Fault {
-  spec is_example =
-    content.starts_with("|") and read_sentence(content, line) is none and old @rows.size > 0
+  spec is_example = content.starts_with("|") and old @rows.size > 0
 
   claim if succeeds {
     every at: Int {
@@ -139,15 +171,15 @@ fn Section.add(edit self, content: Str, line: Int) fails Fault {
     }
   }
 
-  if read_sentence(content, line) is some(sentence) {
-    if @heading is :feature | :examples { fail Fault { line, reason: :misplaced_sentence } }
-    if sentence.text.is_empty() { fail Fault { line, reason: :empty_sentence } }
-    @sentences.push(sentence)
-  } else if content.strip_prefix("|") is some(cells) {
+  if content.strip_prefix("|") is some(cells) {
     if @heading is not :examples { fail Fault { line, reason: :misplaced_row } }
     @rows.push(read_row(cells, line))
   } else if @heading is not :feature {
-    fail Fault { line, reason: :unknown_line }
+    if attachments.opening_mark(content) is none { fail Fault { line, reason: :unknown_line } }
+    fail Fault {
+      line,
+      reason: if @sentences.is_empty() { :misplaced_block } else { :second_attachment },
+    }
   } else if starts_like_scenario(content) {
     fail Fault { line, reason: :keyword_in_description }
   }
@@ -172,6 +204,10 @@ fn Section.hides_row(self) -> Bool {
   @heading is :background | :cleanup | :examples and @title.starts_with("|")
 }
 
+pub fn refuse_hidden_line(content: Str, line: Int) fails Fault {
+  if hides_line(content, line) { fail Fault { line, reason: :stray_line_break } }
+}
+
 // An editor may start a new line where `lines` doesn't. A sentence, a row or a heading there would
 // be lost in the title or the comment before it.
 fn hides_line(content: Str, line: Int) -> Bool {
@@ -189,7 +225,7 @@ fn hides_line(content: Str, line: Int) -> Bool {
   false
 }
 
-fn cut_at_break(text: Str) -> (Str, Str) {
+pub fn cut_at_break(text: Str) -> (Str, Str) {
   unicode.split_prefix_where(
     text,
     char => char is not '\r' | '\u{b}' | '\u{c}' | '\u{85}' | '\u{2028}' | '\u{2029}',

@@ -1,9 +1,11 @@
 // Phrase templates, such as `I pay ${price:decimal} for {item:quoted}`. A template is matched word
 // by word, and a word has at most one blank, so there's only one way for it to read a sentence.
+import ./attachments { Form }
 import ./blanks { Kind, Value }
+import ./endings { Ending }
 import ./words
 
-pub data Template { text: Text, slots: List<Slot> }
+pub data Template { text: Text, slots: List<Slot>, ending: Ending? = none }
 
 // One word of a template.
 pub type Slot = fixed(Text) | blank(Blank)
@@ -22,6 +24,7 @@ pub type TemplateProblem =
   | unknown_kind(Text)
   | repeated_name(Text)
   | two_blanks_in_word(Text)
+  | misplaced_ending
 
 TemplateError is Shown {
   fn text(self) -> Text {
@@ -33,6 +36,7 @@ TemplateError is Shown {
       :repeated_name(name) => "two blanks are named {name}"
       :two_blanks_in_word(word) =>
         "{word} has two blanks, but a word or a quoted text can only hold one"
+      :misplaced_ending => "a table or a block has to come last, after a space"
     }
 
     "can't use the template `{@template}`: {reason}"
@@ -40,12 +44,12 @@ TemplateError is Shown {
 }
 
 pub fn parse(text: Str) -> Template fails TemplateError {
-  slots = parse_slots(text) catch reason { fail TemplateError { template: text, reason } }
-  Template { text, slots }
+  parse_parts(text) catch reason { fail TemplateError { template: text, reason } }
 }
 
-fn parse_slots(text: Str) -> List<Slot> fails TemplateProblem {
-  slots = words.split(text).map(parse_slot)
+fn parse_parts(text: Str) -> Template fails TemplateProblem {
+  (wording, ending) = endings.cut(text)
+  slots = words.split(wording).map(parse_slot)
   if slots.is_empty() { fail :empty }
 
   var names = Set<Text>()
@@ -53,7 +57,8 @@ fn parse_slots(text: Str) -> List<Slot> fails TemplateProblem {
     if slot is :blank(blank) and not names.add(blank.name) { fail :repeated_name(blank.name) }
   }
 
-  slots
+  if ending is some(last) and names.has(last.name) { fail :repeated_name(last.name) }
+  Template { text, slots, ending }
 }
 
 fn parse_slot(word: Str) -> Slot fails TemplateProblem {
@@ -66,6 +71,7 @@ fn parse_slot(word: Str) -> Slot fails TemplateProblem {
   (name, after_colon) = inside.cut(':')
   kind_name = after_colon else fail :malformed_blank(inside)
   if name.is_empty() or name.has('{') { fail :malformed_blank(inside) }
+  if kind_name == "block" { fail :misplaced_ending }
   kind = Kind.from_name(kind_name) else fail :unknown_kind(kind_name)
   :blank(Blank { name, kind, prefix, suffix })
 }
@@ -177,7 +183,9 @@ pub fn Template.read(self, sentence: [Str]) -> List<Argument>? {
   arguments
 }
 
-pub fn Template.fits(self, sentence: [Str]) -> Bool { @read(sentence) is not none }
+pub fn Template.fits(self, sentence: [Str], below: Form) -> Bool {
+  @read(sentence) is not none and endings.form_of(@ending) == below
+}
 
 spec fn Slot.takes(self, word: Str) -> Bool {
   match self {

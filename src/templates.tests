@@ -30,16 +30,25 @@ fn refusal(template: Str) -> TemplateProblem? {
 }
 
 test refusal {
-  " "                  => :empty
-  `a {n:int`           => :stray_brace
-  `a n:int}`           => :stray_brace
-  `{int}`              => :malformed_blank("int")
-  `{:int}`             => :malformed_blank(":int")
-  `{a{b:int}`          => :malformed_blank(`a{b:int`)
-  `{n:float}`          => :unknown_kind("float")
-  `{n:int} {n:word}`   => :repeated_name("n")
-  `at {h:int}:{m:int}` => :two_blanks_in_word(`{h:int}:{m:int}`)
+  " "                     => :empty
+  `a {n:int`              => :stray_brace
+  `a n:int}`              => :stray_brace
+  `{int}`                 => :malformed_blank("int")
+  `{:int}`                => :malformed_blank(":int")
+  `{a{b:int}`             => :malformed_blank(`a{b:int`)
+  `{n:float}`             => :unknown_kind("float")
+  `{n:int} {n:word}`      => :repeated_name("n")
+  `at {h:int}:{m:int}`    => :two_blanks_in_word(`{h:int}:{m:int}`)
+  `{b:block}`             => :empty
+  `I {b:block} say`       => :misplaced_ending
+  `x {a:block} {b:block}` => :misplaced_ending
+  `x {b:block}.`          => :misplaced_ending
+  `x:{b:block}`           => :misplaced_ending
+  `x {:block}`            => :malformed_blank(":block")
+  `{b:int} {b:block}`     => :repeated_name("b")
 }
+
+expect parse(`x {{b:block}}`).slots == [:fixed("x"), :fixed(`{b:block}`)]
 
 test "a refusal names the template and says what to write" {
   expect "{TemplateError { template: `I buy {int}`, reason: :malformed_blank("int") }}"

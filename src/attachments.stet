@@ -1,0 +1,73 @@
+// Reads the block of text that may be written below a sentence.
+import unicode
+import ./syntax { Fault }
+
+const marks: List<Text> = [`"""`, "```"]
+const indentation = ascii_set(" \t")
+
+pub type Attachment = block(Block)
+
+// `line` is that of the opening mark.
+pub data Block { line: Int, lines: List<Text> }
+
+// What's below a sentence, or what a template takes there.
+pub type Form = nothing | block
+
+pub fn form_of(below: Frozen<Attachment>?) -> Form {
+  match below {
+    none => :nothing
+    some(:block(_)) => :block
+  }
+}
+
+// Reads what's below a sentence, starting with the line at the index `from`. Also returns the index
+// of the first line that it leaves unread.
+pub fn read_below(lines: [Str], from: Size) -> (Frozen<Attachment>?, Size) fails Fault {
+  start = skip_comments(lines, from)
+  first = unicode.trim(lines.get(start) else return (none, start))
+  mark = opening_mark(first) else return (none, start)
+  (block, end) = read_block(lines, start, mark)
+  (Frozen.of(Attachment.block(block)), end)
+}
+
+// Returns the index of the next line that's neither blank nor a comment.
+fn skip_comments(lines: [Str], from: Size) -> Size fails Fault {
+  for at in from..lines.size {
+    content = unicode.trim(lines[at])
+    if not content.is_empty() and not content.starts_with("#") { return at }
+    syntax.refuse_hidden_line(content, at + 1)
+  }
+
+  lines.size
+}
+
+pub fn opening_mark(content: Str) -> Str? { marks.first_where(mark => content.starts_with(mark)) }
+
+fn read_block(lines: [Str], start: Size, mark: Str) -> (Block, Size) fails Fault {
+  line = start + 1
+  check_opening(unicode.trim(lines[start]).trim_prefix(mark), mark, line)
+  width = lines[start].bytes.skip(0, indentation)
+
+  var texts = List<Text>()
+  for at in start + 1..lines.size {
+    if unicode.trim(lines[at]) == mark { return (Block { line, lines: texts }, at + 1) }
+    texts.push(unindent(lines[at], width))
+  }
+
+  fail Fault { line, reason: :unclosed_block }
+}
+
+// One word after the mark is ignored, so this refuses what may be meant as the block's text. That's
+// more than a word, a whole block on one line, or a word that an editor shows on the next line.
+fn check_opening(after_mark: Str, mark: Str, line: Int) fails Fault {
+  if not syntax.cut_at_break(after_mark).1.is_empty() {
+    fail Fault { line, reason: :stray_line_break }
+  }
+
+  word = unicode.trim(after_mark)
+  if word.chars.any(char => char.is_space()) or word.contains(mark) {
+    fail Fault { line, reason: :text_after_mark }
+  }
+}
+
+fn unindent(text: Str, width: Size) -> Str { text[min(text.bytes.skip(0, indentation), width)..] }
