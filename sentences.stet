@@ -34,6 +34,8 @@ pub type Scenario = features.Scenario
 pub type Sentence = syntax.Sentence
 pub type Fill = syntax.Fill
 pub type Attachment = attachments.Attachment
+pub type Table = attachments.Table
+pub type WrittenRow = syntax.Row
 pub type Block = attachments.Block
 pub type SyntaxError = syntax.SyntaxError
 pub type SyntaxProblem = syntax.SyntaxProblem

@@ -1,21 +1,26 @@
-// Reads the block of text that may be written below a sentence.
+// Reads the table or the block of text that may be written below a sentence.
 import unicode
-import ./syntax { Fault }
+import ./syntax { Fault, Row }
 
 const marks: List<Text> = [`"""`, "```"]
 const indentation = ascii_set(" \t")
 
-pub type Attachment = block(Block)
+pub type Attachment = table(Table) | block(Block)
+
+// `header` names the columns.
+pub data Table { header: Row, rows: List<Row> }
+  where every row in rows { row.cells.size == header.cells.size }
 
 // `line` is that of the opening mark.
 pub data Block { line: Int, lines: List<Text> }
 
 // What's below a sentence, or what a template takes there.
-pub type Form = nothing | block
+pub type Form = nothing | table | block
 
 pub fn form_of(below: Frozen<Attachment>?) -> Form {
   match below {
     none => :nothing
+    some(:table(_)) => :table
     some(:block(_)) => :block
   }
 }
@@ -25,6 +30,11 @@ pub fn form_of(below: Frozen<Attachment>?) -> Form {
 pub fn read_below(lines: [Str], from: Size) -> (Frozen<Attachment>?, Size) fails Fault {
   start = skip_comments(lines, from)
   first = unicode.trim(lines.get(start) else return (none, start))
+  if first.starts_with("|") {
+    (written, end) = read_table(lines, start)
+    return (Frozen.of(Attachment.table(written)), end)
+  }
+
   mark = opening_mark(first) else return (none, start)
   (block, end) = read_block(lines, start, mark)
   (Frozen.of(Attachment.block(block)), end)
@@ -39,6 +49,28 @@ fn skip_comments(lines: [Str], from: Size) -> Size fails Fault {
   }
 
   lines.size
+}
+
+fn read_table(lines: [Str], start: Size) -> (Table, Size) fails Fault {
+  header = row_at(lines, start) else panic("the table starts with a row")
+  if header.cells.has("") { fail Fault { line: header.line, reason: :unnamed_column } }
+  syntax.refuse_repeated_names(header)
+
+  var rows = List<Row>(), at = skip_comments(lines, start + 1)
+  while row_at(lines, at) is some(row) {
+    if row.cells.size != header.cells.size { fail Fault { line: row.line, reason: :uneven_row } }
+    rows.push(row)
+    at = skip_comments(lines, at + 1)
+  }
+
+  (Table { header, rows }, at)
+}
+
+fn row_at(lines: [Str], at: Size) -> Row? fails Fault {
+  content = unicode.trim(try lines.get(at))
+  cells = try content.strip_prefix("|")
+  syntax.refuse_hidden_line(content, at + 1)
+  syntax.read_row(cells, at + 1)
 }
 
 pub fn opening_mark(content: Str) -> Str? { marks.first_where(mark => content.starts_with(mark)) }

@@ -16,12 +16,7 @@ pub fn read_table(section: Section) -> List<Example> fails Fault {
 
   if section.rows.size < 2 { fail Fault { line: section.line, reason: :no_examples } }
   header = section.rows[0]
-  var names = Set<Text>()
-  for name in header.cells {
-    if not names.add(name) {
-      fail Fault { line: header.line, reason: :repeated_column(name) }
-    }
-  }
+  syntax.refuse_repeated_names(header)
 
   var examples = List<Example>()
   for row in section.rows[1..] {

@@ -165,7 +165,8 @@ fn table_refusal(rows: Str) -> (Int, SyntaxProblem)? {
 
 test table_refusal {
   ""                                => (1, :no_examples)
-  "| a |"                           => (3, :misplaced_row)
+  "| a |"                           => (1, :no_examples)
+  "Cleanup:\n| a |"                 => (4, :misplaced_row)
   "Examples:"                       => (3, :no_examples)
   "Examples:\n| a |"                => (3, :no_examples)
   "Examples:\n| a |\n| 1"           => (5, :unfinished_row)
@@ -200,6 +201,19 @@ table piece_text(piece: Piece) -> Str {
   :comment    => "# Given a\n"
 }
 
+// Returns the lines of the tables that are below sentences.
+fn table_lines(scenarios: [Scenario]) -> Set<Int> {
+  var lines = Set<Int>()
+  for sentence in scenarios.flat_map(each => each.steps + each.cleanup) {
+    if sentence.below is some(:table(written)) {
+      lines.add(written.header.line)
+      lines.extend(written.rows.map(row => row.line))
+    }
+  }
+
+  lines
+}
+
 test "an accepted feature loses no sentence, and has each row once" (pieces: List<Piece>) {
   var text = "Feature: f\n"
   for piece in pieces {
@@ -211,10 +225,13 @@ test "an accepted feature loses no sentence, and has each row once" (pieces: Lis
   text += piece_text(:scenario)
   scenarios = parse("f", text).scenarios
   kept = Set.of(scenarios.flat_map(each => (each.steps + each.cleanup).map(step => step.line)))
+  var is_in_examples = false
   for index, content in text.lines() {
     expect kept.has(index + 1) == content.starts_with("Given")
+    if content.ends_with(":") { is_in_examples = content == "Examples:" }
     if content == "|1|" {
-      expect scenarios.count(scenario => scenario.line == index + 1) == 1
+      expect scenarios.count(scenario => scenario.line == index + 1) == Int(is_in_examples)
+      expect table_lines(scenarios).has(index + 1) == not is_in_examples
     }
 
     if content == "|a|" {
@@ -232,8 +249,10 @@ test "a lost line ending never costs a row of values its scenario" (pieces: List
   }
 
   lines = text.lines()
-  from_rows = parse("f", text).scenarios.count(scenario => lines[scenario.line - 1] == "|1|")
-  expect from_rows == text.count("|1|")
+  scenarios = parse("f", text).scenarios
+  from_rows = scenarios.count(scenario => lines[scenario.line - 1] == "|1|")
+  below_sentences = table_lines(scenarios).count(line => lines[line - 1] == "|1|")
+  expect from_rows + below_sentences == text.count("|1|")
 }
 
 test "a line can't hide behind a break that only an editor shows" {

@@ -51,6 +51,7 @@ pub type SyntaxProblem =
   | unclosed_block
   | text_after_mark
   | second_attachment
+  | unnamed_column
 
 SyntaxError is Shown {
   fn text(self) -> Text {
@@ -62,7 +63,7 @@ SyntaxError is Shown {
       :empty_sentence => "the sentence has nothing after its keyword"
       :empty_section => "there's no sentence under this heading"
       :no_scenarios => "there's no scenario to run"
-      :misplaced_row => "a table has to be under Examples"
+      :misplaced_row => "a table has to be below a sentence, or under Examples"
       :unfinished_row => "a row has to end with |"
       :uneven_row => "this row doesn't have one cell for each column"
       :no_examples => "this needs an Examples table with a row of names and a row of values"
@@ -77,6 +78,7 @@ SyntaxError is Shown {
       :unclosed_block => "this block needs a line with only the same mark to close it"
       :text_after_mark => "only one word may follow the mark, so start the text on the next line"
       :second_attachment => "a sentence can only have one table or one block below it"
+      :unnamed_column => "a column has no name"
     }
 
     "{@source}:{@line}: {reason}"
@@ -172,6 +174,7 @@ fn Section.add(edit self, content: Str, line: Int) fails Fault {
   }
 
   if content.strip_prefix("|") is some(cells) {
+    if not @sentences.is_empty() { fail Fault { line, reason: :second_attachment } }
     if @heading is not :examples { fail Fault { line, reason: :misplaced_row } }
     @rows.push(read_row(cells, line))
   } else if @heading is not :feature {
@@ -256,7 +259,7 @@ fn read_sentence(content: Str, line: Int) -> Sentence? {
 }
 
 // Reads what follows a row's first bar. In a cell, \| stands for a bar.
-fn read_row(text: Str, line: Int) -> Row fails Fault {
+pub fn read_row(text: Str, line: Int) -> Row fails Fault {
   var cells = List<Text>(), cell = "", rest = text
   while not rest.is_empty() {
     (piece, after_bar) = rest.cut('|')
@@ -275,6 +278,15 @@ fn read_row(text: Str, line: Int) -> Row fails Fault {
   }
 
   Row { line, cells }
+}
+
+pub fn refuse_repeated_names(header: Row) fails Fault {
+  var names = Set<Text>()
+  for name in header.cells {
+    if not names.add(name) {
+      fail Fault { line: header.line, reason: :repeated_column(name) }
+    }
+  }
 }
 
 // The rest is for claims. Lines count from 1.
