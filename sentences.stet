@@ -22,10 +22,12 @@ pub type Step<Tag> = steps.Step<Tag>
 pub type Argument = templates.Argument
 pub type Value = blanks.Value
 pub type Content = contents.Content
+pub type Row = steps.Row
 pub type TemplateError = templates.TemplateError
 pub type TemplateProblem = templates.TemplateProblem
 pub type BlankError = steps.BlankError
 pub type BlankProblem = steps.BlankProblem
+pub type CellError = steps.CellError
 pub type Mismatch = steps.Mismatch
 
 // The analyst's side: features, with their backgrounds and example tables expanded.
@@ -45,6 +47,8 @@ pub type Plan<Tag> = plans.Plan<Tag>
 pub type BoundScenario<Tag> = plans.BoundScenario<Tag>
 pub type BoundSentence<Tag> = plans.BoundSentence<Tag>
 pub type Problem = plans.Problem
+pub type Flaw = contents.Flaw
+pub type FlawReason = contents.FlawReason
 
 // What a run found.
 pub type Report = reports.Report

@@ -1,4 +1,4 @@
-// The types that a blank can have, and the values that they read.
+// The types that a blank or a table's column can have, and the values that they read.
 import decimal
 import ./words
 
@@ -30,6 +30,18 @@ pub fn Kind.read(self, text: Str) -> Value? {
     :decimal => if is_number(text) { :decimal(try decimal.Unbounded.read(text)) } else { none }
     :word => if is_word(text) { :text(text) } else { none }
     :quoted => :text(try words.unquote(text))
+  }
+}
+
+// Each of these takes every cell that the ones before it do.
+pub type CellKind = int | decimal | text
+
+// Returns none if `cell` doesn't suit a column of this kind.
+pub fn CellKind.read(self, cell: Str) -> Value? {
+  match self {
+    :int => Kind.int.read(cell)
+    :decimal => Kind.decimal.read(cell)
+    :text => :text(cell)
   }
 }
 

@@ -1,15 +1,27 @@
-// The end of a template that takes what's below its sentence, such as `{body:block}`.
+// The end of a template that takes what's below its sentence, such as `{body:block}` or
+// `{prices:table item:text | unit price:decimal}`.
 import unicode
 import ./attachments { Form }
+import ./blanks { CellKind }
+import ./syntax
 import ./templates { TemplateProblem }
 
-pub data Ending { name: Text }
+pub data Ending { name: Text, takes: Takes }
+
+pub type Takes = table(List<Column>) | block
+
+pub data Column { name: Text, kind: CellKind }
 
 pub fn form_of(ending: Ending?) -> Form {
-  if ending is none { :nothing } else { :block }
+  match ending?.takes {
+    none => :nothing
+    some(:table(_)) => :table
+    some(:block) => :block
+  }
 }
 
-// Returns the template's words, and its ending.
+// Returns the template's words, and its ending. That's found before the words are, since a quote
+// mark in a column's name could close a quote that one of them opens.
 pub fn cut(template: Str) -> (Str, Ending?) fails TemplateProblem {
   var at = 0, starts_word = true
   for char in template.chars {
@@ -26,10 +38,36 @@ pub fn cut(template: Str) -> (Str, Ending?) fails TemplateProblem {
 
 // Reads all that follows an opening brace. Returns none if that brace doesn't open an ending.
 fn parse(text: Str) -> Ending? fails TemplateProblem {
-  (name, after_name) =
-    unicode.split_prefix_where(text, char => not char.is_space() and char is not ':' | '{' | '}')
-  if name.is_empty() { return none }
-  rest = try after_name.strip_prefix(`:block}`)
+  (name, after_name) = cut_name(text)
+  (kind, after_kind) = cut_name(try after_name.strip_prefix(":"))
+  if name.is_empty() or kind is not "table" | "block" or after_kind.starts_with(":") { return none }
+
+  (inside, brace, rest) = templates.cut_at_brace(after_kind)
+  if brace != '}' { fail :stray_brace }
   if not unicode.trim(rest).is_empty() { fail :misplaced_ending }
-  Ending { name }
+  if kind == "table" { return Ending { name, takes: :table(parse_columns(inside)) } }
+  if not inside.is_empty() { fail :unknown_kind(kind + inside) }
+  Ending { name, takes: :block }
+}
+
+fn cut_name(text: Str) -> (Str, Str) {
+  unicode.split_prefix_where(text, char => not char.is_space() and char is not ':' | '{' | '}')
+}
+
+// The columns are written as a row's cells are, and a name ends at the last colon.
+fn parse_columns(text: Str) -> List<Column> fails TemplateProblem {
+  if unicode.trim(text).is_empty() { fail :no_columns }
+  cells = syntax.split_cells("{text} |") else panic("it ends with a bar")
+  var columns = List<Column>(), names = Set<Text>()
+  for written in cells {
+    (before_colon, after_colon) = written.cut_last(':')
+    name = unicode.trim(before_colon)
+    kind_name = unicode.trim(after_colon else fail :malformed_column(written))
+    if name.is_empty() { fail :malformed_column(written) }
+    kind = CellKind.from_name(kind_name) else fail :unknown_column_kind(kind_name)
+    if not names.add(name) { fail :repeated_column(name) }
+    columns.push(Column { name, kind })
+  }
+
+  columns
 }

@@ -1,7 +1,7 @@
 // The templates that a programmer has registered, and the binding of one sentence to them.
 import ./attachments { Attachment }
 import ./choice
-import ./contents
+import ./contents { Flaw }
 import ./specificity { is_best, is_unbeaten }
 import ./steps { Step }
 import ./templates { Template, TemplateError }
@@ -10,7 +10,12 @@ import ./words
 pub type Phrases<Tag: Owned> { known: List<Template>, tags: List<Tag> }
   where known.size == tags.size
 
-pub type Binding<Tag: Owned> = bound(Step<Tag>) | undefined | ambiguous(List<Text>)
+// `mismatched` holds the template that the words chose, and what's wrong with the table.
+pub type Binding<Tag: Owned> =
+  | bound(Step<Tag>)
+  | undefined
+  | ambiguous(List<Text>)
+  | mismatched(Text, Frozen<List<Flaw>>)
 
 pub fn Phrases.new() -> Phrases<Tag> { Phrases { known: [], tags: [] } }
 
@@ -65,7 +70,10 @@ pub fn Phrases.bind<Tag: Owned + Copy>(
     :ambiguous(rivals) => :ambiguous(rivals.map(at => @known[at].text))
     :chosen(at) => {
       arguments = @known[at].read(sentence_words) else panic("the chosen template fits")
-      content = contents.read(@known[at].ending, below)
+      content = contents.read(@known[at].ending, below) catch unsuited {
+        return :mismatched(@known[at].text, Frozen.of(unsuited.flaws))
+      }
+
       :bound(Step { tag: @tags[at], template: @known[at].text, arguments, content })
     }
   }

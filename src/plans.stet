@@ -25,7 +25,9 @@ pub data BoundScenario<Tag: Owned> {
 }
 
 pub fn BoundScenario.is_bound(self) -> Bool {
-  claim result == every each in @steps + @cleanup { each.binding is not :undefined | :ambiguous(_) }
+  claim result == every each in @steps + @cleanup {
+    each.binding is not :undefined | :ambiguous(_) | :mismatched(_, _)
+  }
 
   @steps.all(step => step.binding is :bound(_)) and @cleanup.all(step => step.binding is :bound(_))
 }
@@ -63,7 +65,7 @@ pub fn make<Tag: Owned + Copy>(known: Phrases<Tag>, all: [Feature]) -> Plan<Tag>
 }
 
 // Runs the scenarios in order, each on a state that `new_state` makes for it. A step fails if
-// `execute` does. A scenario with an undefined or ambiguous sentence isn't started.
+// `execute` does. A scenario with a sentence that isn't bound isn't started.
 //
 // `new_state` can't fail, so setup that might belongs in a background step. If it shared `E`, test
 // code could infer from it that `execute` can't fail either, and end the test at a failed step.

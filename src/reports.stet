@@ -107,11 +107,12 @@ fn sentence_lines(each: SentenceResult, note: Str) -> List<Text> {
 }
 
 table outcome_name(outcome: Outcome) -> Str {
-  :passed    => "passed"
-  :failed(_) => "failed"
-  :skipped   => "skipped"
-  :undefined => "undefined"
-  :ambiguous => "ambiguous"
+  :passed     => "passed"
+  :failed(_)  => "failed"
+  :skipped    => "skipped"
+  :undefined  => "undefined"
+  :ambiguous  => "ambiguous"
+  :mismatched => "mismatched"
 }
 
 fn titled_list(title: Str, items: [Text]) -> Text {

@@ -2,12 +2,12 @@
 import ./syntax { Sentence }
 
 // `failed` holds the text of the step's failure.
-pub type Outcome = passed | failed(Text) | skipped | undefined | ambiguous
+pub type Outcome = passed | failed(Text) | skipped | undefined | ambiguous | mismatched
 
 pub data SentenceResult { sentence: Sentence, outcome: Outcome }
 
-// A scenario is `blocked` by an undefined or ambiguous sentence, or else `stopped` if the run was
-// told to stop before it. Either way, none of it has run.
+// A scenario is `blocked` by an undefined, ambiguous or mismatched sentence, or else `stopped` if
+// the run was told to stop before it. Either way, none of it has run.
 pub type Status = passed | failed | blocked | stopped
 
 pub data ScenarioResult {

@@ -95,12 +95,13 @@ spec fn tells_of<Tag: Owned>(scenario: BoundScenario<Tag>, told: ScenarioResult)
     and lists(scenario.cleanup, told.cleanup)
 }
 
-// A sentence is reported as undefined or as ambiguous exactly when it is.
+// A sentence is reported as undefined, ambiguous or mismatched exactly when it is.
 spec fn lists<Tag: Owned>(all: [BoundSentence<Tag>], told: [SentenceResult]) -> Bool {
   told.size == all.size and every at, each in told {
     each.sentence == all[at].sentence
       and (each.outcome is :undefined) == (all[at].binding is :undefined)
       and (each.outcome is :ambiguous) == (all[at].binding is :ambiguous(_))
+      and (each.outcome is :mismatched) == (all[at].binding is :mismatched(_, _))
   }
 }
 
@@ -199,6 +200,7 @@ fn why_not_run<Tag: Owned>(bound: BoundSentence<Tag>) -> SentenceResult {
     :bound(_) => :skipped
     :undefined => :undefined
     :ambiguous(_) => :ambiguous
+    :mismatched(_, _) => :mismatched
   }
 
   SentenceResult { sentence: bound.sentence, outcome }

@@ -258,8 +258,13 @@ fn read_sentence(content: Str, line: Int) -> Sentence? {
   Sentence { line, keyword, text: unicode.trim(rest) }
 }
 
-// Reads what follows a row's first bar. In a cell, \| stands for a bar.
+// Reads what follows a row's first bar.
 pub fn read_row(text: Str, line: Int) -> Row fails Fault {
+  Row { line, cells: split_cells(text) else fail Fault { line, reason: :unfinished_row } }
+}
+
+// Returns none unless each cell ends with a bar. In a cell, \| stands for a bar.
+pub fn split_cells(text: Str) -> List<Text>? {
   var cells = List<Text>(), cell = "", rest = text
   while not rest.is_empty() {
     (piece, after_bar) = rest.cut('|')
@@ -273,11 +278,8 @@ pub fn read_row(text: Str, line: Int) -> Row fails Fault {
     }
   }
 
-  if not rest.is_empty() or not cell.is_empty() or cells.is_empty() {
-    fail Fault { line, reason: :unfinished_row }
-  }
-
-  Row { line, cells }
+  if not rest.is_empty() or not cell.is_empty() or cells.is_empty() { return none }
+  cells
 }
 
 pub fn refuse_repeated_names(header: Row) fails Fault {

@@ -25,6 +25,10 @@ pub type TemplateProblem =
   | repeated_name(Text)
   | two_blanks_in_word(Text)
   | misplaced_ending
+  | no_columns
+  | malformed_column(Text)
+  | unknown_column_kind(Text)
+  | repeated_column(Text)
 
 TemplateError is Shown {
   fn text(self) -> Text {
@@ -37,6 +41,10 @@ TemplateError is Shown {
       :two_blanks_in_word(word) =>
         "{word} has two blanks, but a word or a quoted text can only hold one"
       :misplaced_ending => "a table or a block has to come last, after a space"
+      :no_columns => "a table needs a column, as in \{prices:table item:text | price:decimal}"
+      :malformed_column(column) => "the column `{column}` needs a name and a type, as in count:int"
+      :unknown_column_kind(kind) => "the column type {kind} isn't int, decimal or text"
+      :repeated_column(name) => "two columns are named {name}"
     }
 
     "can't use the template `{@template}`: {reason}"
@@ -71,29 +79,33 @@ fn parse_slot(word: Str) -> Slot fails TemplateProblem {
   (name, after_colon) = inside.cut(':')
   kind_name = after_colon else fail :malformed_blank(inside)
   if name.is_empty() or name.has('{') { fail :malformed_blank(inside) }
-  if kind_name == "block" { fail :misplaced_ending }
+  if kind_name is "table" | "block" { fail :misplaced_ending }
   kind = Kind.from_name(kind_name) else fail :unknown_kind(kind_name)
   :blank(Blank { name, kind, prefix, suffix })
 }
 
 // Returns the fixed text before the first blank, and what follows that blank's opening brace.
 fn cut_at_blank(word: Str) -> (Text, Str?) fails TemplateProblem {
-  var fixed = "", rest = word
+  (fixed, brace, rest) = cut_at_brace(word)
+  if brace == '}' { fail :stray_brace }
+  if brace is none { (fixed, none) } else { (fixed, rest) }
+}
+
+// Returns the text before the first single brace, that brace, and what follows it. A brace that's
+// written twice stands for itself.
+pub fn cut_at_brace(text: Str) -> (Text, Char?, Str) {
+  var fixed = "", rest = text
   while rest.next_char() is some(char) {
     if char is '{' | '}' {
       var ahead = rest
-      if ahead.next_char() != char {
-        if char == '}' { fail :stray_brace }
-        return (fixed, rest)
-      }
-
+      if ahead.next_char() != char { return (fixed, char, rest) }
       rest = ahead
     }
 
     fixed.push_char(char)
   }
 
-  (fixed, none)
+  (fixed, none, rest)
 }
 
 // Returns the text that `parse` reads as these slots.

@@ -30,22 +30,42 @@ fn refusal(template: Str) -> TemplateProblem? {
 }
 
 test refusal {
-  " "                     => :empty
-  `a {n:int`              => :stray_brace
-  `a n:int}`              => :stray_brace
-  `{int}`                 => :malformed_blank("int")
-  `{:int}`                => :malformed_blank(":int")
-  `{a{b:int}`             => :malformed_blank(`a{b:int`)
-  `{n:float}`             => :unknown_kind("float")
-  `{n:int} {n:word}`      => :repeated_name("n")
-  `at {h:int}:{m:int}`    => :two_blanks_in_word(`{h:int}:{m:int}`)
-  `{b:block}`             => :empty
-  `I {b:block} say`       => :misplaced_ending
-  `x {a:block} {b:block}` => :misplaced_ending
-  `x {b:block}.`          => :misplaced_ending
-  `x:{b:block}`           => :misplaced_ending
-  `x {:block}`            => :malformed_blank(":block")
-  `{b:int} {b:block}`     => :repeated_name("b")
+  " "                           => :empty
+  `a {n:int`                    => :stray_brace
+  `a n:int}`                    => :stray_brace
+  `{int}`                       => :malformed_blank("int")
+  `{:int}`                      => :malformed_blank(":int")
+  `{a{b:int}`                   => :malformed_blank(`a{b:int`)
+  `{n:float}`                   => :unknown_kind("float")
+  `{n:int} {n:word}`            => :repeated_name("n")
+  `at {h:int}:{m:int}`          => :two_blanks_in_word(`{h:int}:{m:int}`)
+  `{b:block}`                   => :empty
+  `I {b:block} say`             => :misplaced_ending
+  `x {a:block} {b:block}`       => :misplaced_ending
+  `x {b:block}.`                => :misplaced_ending
+  `x:{b:block}`                 => :misplaced_ending
+  `x {:block}`                  => :malformed_blank(":block")
+  `{b:int} {b:block}`           => :repeated_name("b")
+  `{t:table a:int}`             => :empty
+  `x {t:table a:int} y`         => :misplaced_ending
+  `x {t:table a:int} {b:block}` => :misplaced_ending
+  `x {t:table}`                 => :no_columns
+  `x {t:table a:int`            => :stray_brace
+  `x {t:table {a}:int}`         => :stray_brace
+  `x {t:table a}`               => :malformed_column("a")
+  `x {t:table :int}`            => :malformed_column(":int")
+  `x {t:table a:int |}`         => :malformed_column("")
+  `x {t:table a:int | a:text}`  => :repeated_column("a")
+  `x {t:table a:word}`          => :unknown_column_kind("word")
+  `x {t:table:a:int}`           => :unknown_kind("table:a:int")
+  `x {b:block a:int}`           => :unknown_kind("block a:int")
+}
+
+test "a column's name may hold anything, even the end of a quote" {
+  template = parse(`say "x {t:table 5":int|a\|b: {{c}} : text }`)
+  some(:table(columns)) = template.ending?.takes else panic("expected a table")
+  expect template.slots == [:fixed("say"), :fixed(`"x`)]
+  expect columns.map(column => "{column.name}={column.kind.name}") == [`5"=int`, `a|b: {c}=text`]
 }
 
 expect parse(`x {{b:block}}`).slots == [:fixed("x"), :fixed(`{b:block}`)]

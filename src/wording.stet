@@ -28,7 +28,7 @@ fn add_problems<Tag: Owned>(edit problems: Set<Problem>, source: Str, all: [Boun
 
   for bound in all {
     rivals: List<Text> = match bound.binding {
-      :bound(_) => continue
+      :bound(_) | :mismatched(_, _) => continue
       :undefined => []
       :ambiguous(rivals) => rivals
     }
@@ -57,7 +57,7 @@ spec fn tells_of_one<Tag: Owned>(problem: Problem, source: Str, all: [BoundSente
     problem.line == each.sentence.line
       and problem.text == each.sentence.text
       and match each.binding {
-        :bound(_) => false
+        :bound(_) | :mismatched(_, _) => false
         :undefined => problem.rivals.size == 0
         :ambiguous(rivals) => problem.rivals == rivals
       }
@@ -105,6 +105,7 @@ fn add_used<Tag: Owned>(edit used: Set<Text>, all: [BoundSentence<Tag>]) {
       :bound(step) => used.add(step.template)
       :undefined => {}
       :ambiguous(rivals) => used.extend(rivals)
+      :mismatched(template, _) => used.add(template)
     }
   }
 }
@@ -129,6 +130,7 @@ spec fn is_used_by_one<Tag: Owned>(all: [BoundSentence<Tag>], template: Text) ->
       :bound(step) => step.template == template
       :undefined => false
       :ambiguous(rivals) => rivals.has(template)
+      :mismatched(chosen, _) => chosen == template
     }
   }
 }

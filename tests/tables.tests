@@ -1,5 +1,33 @@
 // Follows a table from below its sentence to the step.
-import sentences { SyntaxProblem }
+import sentences { BlankError, CellError, Phrases, Plan, Step, SyntaxProblem }
+
+type Usd = Decimal(2)
+
+const price_list = `the prices are {prices:table item:text | unit price:decimal}`
+
+// Each template's tag is its position.
+fn plan_of(text: Str, templates: [Str] = [price_list, "a shop"]) -> Plan<Int> {
+  var phrases = Phrases<Int>.new()
+  for at, template in templates { phrases.add(template, at) }
+  sentences.plan(phrases, [sentences.parse("f", text)])
+}
+
+// Runs a feature, and returns the rows that its steps got.
+fn rows_of(text: Str) -> List<Text> {
+  var got = List<Text>()
+  report = plan_of(text).run(
+    () => 0,
+    (edit _, step) => {
+      if step.tag != 0 { return }
+      for row in step.rows("prices") {
+        got.push("{row.line}: {row.text("item")} at {row.decimal<Usd>("unit price")}")
+      }
+    },
+  )
+
+  sentences.expect_passed(report)
+  got
+}
 
 const prices = """
   Scenario: Prices
@@ -37,4 +65,83 @@ test refusal {
   "Given a shop\n'''\n'''\n| a |"     => (5, :second_attachment)
   "Given a shop\n| a |\r| 1 |"        => (3, :stray_line_break)
   "Given a shop\n| a |\n# one\r| 1 |" => (4, :stray_line_break)
+}
+
+test "a step gets its rows in order, and reads their cells by column" {
+  as_cleanup = prices.replace("Scenario: Prices", "Cleanup:") + "\nScenario: A\nGiven a shop"
+  expect rows_of(each<Text>(prices, as_cleanup)) == ["4: red figs at 0.25", `6: a|b "c" at 3.00`]
+  expect rows_of(prices.lines()[..3].join("\n")).is_empty()
+}
+
+fn first_step(plan: Plan<Int>) -> Step<Int> {
+  :bound(step) = plan.scenarios[0].steps[0].binding else panic("it isn't bound")
+  step
+}
+
+test "asking for the wrong table or cell is a failure" {
+  step = first_step(plan_of("Scenario:\nGiven 7\n| a | b |\n| -1 | 0.125 |", [
+    `{n:int} {t:table b:decimal | a:int}`,
+  ]))
+  expect step.rows("n") fails BlankError { reason: :not_a_table, .. }
+  expect step.rows("u") fails BlankError { reason: :missing, .. }
+  expect step.text("t") fails BlankError { reason: :is_a_table, .. }
+
+  row = step.rows("t")[0]
+  expect step.int("n") == 7 and row.int("a") == -1 and row.get("a") == :int(-1)
+  expect row.int("b") fails CellError { reason: :not_an_int, .. }
+  expect row.text("a") fails CellError { reason: :not_a_text, .. }
+  expect row.decimal<Usd>("b") fails CellError { reason: :does_not_fit, .. }
+  expect row.int("c") fails CellError(error)
+    and "{error}" == "the cell for c on line 4 doesn't exist"
+}
+
+fn suits(kind: Str, cell: Str) -> Bool {
+  plan_of("Scenario:\nGiven x\n| a |\n| {cell} |", ["x \{t:table a:{kind}}"]).scenarios[0]
+    .is_bound()
+}
+
+test suits {
+  "int", "+12"                      => true
+  "int", "1.0"                      => false
+  "int", "99999999999999999999"     => false
+  "int", ""                         => false
+  "decimal", "99999999999999999999" => true
+  "decimal", "1e3"                  => false
+  "decimal", ""                     => false
+  "text", ""                        => true
+  "text", `"a b`                    => true
+}
+
+const bad_prices = """
+  Background:
+  Given the prices are
+  | item | unit price |
+  | figs | n/a |
+  | nuts | |
+  Scenario: A
+  Given a shop
+  Scenario: B
+  Given a shop
+  """
+
+test "a table that doesn't suit its template blocks every scenario that has it" {
+  plan = plan_of(bad_prices.replace("unit price", each("unit price", "cost")))
+  expect plan.suggestions.is_empty() and plan.unused.is_empty()
+  var states = 0, steps = 0
+  report = plan.run(() => { states += 1 }, (edit _, _) => { steps += 1 })
+  expect states == 0 and steps == 0
+  expect report.scenarios.map(scenario => scenario.status) == [:blocked, :blocked]
+  expect report.outcomes_at("f", 2) == [:mismatched, :mismatched]
+}
+
+test "what's below a sentence decides which templates fit, and its columns don't" {
+  both = [price_list, "the prices are"]
+  expect first_step(plan_of(prices, both)).tag == 0
+  expect first_step(plan_of("Scenario:\nGiven the prices are", both)).tag == 1
+
+  other = each("the prices are", `the prices are {b:block}`)
+  expect plan_of(prices, [other]).scenarios[0].steps[0].binding is :undefined
+
+  rival = `the prices are {p:table code:int}`
+  expect plan_of(prices, [price_list, rival]).problems[0].rivals == [price_list, rival]
 }
