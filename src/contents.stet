@@ -1,5 +1,6 @@
 // What a step gets of the table or the block below its sentence.
 import ./attachments { Attachment, Table }
+import ./blanks { CellKind }
 import ./endings { Column, Ending }
 import ./steps { Row }
 import ./templates { Argument }
@@ -12,6 +13,19 @@ pub data Flaw { line: Int, column: Text, reason: FlawReason }
 
 // `bad_cell` holds the cell's text.
 pub type FlawReason = missing_column | unexpected_column | bad_cell(Text)
+
+// The wording doesn't depend on the template, so scenarios that chose different ones share it.
+pub fn Flaw.description(self) -> Text {
+  match @reason {
+    :missing_column => "the column `{@column}` is missing"
+    :unexpected_column => "the column `{@column}` is unexpected"
+    :bad_cell("") => "the column `{@column}` needs a number, but its cell is empty"
+    :bad_cell(cell) => {
+      needed = if CellKind.decimal.read(cell) is none { "a number" } else { "an int" }
+      "the column `{@column}` needs {needed}, but has `{cell}`"
+    }
+  }
+}
 
 pub data Unsuited { flaws: List<Flaw> }
 

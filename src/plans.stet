@@ -1,5 +1,6 @@
 // Binds every sentence of some features, and finds what's wrong with their wording before any step
 // is run.
+import ./contents { Flaw }
 import ./features { Feature, Scenario }
 import ./phrases { Binding, Phrases }
 import ./reports { Report }
@@ -35,11 +36,13 @@ pub fn BoundScenario.is_bound(self) -> Bool {
 pub data BoundSentence<Tag: Owned> { sentence: Sentence, binding: Binding<Tag> }
 
 // A sentence that can't run. `rivals` has the templates that it fits equally well, and is empty if
-// it fits none.
-pub data Problem { source: Text, line: Int, text: Text, rivals: List<Text> }
+// it fits none. A mismatched sentence has a problem for each `flaw` of its table instead, with that
+// flaw's line and description.
+pub data Problem { source: Text, line: Int, text: Text, rivals: List<Text>, flaw: Flaw? = none }
 
 Problem is Shown {
   fn text(self) -> Text {
+    if @flaw is not none { return "{@source}:{@line}: mismatched: {@text}" }
     if @rivals.is_empty() { return "{@source}:{@line}: undefined: {@text}" }
     listed = @rivals.map(rival => "`{rival}`").join(" and ")
     "{@source}:{@line}: ambiguous: {@text} (fits {listed})"

@@ -1,8 +1,10 @@
 // Finds the sentences that can't run, templates to suggest for them, and templates that nothing
 // uses.
+import ./contents { Flaw }
 import ./phrases { Phrases }
 import ./plans { BoundScenario, BoundSentence, Problem }
 import ./suggestions { Suggestions }
+import ./syntax { Sentence }
 
 // A sentence that several scenarios share is listed once.
 pub fn find_problems<Tag: Owned>(scenarios: [BoundScenario<Tag>]) -> List<Problem> {
@@ -28,7 +30,11 @@ fn add_problems<Tag: Owned>(edit problems: Set<Problem>, source: Str, all: [Boun
 
   for bound in all {
     rivals: List<Text> = match bound.binding {
-      :bound(_) | :mismatched(_, _) => continue
+      :bound(_) => continue
+      :mismatched(_, flaws) => {
+        add_flaws(edit problems, source, flaws.value)
+        continue
+      }
       :undefined => []
       :ambiguous(rivals) => rivals
     }
@@ -37,7 +43,13 @@ fn add_problems<Tag: Owned>(edit problems: Set<Problem>, source: Str, all: [Boun
   }
 }
 
-// Each sentence that isn't bound is listed, and nothing else is.
+fn add_flaws(edit problems: Set<Problem>, source: Str, flaws: [Flaw]) {
+  for flaw in flaws {
+    problems.add(Problem { source, line: flaw.line, text: flaw.description(), rivals: [], flaw })
+  }
+}
+
+// Each undefined or ambiguous sentence is listed, and each flaw of a table, and nothing else is.
 pub spec fn are_the_problems<Tag: Owned>(
   scenarios: [BoundScenario<Tag>],
   listed: [Problem],
@@ -54,14 +66,25 @@ spec fn has_problem<Tag: Owned>(scenarios: [BoundScenario<Tag>], problem: Proble
 
 spec fn tells_of_one<Tag: Owned>(problem: Problem, source: Str, all: [BoundSentence<Tag>]) -> Bool {
   problem.source == source and any each in all {
-    problem.line == each.sentence.line
-      and problem.text == each.sentence.text
-      and match each.binding {
-        :bound(_) | :mismatched(_, _) => false
-        :undefined => problem.rivals.size == 0
-        :ambiguous(rivals) => problem.rivals == rivals
-      }
+    match each.binding {
+      :bound(_) => false
+      :undefined => names_sentence(problem, each.sentence) and problem.rivals.size == 0
+      :ambiguous(rivals) => names_sentence(problem, each.sentence) and problem.rivals == rivals
+      :mismatched(_, flaws) => names_a_flaw(problem, flaws.value)
+    }
   }
+}
+
+spec fn names_sentence(problem: Problem, sentence: Sentence) -> Bool {
+  problem.line == sentence.line and problem.text == sentence.text and problem.flaw is none
+}
+
+spec fn names_a_flaw(problem: Problem, flaws: [Flaw]) -> Bool {
+  problem.flaw is some(flaw)
+    and flaws.has(flaw)
+    and problem.line == flaw.line
+    and problem.text == flaw.description()
+    and problem.rivals.size == 0
 }
 
 pub fn suggest<Tag: Owned>(scenarios: [BoundScenario<Tag>]) -> List<Text> {

@@ -145,3 +145,48 @@ test "what's below a sentence decides which templates fit, and its columns don't
   rival = `the prices are {p:table code:int}`
   expect plan_of(prices, [price_list, rival]).problems[0].rivals == [price_list, rival]
 }
+
+fn problems_of(plan: Plan<Int>) -> List<Text> { plan.problems.map(problem => "{problem}") }
+
+test "each bad cell is listed once at its row, even if a wider template would take it" {
+  wider = `the {what:word} are {p:table item:text | unit price:text}`
+  plan = plan_of(bad_prices, [price_list, "a shop", each("other", wider)])
+  expect problems_of(plan) == [
+    "f:4: mismatched: the column `unit price` needs a number, but has `n/a`",
+    "f:5: mismatched: the column `unit price` needs a number, but its cell is empty",
+  ]
+
+  expect plan.problems[0].flaw
+    == sentences.Flaw { line: 4, column: "unit price", reason: :bad_cell("n/a") }
+}
+
+test "a report lists missing and unexpected columns at the table's first line" {
+  report = plan_of(bad_prices.replace("unit price", "cost")).run(() => 0, (edit _, _) => {})
+  expect "{report}" == """
+    blocked f:6 A
+      mismatched line 2: Given the prices are
+      skipped   line 7: Given a shop
+    blocked f:8 B
+      mismatched line 2: Given the prices are
+      skipped   line 9: Given a shop
+
+    Sentences that can't run:
+      f:3: mismatched: the column `unit price` is missing
+      f:3: mismatched: the column `cost` is unexpected
+
+    2 scenarios: 0 passed, 0 failed, 2 blocked
+    """
+}
+
+test "a table's problems are listed once, however its sentence is filled in and bound" {
+  plan = plan_of(
+    "Scenario:\nGiven <a>\n| n | x |\n| one | |\n| 0.5 | |\nExamples:\n| a |\n| 1 |\n| 2 |\n| b |",
+    [`{a:int} {t:table n:int}`, `b {t:table n:decimal}`],
+  )
+
+  expect problems_of(plan) == [
+    "f:3: mismatched: the column `x` is unexpected",
+    "f:4: mismatched: the column `n` needs a number, but has `one`",
+    "f:5: mismatched: the column `n` needs an int, but has `0.5`",
+  ]
+}
