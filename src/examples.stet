@@ -1,6 +1,7 @@
 // The rows of an example table, and how their values take the place of each <column>.
 import unicode
-import ./syntax { Fault, Fill, Section, Sentence }
+import ./attachments { Attachment, Block, Table }
+import ./syntax { Fault, Fill, Row, Section, Sentence }
 import ./words
 
 const angle_brackets = ascii_set("<>")
@@ -30,31 +31,68 @@ pub fn read_table(section: Section) -> List<Example> fails Fault {
 }
 
 // Between quote marks, a value's own marks are written twice, so that they can't end the quote.
-pub fn Example.fill(self, sentence: Sentence) -> Sentence fails Fault {
+// `columns` has those of all the examples in the feature.
+pub fn Example.fill(self, sentence: Sentence, columns: Set<Text>) -> Sentence fails Fault {
   claim if succeeds { result.line == sentence.line }
 
   // Whether a mark opens a quote can depend on the value before it, so the quotes are found with
   // the values in place, and without the values' own marks.
-  (draft, places) = @fill_text(sentence.text, sentence.line, (_, value) => value.replace(`"`, "'"))
+  spans = placeholders(sentence.text)
+  (draft, places) =
+    @fill_text(sentence.text, spans, sentence.line, (_, value) => value.replace(`"`, "'"))
   quotes = words.quoted_spans(draft)
-  (text, fills) = @fill_text(sentence.text, sentence.line, (nth, value) => {
+  (text, fills) = @fill_text(sentence.text, spans, sentence.line, (nth, value) => {
     if words.is_inside(quotes, places[nth].start) { words.escape(value) } else { value }
   })
 
   if unicode.trim(text).is_empty() { fail Fault { line: @line, reason: :empty_sentence } }
-  Sentence { ..sentence, text, fills }
+  Sentence { ..sentence, text, fills, below: @fill_below(sentence.below, columns) }
 }
 
-pub fn Example.fill_title(self, title: Str, line: Int) -> Text fails Fault {
-  @fill_text(title, line, (_, value) => value).0
+// What has nothing to fill stays shared between the examples.
+fn Example.fill_below(self, below: Frozen<Attachment>?, columns: Set<Text>) -> Frozen<Attachment>?
+    fails Fault {
+  match try below {
+    :table(written) if written.rows.any(row => row.cells.any(cell => cell.has('<'))) => Frozen.of(
+      Attachment.table(Table { ..written, rows: written.rows.map(row => @fill_row(row)) })
+    )
+    :block(block) if block.lines.any(text => text.has('<')) =>
+      Frozen.of(Attachment.block(@fill_block(block, columns)))
+    else => below
+  }
+}
+
+fn Example.fill_row(self, row: Row) -> Row fails Fault {
+  Row { line: row.line, cells: row.cells.map(cell => @fill_plain(cell, row.line)) }
+}
+
+// A block often holds HTML, so only the name of some column makes a placeholder there.
+fn Example.fill_block(self, block: Block, columns: Set<Text>) -> Block fails Fault {
+  var lines = List<Text>()
+  for nth, text in block.lines {
+    spans = placeholders(text).filter(span => columns.has(name_at(text, span)))
+    lines.push(@fill_text(text, spans, block.line_of(nth), (_, value) => value).0)
+  }
+
+  Block { line: block.line, lines }
+}
+
+// Fills a title or a cell, where each value goes in as it is.
+pub fn Example.fill_plain(self, text: Str, line: Int) -> Text fails Fault {
+  @fill_text(text, placeholders(text), line, (_, value) => value).0
 }
 
 // `write` gives the text for the nth placeholder's value, which is never searched for more of them.
 // An unknown column is refused, since a quoted blank would otherwise take the typo as its value.
-fn Example.fill_text(self, text: Str, line: Int, write: fn(Size, Str) -> Text) -> (Text, List<Fill>)
-    fails Fault {
+fn Example.fill_text(
+  self,
+  text: Str,
+  spans: [words.Span],
+  line: Int,
+  write: fn(Size, Str) -> Text,
+) -> (Text, List<Fill>) fails Fault {
   var filled = "", fills = List<Fill>(), done = 0
-  for nth, span in placeholders(text) {
+  for nth, span in spans {
     column = name_at(text, span)
     value = @values.get(column) else fail Fault { line, reason: :unknown_column(column) }
     filled += text[done..span.start]
@@ -67,10 +105,27 @@ fn Example.fill_text(self, text: Str, line: Int, write: fn(Size, Str) -> Text) -
   (filled + text[done..], fills)
 }
 
-// Returns the name of the first placeholder in `text` that's one of `columns`.
-pub fn find_column(text: Str, columns: Set<Text>) -> Str? {
-  span = try placeholders(text).first_where(each => columns.has(name_at(text, each)))
-  name_at(text, span)
+// Refuses the first placeholder that names one of `columns`, in a sentence or below it.
+pub fn refuse_columns(sentence: Sentence, columns: Set<Text>) fails Fault {
+  refuse_columns_in(sentence.text, sentence.line, columns)
+  match sentence.below {
+    none => {}
+    some(:table(written)) => {
+      for row in written.rows {
+        for cell in row.cells { refuse_columns_in(cell, row.line, columns) }
+      }
+    }
+    some(:block(block)) => {
+      for nth, text in block.lines { refuse_columns_in(text, block.line_of(nth), columns) }
+    }
+  }
+}
+
+fn refuse_columns_in(text: Str, line: Int, columns: Set<Text>) fails Fault {
+  for span in placeholders(text) {
+    name = name_at(text, span)
+    if columns.has(name) { fail Fault { line, reason: :unfilled_column(name) } }
+  }
 }
 
 fn name_at(text: Str, placeholder: words.Span) -> Str {

@@ -18,6 +18,7 @@ data Document {
   background: List<Sentence> = [],
   cleanup: List<Sentence> = [],
   drafts: List<Draft> = [],
+  columns: Set<Text> = Set(),  // Those of all its examples.
 }
 
 data Draft { scenario: Scenario, is_outline: Bool, examples: List<Example> = [] }
@@ -55,18 +56,13 @@ fn read_feature(source: Str, text: Str) -> Feature fails Fault {
 
   if document.drafts.is_empty() { fail Fault { line: 1, reason: :no_scenarios } }
   scenarios = expand(document)
-  refuse_unfilled(document, sections)
+  refuse_unfilled(document)
   Feature { source, title: document.title, scenarios }
 }
 
 // A step would get the placeholder itself for a value. Other text in angle brackets may be meant as
 // it's written, such as an HTML tag.
-fn refuse_unfilled(document: Document, sections: [Section]) fails Fault {
-  var columns = Set<Text>()
-  for section in sections {
-    if section.rows.first() is some(header) { columns.extend(header.cells) }
-  }
-
+fn refuse_unfilled(document: Document) fails Fault {
   var never_filled = document.background + document.cleanup
   for draft in document.drafts {
     if draft.examples.is_empty() {
@@ -76,11 +72,7 @@ fn refuse_unfilled(document: Document, sections: [Section]) fails Fault {
 
   // The shared cleanup may be above the background.
   never_filled.sort_by(sentence => sentence.line)
-  for sentence in never_filled {
-    if examples.find_column(sentence.text, columns) is some(name) {
-      fail Fault { line: sentence.line, reason: :unfilled_column(name) }
-    }
-  }
+  for sentence in never_filled { examples.refuse_columns(sentence, document.columns) }
 }
 
 fn Document.add(edit self, section: Section, is_first: Bool) fails Fault {
@@ -122,6 +114,7 @@ fn Document.add(edit self, section: Section, is_first: Bool) fails Fault {
     :examples => {
       edit draft = @drafts.last() else fail misplaced
       draft.examples.append(examples.read_table(section))
+      @columns.extend(section.rows[0].cells)
     }
     :cleanup => {
       edit cleanup = if edit @drafts.last() is some(draft) {
@@ -207,7 +200,7 @@ fn expand_draft(document: Document, draft: Draft) -> List<Scenario> fails Fault 
 
   var scenarios = List<Scenario>()
   for example in draft.examples {
-    scenarios.push(document.with_shared_parts(fill(draft.scenario, example)))
+    scenarios.push(document.with_shared_parts(fill(draft.scenario, example, document.columns)))
   }
 
   scenarios
@@ -221,16 +214,16 @@ spec fn is_made_from(document: Document, written: Scenario, made: Scenario) -> B
 
 spec fn lines_of(all: [Sentence]) -> [Int] { all.map(each => each.line) }
 
-fn fill(scenario: Scenario, example: Example) -> Scenario fails Fault {
+fn fill(scenario: Scenario, example: Example, columns: Set<Text>) -> Scenario fails Fault {
   claim if succeeds { result.line == example.line }
   claim if succeeds { lines_of(result.steps) == lines_of(scenario.steps) }
   claim if succeeds { lines_of(result.cleanup) == lines_of(scenario.cleanup) }
 
   Scenario {
-    title: example.fill_title(scenario.title, scenario.line),
+    title: example.fill_plain(scenario.title, scenario.line),
     line: example.line,
-    steps: scenario.steps.map(sentence => example.fill(sentence)),
-    cleanup: scenario.cleanup.map(sentence => example.fill(sentence)),
+    steps: scenario.steps.map(sentence => example.fill(sentence, columns)),
+    cleanup: scenario.cleanup.map(sentence => example.fill(sentence, columns)),
   }
 }
 
