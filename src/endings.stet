@@ -71,3 +71,15 @@ fn parse_columns(text: Str) -> List<Column> fails TemplateProblem {
 
   columns
 }
+
+// Returns the text that `cut` reads as this ending.
+pub fn write(ending: Ending) -> Text {
+  match ending.takes {
+    :table(columns) => "\{{ending.name}:table {columns.map(write_column).join(" | ")}}"
+    :block => "\{{ending.name}:block}"
+  }
+}
+
+fn write_column(column: Column) -> Text {
+  "{templates.escape(column.name).replace("|", `\|`)}:{column.kind.name}"
+}

@@ -1,25 +1,80 @@
 // Suggests templates for sentences that fit none.
 import unicode
-import ./blanks { Kind }
+import ./attachments { Form, Table }
+import ./blanks { CellKind, Kind }
+import ./endings { Column, Ending, Takes }
 import ./syntax { Fill, Sentence }
 import ./templates { Blank, Slot }
 import ./words { Span }
 
-// The templates by their shape, which leaves out the blanks' names. Suggesting two of one shape
-// would make their sentences ambiguous.
-pub type Suggestions { by_shape: Map<List<Slot>, Text> = Map() }
+// The templates by their shape, which leaves out the blanks' names and a table's columns.
+// Suggesting two of one shape would make their sentences ambiguous.
+pub type Suggestions { by_shape: Map<(List<Slot>, Form), Suggestion> = Map() }
+
+// `columns` has the first table's names, each with a type once some table has a cell under it.
+type Suggestion { words: Text, ending_name: Text, columns: Map<Text, CellKind?> = Map() }
 
 pub fn Suggestions.new() -> Suggestions { Suggestions {} }
 
 pub fn Suggestions.add(edit self, sentence: Sentence) {
   slots = words.spans(sentence.text).map(word => slot_for(sentence, word))
-  shape = slots.map(without_name)
-  if not @by_shape.has(shape) {
-    @by_shape[shape] = templates.write(with_distinct_names(slots))
+  form = attachments.form_of(sentence.below)
+  edit suggestion = @by_shape.get_or_insert_by((slots.map(without_name), form), () => {
+    named = with_distinct_names(slots)
+    Suggestion { words: templates.write(named), ending_name: ending_name(form, named) }
+  })
+
+  if sentence.below is some(:table(written)) { suggestion.add_table(written) }
+}
+
+pub fn Suggestions.templates(self) -> List<Text> {
+  @by_shape.map((shape, suggestion) => suggestion.template(shape.1))
+}
+
+fn Suggestion.add_table(edit self, written: Table) {
+  if @columns.is_empty() {
+    for name in written.header.cells { @columns[name] = none }
+  }
+
+  for at, name in written.header.cells {
+    edit kind = @columns.get(name) else continue
+    for row in written.rows { kind = widened(kind else :int, row.cells[at]) }
   }
 }
 
-pub fn Suggestions.templates(self) -> List<Text> { @by_shape.values() }
+// Returns the first type from `kind` on that `cell` suits.
+fn widened(kind: CellKind, cell: Str) -> CellKind {
+  if kind is :int and CellKind.int.read(cell) is not none { return :int }
+  if kind is not :text and CellKind.decimal.read(cell) is not none { :decimal } else { :text }
+}
+
+fn Suggestion.template(self, form: Form) -> Text {
+  takes: Takes = match form {
+    :nothing => return @words
+    :table => :table(@columns.map((name, kind) => Column { name, kind: kind else :text }))
+    :block => :block
+  }
+
+  "{@words} {endings.write(Ending { name: @ending_name, takes })}"
+}
+
+// A blank may have the usual name already, from a column of the examples.
+fn ending_name(form: Form, slots: [Slot]) -> Text {
+  stem = match form {
+    :nothing => return ""
+    :table => "rows"
+    :block => "body"
+  }
+
+  taken = Set.of(slots.filter_map(slot => if slot is :blank(blank) { blank.name } else { none }))
+  var name: Text = stem, number = 1
+  while taken.has(name) {
+    number += 1
+    name = "{stem}{number}"
+  }
+
+  name
+}
 
 // A quoted text, a number or an example's value becomes a blank. It's named after the example's
 // column if there is one.

@@ -1,4 +1,6 @@
 import ./examples { Example }
+import ./features
+import ./phrases
 
 fn suggested(sentences: [Sentence]) -> List<Text> {
   var suggestions = Suggestions.new()
@@ -73,4 +75,52 @@ fn joined(pieces: [Piece]) -> Text { pieces.map(piece => piece.written).join("")
 
 test "an awkward sentence fits its suggestion" (sentence: List<Piece>, value: List<Piece>) {
   expect_a_fit(filled("x {joined(sentence)}", joined(value), ""))
+}
+
+// In these features, / stands for a line break.
+fn steps_of(text: Str) -> List<Sentence> {
+  feature = features.parse("f", "Scenario:\n{text.replace(" / ", "\n")}")
+  feature.scenarios.flat_map(scenario => scenario.steps)
+}
+
+fn suggested_for(text: Str) -> List<Text> { suggested(steps_of(text)) }
+
+test suggested_for {
+  `Given a 1 / """ / """ / And a 2`                                 => [`a {number:int} {body:block}`, `a {number:int}`]
+  `Given a / |b|c|d|e| / |1|1|1|1| / |-2|0.5|x|| / |3|3|3|3|`       => [`a {rows:table b:int | c:decimal | d:text | e:text}`]
+  `Given a / |b| / And a / """ / """`                               => [`a {rows:table b:text}`, `a {body:block}`]
+  `Given a / |b|c|d| / And a / |e|c| / |x|1| / And a / |b| / |0.5|` => [`a {rows:table b:decimal | c:int | d:text}`]
+  `Given <rows> / |a\|b| / |<rows>| / Examples: / |rows| / |1|`     => [`{rows:int} {rows2:table a\|b:int}`]
+}
+
+// These are the pieces that mean something among a template's columns.
+table NamePiece | written: Str {
+  bar           | `\|`
+  backslash     | `\`
+  left          | `{`
+  right         | `}`
+  colon         | ":"
+  quote         | `"`
+  kind          | ":int"
+  spaces        | "  "
+  ending        | ` {b:block}`
+  letter        | "é"
+}
+
+test "a table suits its suggestion, whatever its columns are called" (
+  sentence: List<Piece>,
+  names: List<List<NamePiece>>,
+) {
+  var header = Set.of([Text("a")])
+  for name in names {
+    written = name.map(piece => piece.written).join("").trim()
+    if not written.is_empty() { header.add(written) }
+  }
+
+  [step] = steps_of(
+    "Given x {joined(sentence)} / | {header.keys().join(" | ")} | / |{" 1 |".repeat(header.size)}"
+  ) else panic("expected one step")
+  var known = phrases.Phrases<Int>.new()
+  known.add(suggested([step])[0], 0)
+  expect known.bind(step.text, step.below) is :bound(_)
 }

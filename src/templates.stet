@@ -120,7 +120,7 @@ fn write_slot(slot: Slot) -> Text {
   }
 }
 
-fn escape(fixed: Str) -> Text { fixed.replace(`{`, `{{`).replace(`}`, `}}`) }
+pub fn escape(fixed: Str) -> Text { fixed.replace(`{`, `{{`).replace(`}`, `}}`) }
 
 pub fn Blank.fixed_chars(self) -> Int { @prefix.char_count() + @suffix.char_count() }
 

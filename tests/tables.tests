@@ -190,3 +190,28 @@ test "a table's problems are listed once, however its sentence is filled in and 
     "f:5: mismatched: the column `n` needs an int, but has `0.5`",
   ]
 }
+
+test "tables below one wording share a suggestion, which passes as it stands" {
+  text = """
+    Scenario: A
+    Given the stock is
+    | n | cost: \{USD} | note |
+    | 1 | 2 | 3 |
+    And the stock is
+    | note | n | cost: \{USD} |
+    | | 4 | 0.5 |
+    """
+
+  [only] = plan_of(text).suggestions else panic("expected one suggestion")
+  expect only == `the stock is {rows:table n:int | cost: {{USD}}:decimal | note:text}`
+
+  var total: Usd = 0
+  report = plan_of(text, [only]).run(
+    () => 0,
+    (edit _, step) => {
+      for row in step.rows("rows") { total += row.decimal<Usd>(`cost: {USD}`) * row.int("n") }
+    },
+  )
+
+  expect report.has_passed() and total == 4
+}
