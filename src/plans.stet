@@ -54,9 +54,11 @@ pub fn make<Tag: Owned + Copy>(known: Phrases<Tag>, all: [Feature]) -> Plan<Tag>
   claim wording.are_the_problems(result.scenarios, result.problems)
   claim wording.are_the_unused(known, result.scenarios, result.unused)
 
-  var scenarios = List<BoundScenario<Tag>>()
+  var scenarios = List<BoundScenario<Tag>>(), latest = Latest<Tag>()
   for feature in all {
-    scenarios.append(feature.scenarios.map(each => bind_scenario(known, feature.source, each)))
+    scenarios.append(
+      feature.scenarios.map(each => bind_scenario(known, feature.source, each, edit latest))
+    )
   }
 
   Plan {
@@ -187,6 +189,7 @@ fn bind_scenario<Tag: Owned + Copy>(
   known: Phrases<Tag>,
   source: Str,
   scenario: Scenario,
+  edit latest: Latest<Tag>,
 ) -> BoundScenario<Tag> {
   claim is_bound_from(known, source, scenario, result)
 
@@ -194,8 +197,8 @@ fn bind_scenario<Tag: Owned + Copy>(
     source,
     title: scenario.title,
     line: scenario.line,
-    steps: bind_all(known, scenario.steps),
-    cleanup: bind_all(known, scenario.cleanup),
+    steps: bind_all(known, scenario.steps, edit latest),
+    cleanup: bind_all(known, scenario.cleanup, edit latest),
   }
 }
 
@@ -238,9 +241,29 @@ spec fn are_bound_from<Tag: Owned + Copy>(
   }
 }
 
-fn bind_all<Tag: Owned + Copy>(known: Phrases<Tag>, all: [Sentence]) -> List<BoundSentence<Tag>> {
-  all.map(sentence => BoundSentence {
-    sentence,
-    binding: known.bind(sentence.text, sentence.below),
-  })
+// The latest sentence on each line that had something below it. Scenarios that have the same one
+// share its binding, or a background's table would take up memory again in each of them.
+type Latest<Tag: Owned> = Map<Int, BoundSentence<Tag>>
+
+fn bind_all<Tag: Owned + Copy>(
+  known: Phrases<Tag>,
+  all: [Sentence],
+  edit latest: Latest<Tag>,
+) -> List<BoundSentence<Tag>> {
+  all.map(sentence => bind_one(known, sentence, edit latest))
+}
+
+fn bind_one<Tag: Owned + Copy>(
+  known: Phrases<Tag>,
+  sentence: Sentence,
+  edit latest: Latest<Tag>,
+) -> BoundSentence<Tag> {
+  if sentence.below is none {
+    return BoundSentence { sentence, binding: known.bind(sentence.text, sentence.below) }
+  }
+
+  if latest.get(sentence.line) is some(earlier) and earlier.sentence == sentence { return earlier }
+  bound = BoundSentence { sentence, binding: known.bind(sentence.text, sentence.below) }
+  latest[sentence.line] = bound
+  bound
 }

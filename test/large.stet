@@ -63,10 +63,67 @@ fn keep_busy(time: Duration) {
 }
 
 fn long_sentence(piece: Str, count: Int) {
-  feature = sentences.parse("long", "Scenario:\nGiven {piece.repeat(count)}\nExamples:\n|a|\n|1|")
+  expect_a_good_suggestion("Scenario:\nGiven {piece.repeat(count)}\nExamples:\n|a|\n|1|")
+}
+
+fn expect_a_good_suggestion(text: Str) {
+  feature = sentences.parse("long", text)
   var phrases = Phrases<Int>.new()
   for template in sentences.plan(phrases, [feature]).suggestions { phrases.add(template, 0) }
   sentences.check_equal(sentences.plan(phrases, [feature]).problems.size, 0)
+}
+
+// The table and the block are in the background, so every scenario has them.
+fn long_table(price: Str, row_count: Int, scenario_count: Int) -> sentences.Feature {
+  var text = "Background:\nGiven the prices are\n| item | price |\n"
+  for row in 0..row_count { text += "| fig {row} | {price} |\n" }
+  text += "And the mail reads\n```\n{"<b>Dear Ann</b>\n".repeat(row_count)}```\n"
+  sentences.parse("table", text + "Scenario:\nGiven a shop\n".repeat(scenario_count))
+}
+
+fn shop_phrases() -> Phrases<Int> {
+  var phrases = Phrases<Int>.new()
+  phrases.add("a shop", 0)
+  phrases.add(`the prices are {rows:table item:text | price:decimal}`, 1)
+  phrases.add(`the mail reads {body:block}`, 2)
+  phrases
+}
+
+fn shared_table(row_count: Int, scenario_count: Int) {
+  plan = sentences.plan(shop_phrases(), [long_table("0.25", row_count, scenario_count)])
+  report = plan.run(
+    () => 0,
+    (edit _, step) => {
+      if step.tag == 1 { sentences.check_equal(step.rows("rows").size, row_count) }
+      if step.tag == 2 {
+        sentences.check_equal(step.text("body").size, 16 * row_count - 1)
+      }
+    },
+  )
+
+  report.verify()
+  :bound(step) = plan.scenarios[0].steps[0].binding else panic("it has run")
+  for nth, row in step.rows("rows") {
+    sentences.check_equal("{row.line} {row.text("item")}", "{nth + 4} fig {nth}")
+  }
+}
+
+fn shared_bad_table(row_count: Int, scenario_count: Int) {
+  plan = sentences.plan(shop_phrases(), [long_table("0,25", row_count, scenario_count)])
+  sentences.check_equal(plan.problems.size, row_count)
+}
+
+fn shared_unknown_table(row_count: Int, scenario_count: Int) {
+  plan = sentences.plan(Phrases<Int>.new(), [long_table("0.25", row_count, scenario_count)])
+  sentences.check_equal(
+    plan.suggestions[0],
+    `the prices are {rows:table item:text | price:decimal}`,
+  )
+}
+
+fn wide_table(column_count: Int) {
+  names = List.filled_by(column_count, at => "c{at}").join(" | ")
+  expect_a_good_suggestion("Scenario:\nGiven a\n| {names} |\n|{" 1 |".repeat(column_count)}")
 }
 
 fn timed<E>(name: Str, work: fn() fails E) fails E {
@@ -80,6 +137,11 @@ fn main() {
   timed("100,000 unknown sentences", () => many_unknown_sentences(100_000))
   timed("every line of 4,000 scenarios", () => every_line(4_000))
   timed("100,000 scenarios, canceled", () => canceled_run(100_000))
+  timed("a table and a block of 50,000 lines", () => shared_table(50_000, 1))
+  timed("the same in 100 scenarios", () => shared_table(50_000, 100))
+  timed("the same, with a bad cell in each row", () => shared_bad_table(50_000, 100))
+  timed("the same, with no templates", () => shared_unknown_table(50_000, 100))
+  timed("a table of 100,000 columns", () => wide_table(100_000))
   for piece in [`7 `, `<a> `, `"<a>" `, `<a>`, `("`, `5" `, `x"<a>"`, `"`, `<`, `{`, "a\r"] {
     timed("a sentence of 100,000 times {piece.trim()}", () => long_sentence(piece, 100_000))
   }

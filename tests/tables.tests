@@ -1,5 +1,6 @@
 // Follows a table from below its sentence to the step.
 import sentences { BlankError, CellError, Phrases, Plan, Step, SyntaxProblem }
+import tasks
 
 type Usd = Decimal(2)
 
@@ -214,4 +215,27 @@ test "tables below one wording share a suggestion, which passes as it stands" {
   )
 
   expect report.has_passed() and total == 4
+}
+
+test "scenarios that share a table don't each need memory for it" {
+  price = each<Text>("1", "n/a".repeat(300))
+  rows = "| {"x".repeat(1000)} | {price} |\n".repeat(100)
+  text = "Background:\nGiven the prices are\n| item | unit price |\n{rows}"
+    + "Scenario:\nGiven a shop\n".repeat(100)
+  count = tasks.isolated(
+    limits: tasks.Limits { memory: 1 << 21 },
+    () => plan_of(text).run(() => 0, (edit _, _) => {}).scenarios.size,
+  )
+
+  expect count == 100
+}
+
+test "features that have a table on the same line each keep their own" {
+  var phrases = Phrases<Int>.new(), got = List<Text>()
+  phrases.add(price_list, 0)
+  features =
+    [prices, prices.replace("red", "green"), prices].list().map(text => sentences.parse("f", text))
+  _ = sentences.plan(phrases, features)
+    .run(() => 0, (edit _, step) => got.push(step.rows("prices")[0].text("item")))
+  expect got == ["red figs", "green figs", "red figs"]
 }
