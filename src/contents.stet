@@ -30,8 +30,9 @@ pub fn Flaw.description(self) -> Text {
 pub data Unsuited { flaws: List<Flaw> }
 
 // Reads what's below a sentence, for a template that fits it.
-pub fn read(ending: Ending?, below: Frozen<Attachment>?) -> Frozen<Content>? fails Unsuited {
-  Ending { name, takes } = try ending
+pub fn read(ending: Frozen<Ending>?, below: Frozen<Attachment>?) -> Frozen<Content>?
+    fails Unsuited {
+  Ending { name, takes } = (try ending).value
   if below is some(:table(written)) and takes is :table(columns) {
     return Frozen.of(Content.table(name, read_rows(columns, written)))
   }

@@ -12,7 +12,7 @@ pub type Takes = table(List<Column>) | block
 
 pub data Column { name: Text, kind: CellKind }
 
-pub fn form_of(ending: Ending?) -> Form {
+pub fn form_of(ending: Frozen<Ending>?) -> Form {
   match ending?.takes {
     none => :nothing
     some(:table(_)) => :table
@@ -22,11 +22,13 @@ pub fn form_of(ending: Ending?) -> Form {
 
 // Returns the template's words, and its ending. That's found before the words are, since a quote
 // mark in a column's name could close a quote that one of them opens.
-pub fn cut(template: Str) -> (Str, Ending?) fails TemplateProblem {
+pub fn cut(template: Str) -> (Str, Frozen<Ending>?) fails TemplateProblem {
+  if not template.contains(":table") and not template.contains(":block") { return (template, none) }
+
   var at = 0, starts_word = true
   for char in template.chars {
     if starts_word and char == '{' and parse(template[at + 1..]) is some(ending) {
-      return (template[..at], ending)
+      return (template[..at], Frozen.of(ending))
     }
 
     starts_word = char.is_space()

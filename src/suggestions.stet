@@ -12,17 +12,19 @@ import ./words { Span }
 pub type Suggestions { by_shape: Map<(List<Slot>, Form), Suggestion> = Map() }
 
 // `columns` has the first table's names, each with a type once some table has a cell under it.
-type Suggestion { words: Text, ending_name: Text, columns: Map<Text, CellKind?> = Map() }
+type Suggestion { words: Text = "", ending_name: Text = "", columns: Map<Text, CellKind?> = Map() }
 
 pub fn Suggestions.new() -> Suggestions { Suggestions {} }
 
 pub fn Suggestions.add(edit self, sentence: Sentence) {
   slots = words.spans(sentence.text).map(word => slot_for(sentence, word))
   form = attachments.form_of(sentence.below)
-  edit suggestion = @by_shape.get_or_insert_by((slots.map(without_name), form), () => {
+  edit suggestion = @by_shape.get_or_insert((slots.map(without_name), form), Suggestion {})
+  if suggestion.words.is_empty() {
     named = with_distinct_names(slots)
-    Suggestion { words: templates.write(named), ending_name: ending_name(form, named) }
-  })
+    suggestion.words = templates.write(named)
+    suggestion.ending_name = ending_name(form, named)
+  }
 
   if sentence.below is some(:table(written)) { suggestion.add_table(written) }
 }

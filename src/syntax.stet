@@ -3,6 +3,7 @@ import unicode
 import ./attachments { Attachment }
 
 const keywords: List<Text> = ["Given", "When", "Then", "And", "But"]
+const printable = ascii_set_where(byte => byte is ' '..='~')
 
 pub type Heading = feature | background | scenario | outline | examples | cleanup
 
@@ -214,6 +215,7 @@ pub fn refuse_hidden_line(content: Str, line: Int) fails Fault {
 // An editor may start a new line where `lines` doesn't. A sentence, a row or a heading there would
 // be lost in the title or the comment before it.
 fn hides_line(content: Str, line: Int) -> Bool {
+  if content.bytes.skip(0, printable) == content.size { return false }
   var rest = cut_at_break(content).1
   while not rest.is_empty() {
     (piece, after) = cut_at_break(unicode.trim(rest))

@@ -5,7 +5,7 @@ import ./blanks { Kind, Value }
 import ./endings { Ending }
 import ./words
 
-pub data Template { text: Text, slots: List<Slot>, ending: Ending? = none }
+pub data Template { text: Text, slots: List<Slot>, ending: Frozen<Ending>? = none }
 
 // One word of a template.
 pub type Slot = fixed(Text) | blank(Blank)
@@ -93,7 +93,7 @@ fn cut_at_blank(word: Str) -> (Text, Str?) fails TemplateProblem {
 
 // Returns the text before the first single brace, that brace, and what follows it. A brace that's
 // written twice stands for itself.
-pub fn cut_at_brace(text: Str) -> (Text, Char?, Str) {
+pub inline fn cut_at_brace(text: Str) -> (Text, Char?, Str) {
   var fixed = "", rest = text
   while rest.next_char() is some(char) {
     if char is '{' | '}' {
