@@ -1,8 +1,9 @@
 // Compares whole runs with a model that's written from the spec, and calls none of the package.
 import sentences { Outcome, Phrases, Status, Step }
 
-// What a sentence does. `from_row` works or crashes as its example row says.
-type Act = work | crash | from_row | unknown | tie
+// What a sentence does. `from_row` works or crashes as its example row says. The last three work,
+// and have something below them, but `bad_table` has a cell that doesn't suit its template.
+type Act = work | crash | from_row | unknown | tie | table | block | bad_table
 type Acts = List<Act> where it.size <= 3
 data Written { first: Act, more: Acts, cleanup: Acts, rows: Rows }
 type Rows = List<Bool> where it.size <= 3
@@ -23,10 +24,14 @@ fn write(edit lines: List<Text>, heading: Str, acts: [Act], column: Str) -> List
     verb = match act {
       :from_row => "<{column}>"
       :work | :crash | :unknown | :tie => act.name
+      :table | :block | :bad_table => "work"
     }
 
     lines.push("Given {verb} {lines.size + 1}")
     written.push(Line { number: lines.size, act })
+    if act is :table | :bad_table { lines.append(["| above |", "| {lines.size} |"]) }
+    if act is :bad_table { lines.push("| 0.5 |") }
+    if act is :block { lines.append(["```", "Given {lines.size}", "```"]) }
   }
 
   written
@@ -44,7 +49,9 @@ fn filled(lines: [Line], row_works: Bool) -> List<Line> {
 }
 
 fn is_blocked(scenario: Expected) -> Bool {
-  (scenario.steps + scenario.cleanup).any(line => line.act is :unknown | :from_row | :tie)
+  (scenario.steps + scenario.cleanup).any(
+    line => line.act is :unknown | :from_row | :tie | :bad_table
+  )
 }
 
 // Returns the outcomes of a scenario's sentences, and the lines that it executes.
@@ -56,6 +63,7 @@ fn model_run(scenario: Expected, is_stopped: Bool) -> (List<Outcome>, List<Int>)
     outcome: Outcome = match line.act {
       :unknown | :from_row => :undefined
       :tie => :ambiguous
+      :bad_table => :mismatched
       _ if is_blocked(scenario) or is_stopped or first_crash < at < scenario.steps.size => :skipped
       :crash => :failed("crash")
       else => :passed
@@ -74,7 +82,7 @@ Crash is Shown {
 
 // Most generated scenarios have bad wording somewhere, so each is also tried without it.
 fn tidied(acts: [Act], is_tidy: Bool) -> List<Act> {
-  acts.map(act => if is_tidy and act is :unknown | :tie { Act.work } else { act })
+  acts.map(act => if is_tidy and act is :unknown | :tie | :bad_table { Act.work } else { act })
 }
 
 // Returns a feature's text, and the scenarios that it stands for.
@@ -117,7 +125,7 @@ fn write_feature(source: Str, feature: WrittenFeature, is_tidy: Bool) -> (Text, 
 }
 
 fn model_status(outcomes: [Outcome]) -> Status {
-  if outcomes.any(outcome => outcome is :undefined | :ambiguous) { return :blocked }
+  if outcomes.any(outcome => outcome is :undefined | :ambiguous | :mismatched) { return :blocked }
   if outcomes.all(outcome => outcome is :skipped) { return :stopped }
   if outcomes.all(outcome => outcome is :passed) { :passed } else { :failed }
 }
@@ -126,6 +134,14 @@ fn model_status(outcomes: [Outcome]) -> Status {
 fn execute(edit trace: List<(Int, Int)>, edit seen: Int, step: Step<Bool>) {
   trace.push((seen, step.int("line")))
   seen += 1
+  line = step.int("line")
+  if step.template.contains(":block") { sentences.check_equal(step.text("b"), "Given {line}") }
+  if step.template.contains(":table") {
+    sentences.check_equal(step.rows("t").map(row => (row.line, row.int("above"))), [
+      (line + 2, line),
+    ])
+  }
+
   if not step.tag { fail Crash {} }
 }
 
@@ -141,6 +157,9 @@ fn expect_the_model(written: [WrittenFeature], is_tidy: Bool, stop_after: Int? =
   var phrases = Phrases<Bool>.new()
   phrases.add(`work {line:int}`, true)
   phrases.add(`work {line:word}`, false)
+  phrases.add(`work {line:int} {t:table above:int}`, true)
+  phrases.add(`work {line:word} {t:table above:text}`, true)
+  phrases.add(`work {line:int} {b:block}`, true)
   phrases.add(`crash {line:int}`, false)
   phrases.add(`tie {line:int}`, true)
   phrases.add(`tie {other:int}`, true)
@@ -197,6 +216,6 @@ test "a long run agrees with the model" {
     Written { first: :work, more: [], cleanup: [:tie], rows: [] },
   ]
 
-  feature = WrittenFeature { background: [:work], cleanup: [:work], scenarios }
+  feature = WrittenFeature { background: [:work, :table], cleanup: [:work, :block], scenarios }
   expect_the_model(List.filled(40, feature), is_tidy: false, stop_after: each<Int?>(none, 101))
 }
