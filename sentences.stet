@@ -63,6 +63,7 @@ pub type Outcome = results.Outcome
 pub fn parse(source: Str, text: Str) -> Feature fails SyntaxError {
   claim if succeeds { features.keeps_every_sentence(text, result.scenarios) }
   claim if succeeds { features.expands_every_row(text, result.scenarios) }
+  claim if succeeds { features.keeps_what_is_below(text, result.scenarios) }
 
   features.parse(source, text)
 }

@@ -1,8 +1,8 @@
 // Reads the table or the block of text that may be written below a sentence.
 import unicode
+import ./layout
 import ./syntax { Fault, Row }
 
-const marks: List<Text> = [`"""`, "```"]
 const indentation = ascii_set(" \t")
 
 pub type Attachment = table(Table) | block(Block)
@@ -30,6 +30,13 @@ pub fn form_of(below: Frozen<Attachment>?) -> Form {
 // Reads what's below a sentence, starting with the line at the index `from`. Also returns the index
 // of the first line that it leaves unread.
 pub fn read_below(lines: [Str], from: Size) -> (Frozen<Attachment>?, Size) fails Fault {
+  require from <= lines.size
+
+  claim if succeeds { layout.is_written_from(lines, from, result.0) }
+  claim if succeeds {
+    result.1 == layout.end_from(lines, from) and result.1 <= lines.size
+  }
+
   start = skip_comments(lines, from)
   first = unicode.trim(lines.get(start) else return (none, start))
   if first.starts_with("|") {
@@ -44,7 +51,15 @@ pub fn read_below(lines: [Str], from: Size) -> (Frozen<Attachment>?, Size) fails
 
 // Returns the index of the next line that's neither blank nor a comment.
 fn skip_comments(lines: [Str], from: Size) -> Size fails Fault {
+  proved require from <= lines.size
+
+  claim if succeeds {
+    result == layout.next_content(lines, from) and result <= lines.size
+  }
+
   for at in from..lines.size {
+    invariant layout.next_content(lines, from) == layout.next_content(lines, at)
+
     content = unicode.trim(lines[at])
     if not content.is_empty() and not content.starts_with("#") { return at }
     syntax.refuse_hidden_line(content, at + 1)
@@ -54,12 +69,21 @@ fn skip_comments(lines: [Str], from: Size) -> Size fails Fault {
 }
 
 fn read_table(lines: [Str], start: Size) -> (Table, Size) fails Fault {
+  claim if succeeds { layout.is_table_at(lines, start, result.0) }
+  claim if succeeds {
+    result.1 == layout.table_end(lines, start) and result.1 <= lines.size
+  }
+
   header = row_at(lines, start) else panic("the table starts with a row")
   if header.cells.has("") { fail Fault { line: header.line, reason: :unnamed_column } }
   syntax.refuse_repeated_names(header)
 
   var rows = List<Row>(), at = skip_comments(lines, start + 1)
   while row_at(lines, at) is some(row) {
+    invariant layout.are_next_rows(lines, start + 1, rows)
+    invariant at == layout.next_content(lines, layout.last_line(start + 1, rows))
+    invariant layout.table_end(lines, start) == layout.table_end(lines, at)
+
     if row.cells.size != header.cells.size { fail Fault { line: row.line, reason: :uneven_row } }
     rows.push(row)
     at = skip_comments(lines, at + 1)
@@ -69,21 +93,34 @@ fn read_table(lines: [Str], start: Size) -> (Table, Size) fails Fault {
 }
 
 fn row_at(lines: [Str], at: Size) -> Row? fails Fault {
+  claim if succeeds { (result is not none) == layout.has_bar(lines, at) }
+  claim if succeeds and result is some(row) { row.line == at + 1 }
+
   content = unicode.trim(try lines.get(at))
   cells = try content.strip_prefix("|")
   syntax.refuse_hidden_line(content, at + 1)
   syntax.read_row(cells, at + 1)
 }
 
-pub fn opening_mark(content: Str) -> Str? { marks.first_where(mark => content.starts_with(mark)) }
+pub fn opening_mark(content: Str) -> Str? {
+  if content.starts_with(`"""`) { `"""` } else if content.starts_with("```") { "```" } else { none }
+}
 
 fn read_block(lines: [Str], start: Size, mark: Str) -> (Block, Size) fails Fault {
+  proved require mark == layout.mark_at(lines, start)
+
+  claim if succeeds { result.1 == layout.next_closing(lines, start, start + 1) + 1 }
+  claim if succeeds { result.0.line == start + 1 and result.1 <= lines.size }
+  claim if succeeds { result.0.lines.size == result.1 - start - 2 }
+
   line = start + 1
   check_opening(unicode.trim(lines[start]).trim_prefix(mark), mark, line)
   width = lines[start].bytes.skip(0, indentation)
 
   var texts = List<Text>()
   for at in start + 1..lines.size {
+    invariant layout.next_closing(lines, start, start + 1) == layout.next_closing(lines, start, at)
+
     if unicode.trim(lines[at]) == mark { return (Block { line, lines: texts }, at + 1) }
     texts.push(unindent(lines[at], width))
   }

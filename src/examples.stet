@@ -1,6 +1,7 @@
 // The rows of an example table, and how their values take the place of each <column>.
 import unicode
 import ./attachments { Attachment, Block, Table }
+import ./layout
 import ./syntax { Fault, Fill, Row, Section, Sentence }
 import ./words
 
@@ -34,6 +35,7 @@ pub fn read_table(section: Section) -> List<Example> fails Fault {
 // `columns` has those of all the examples in the feature.
 pub fn Example.fill(self, sentence: Sentence, columns: Set<Text>) -> Sentence fails Fault {
   claim if succeeds { result.line == sentence.line }
+  claim if succeeds { layout.have_same_lines(result.below, sentence.below) }
 
   // Whether a mark opens a quote can depend on the value before it, so the quotes are found with
   // the values in place, and without the values' own marks.
@@ -52,6 +54,8 @@ pub fn Example.fill(self, sentence: Sentence, columns: Set<Text>) -> Sentence fa
 // What has nothing to fill stays shared between the examples.
 fn Example.fill_below(self, below: Frozen<Attachment>?, columns: Set<Text>) -> Frozen<Attachment>?
     fails Fault {
+  claim if succeeds { layout.have_same_lines(result, below) }
+
   match try below {
     :table(written) if written.rows.any(row => row.cells.any(cell => cell.has('<'))) => Frozen.of(
       Attachment.table(Table { ..written, rows: written.rows.map(row => @fill_row(row)) })
@@ -63,11 +67,19 @@ fn Example.fill_below(self, below: Frozen<Attachment>?, columns: Set<Text>) -> F
 }
 
 fn Example.fill_row(self, row: Row) -> Row fails Fault {
+  claim if succeeds {
+    result.line == row.line and result.cells.size == row.cells.size
+  }
+
   Row { line: row.line, cells: row.cells.map(cell => @fill_plain(cell, row.line)) }
 }
 
 // A block often holds HTML, so only the name of some column makes a placeholder there.
 fn Example.fill_block(self, block: Block, columns: Set<Text>) -> Block fails Fault {
+  claim if succeeds {
+    result.line == block.line and result.lines.size == block.lines.size
+  }
+
   var lines = List<Text>()
   for nth, text in block.lines {
     spans = placeholders(text).filter(span => columns.has(name_at(text, span)))

@@ -1,5 +1,6 @@
 // Turns a feature's text into the scenarios that it stands for.
 import ./examples { Example }
+import ./layout { have_what_is_below }
 import ./syntax { Fault, Section, Sentence, SyntaxError, has_line }
 
 pub type Feature {
@@ -26,6 +27,7 @@ data Draft { scenario: Scenario, is_outline: Bool, examples: List<Example> = [] 
 pub fn parse(source: Str, text: Str) -> Feature fails SyntaxError {
   claim if succeeds { keeps_every_sentence(text, result.scenarios) }
   claim if succeeds { expands_every_row(text, result.scenarios) }
+  claim if succeeds { keeps_what_is_below(text, result.scenarios) }
 
   read_feature(source, text) catch fault {
     fail SyntaxError { source, line: fault.line, reason: fault.reason }
@@ -35,6 +37,7 @@ pub fn parse(source: Str, text: Str) -> Feature fails SyntaxError {
 fn read_feature(source: Str, text: Str) -> Feature fails Fault {
   claim if succeeds { keeps_every_sentence(text, result.scenarios) }
   claim if succeeds { expands_every_row(text, result.scenarios) }
+  claim if succeeds { keeps_what_is_below(text, result.scenarios) }
 
   sections = syntax.read_sections(text)
   var document = Document {}
@@ -47,6 +50,7 @@ fn read_feature(source: Str, text: Str) -> Feature fails Fault {
       count_examples(document.drafts, line) == syntax.count_examples(sections[..at], line)
     }
 
+    invariant document.keeps_what_is_below(text)
     invariant every draft in document.drafts {
       not syntax.is_row_at(text.lines(), draft.scenario.line)
     }
@@ -94,6 +98,15 @@ fn Document.add(edit self, section: Section, is_first: Bool) fails Fault {
   claim every draft in @drafts {
     draft.scenario.line == section.line
       or any before in old @drafts { before.scenario.line == draft.scenario.line }
+  }
+
+  claim if succeeds {
+    every text: Str {
+      if (old self).keeps_what_is_below(text)
+          and have_what_is_below(text.lines(), section.sentences) {
+        @keeps_what_is_below(text)
+      }
+    }
   }
 
   misplaced = Fault { line: section.line, reason: :misplaced_heading }
@@ -160,6 +173,12 @@ fn expand(document: Document) -> List<Scenario> fails Fault {
     every line: Int { is_in_one(result, line) == document.has(line) }
   }
 
+  claim if succeeds {
+    every text: Str {
+      if document.keeps_what_is_below(text) { keeps_what_is_below(text, result) }
+    }
+  }
+
   var scenarios = List<Scenario>()
   for draft in document.drafts { scenarios.append(expand_draft(document, draft)) }
 
@@ -187,6 +206,14 @@ fn expand_draft(document: Document, draft: Draft) -> List<Scenario> fails Fault 
   claim if succeeds {
     every line: Int {
       is_in_one(result, line) == (document.shares(line) or draft.scenario.has(line))
+    }
+  }
+
+  claim if succeeds {
+    every text: Str {
+      if document.shares_what_is_below(text) and draft.scenario.keeps_what_is_below(text) {
+        keeps_what_is_below(text, result)
+      }
     }
   }
 
@@ -218,6 +245,11 @@ fn fill(scenario: Scenario, example: Example, columns: Set<Text>) -> Scenario fa
   claim if succeeds { result.line == example.line }
   claim if succeeds { lines_of(result.steps) == lines_of(scenario.steps) }
   claim if succeeds { lines_of(result.cleanup) == lines_of(scenario.cleanup) }
+  claim if succeeds {
+    every text: Str {
+      if scenario.keeps_what_is_below(text) { result.keeps_what_is_below(text) }
+    }
+  }
 
   Scenario {
     title: example.fill_plain(scenario.title, scenario.line),
@@ -238,7 +270,26 @@ pub spec fn keeps_every_sentence(text: Str, scenarios: [Scenario]) -> Bool {
   }
 }
 
-// Each row of the text is exactly one scenario, unless it names the columns, and then it's none.
+// Each sentence has the rows or the lines of text that are written below it, and no others.
+pub spec fn keeps_what_is_below(text: Str, scenarios: [Scenario]) -> Bool {
+  every scenario in scenarios { scenario.keeps_what_is_below(text) }
+}
+
+spec fn Scenario.keeps_what_is_below(self, text: Str) -> Bool {
+  have_what_is_below(text.lines(), @steps) and have_what_is_below(text.lines(), @cleanup)
+}
+
+spec fn Document.keeps_what_is_below(self, text: Str) -> Bool {
+  @shares_what_is_below(text)
+    and every draft in @drafts { draft.scenario.keeps_what_is_below(text) }
+}
+
+spec fn Document.shares_what_is_below(self, text: Str) -> Bool {
+  have_what_is_below(text.lines(), @background) and have_what_is_below(text.lines(), @cleanup)
+}
+
+// Each row of the text is exactly one scenario, unless it names the columns or is below a sentence,
+// and then it's none.
 pub spec fn expands_every_row(text: Str, scenarios: [Scenario]) -> Bool {
   every line: Int {
     if syntax.is_row_at(text.lines(), line) {

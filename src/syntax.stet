@@ -1,6 +1,7 @@
 // Splits a feature's text into sections, each of which is a heading and the lines below it.
 import unicode
 import ./attachments { Attachment }
+import ./layout
 
 const keywords: List<Text> = ["Given", "When", "Then", "And", "But"]
 const printable = ascii_set_where(byte => byte is ' '..='~')
@@ -110,11 +111,21 @@ pub fn read_sections(text: Str) -> List<Section> fails Fault {
     }
   }
 
+  claim if succeeds {
+    every section in result { layout.have_what_is_below(text.lines(), section.sentences) }
+  }
+
   lines = text.lines()
   var sections = List<Section>(), unread: Size = 0
   for index, raw in lines {
     invariant every at: Int {
       has_sentence(sections, at) == (at <= index and is_sentence_at(text.lines(), at))
+    }
+
+    invariant unread == taken_after(text.lines(), index)
+    invariant index >= unread or (sections.last() is some(last) and last.rows.size == 0)
+    invariant every section in sections {
+      layout.have_what_is_below(text.lines(), section.sentences)
     }
 
     invariant every section in sections { section.is_tidy() }
@@ -295,7 +306,25 @@ pub fn refuse_repeated_names(header: Row) fails Fault {
 
 // The rest is for claims. Lines count from 1.
 pub spec fn is_sentence_at(lines: [Str], line: Int) -> Bool {
-  1 <= line <= lines.size and is_sentence(unicode.trim(lines[line - 1]), line)
+  1 <= line <= lines.size
+    and not is_taken_at(lines, line)
+    and is_sentence(unicode.trim(lines[line - 1]), line)
+}
+
+// The line is in the table or the block of a sentence above it, or is a comment around those.
+spec fn is_taken_at(lines: [Str], line: Int) -> Bool { line <= taken_after(lines, line - 1) }
+
+// Returns the last line that belongs to a sentence that's among the first `count` lines.
+spec fn taken_after(lines: [Str], count: Int) -> Int {
+  decreases count
+
+  if count < 1 or count > lines.size { return 0 }
+  before = taken_after(lines, count - 1)
+  if count > before and is_sentence(unicode.trim(lines[count - 1]), count) {
+    layout.end_from(lines, count)
+  } else {
+    before
+  }
 }
 
 spec fn is_sentence(content: Str, line: Int) -> Bool {
@@ -315,16 +344,17 @@ spec fn is_row(content: Str, line: Int) -> Bool {
     and read_sentence(content, line) is none
 }
 
-// A row is an example if it's below another row. Otherwise it names the columns.
+// A row that no sentence has taken is an example if it's below another such row. Otherwise it names
+// the columns.
 pub spec fn is_example_at(lines: [Str], line: Int) -> Bool {
-  is_row_at(lines, line) and ends_in_row(lines, line - 1)
+  is_row_at(lines, line) and not is_taken_at(lines, line) and ends_in_row(lines, line - 1)
 }
 
-// The first `count` lines end with a row, apart from blank lines and comments.
+// The first `count` lines end with a row that's no sentence's, apart from blank lines and comments.
 spec fn ends_in_row(lines: [Str], count: Int) -> Bool {
   decreases count
 
-  if count < 1 or count > lines.size { return false }
+  if count < 1 or count > lines.size or is_taken_at(lines, count) { return false }
   content = unicode.trim(lines[count - 1])
   if content.size == 0 or content.starts_with("#") {
     ends_in_row(lines, count - 1)
