@@ -14,6 +14,8 @@ pub data Table { header: Row, rows: List<Row> }
 // `line` is that of the opening mark.
 pub data Block { line: Int, lines: List<Text> }
 
+pub fn Block.text(self) -> Text { @lines.join("\n") }
+
 pub fn Block.line_of(self, nth: Size) -> Int { @line + 1 + nth }
 
 // What's below a sentence, or what a template takes there.

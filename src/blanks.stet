@@ -38,6 +38,11 @@ pub type CellKind = int | decimal | text
 
 // Returns none if `cell` doesn't suit a column of this kind.
 pub fn CellKind.read(self, cell: Str) -> Value? {
+  claim if self is :text { result is some(:text(text)) and text == cell }
+  claim if self is :int and result is some(value) {
+    value is :int(number) and parsed_int(cell) == number
+  }
+
   match self {
     :int => Kind.int.read(cell)
     :decimal => Kind.decimal.read(cell)

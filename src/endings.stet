@@ -8,9 +8,9 @@ import ./templates { TemplateProblem }
 
 pub data Ending { name: Text, takes: Takes }
 
-pub type Takes = table(List<Column>) | block
+pub type Takes = table(Columns) | block
 
-pub data Column { name: Text, kind: CellKind }
+pub type Columns = Map<Text, CellKind>
 
 pub fn form_of(ending: Frozen<Ending>?) -> Form {
   match ending?.takes {
@@ -57,18 +57,18 @@ fn cut_name(text: Str) -> (Str, Str) {
 }
 
 // The columns are written as a row's cells are, and a name ends at the last colon.
-fn parse_columns(text: Str) -> List<Column> fails TemplateProblem {
+fn parse_columns(text: Str) -> Columns fails TemplateProblem {
   if unicode.trim(text).is_empty() { fail :no_columns }
   cells = syntax.split_cells("{text} |") else panic("it ends with a bar")
-  var columns = List<Column>(), names = Set<Text>()
+  var columns = Columns()
   for written in cells {
     (before_colon, after_colon) = written.cut_last(':')
     name = unicode.trim(before_colon)
     kind_name = unicode.trim(after_colon else fail :malformed_column(written))
     if name.is_empty() { fail :malformed_column(written) }
     kind = CellKind.from_name(kind_name) else fail :unknown_column_kind(kind_name)
-    if not names.add(name) { fail :repeated_column(name) }
-    columns.push(Column { name, kind })
+    if columns.has(name) { fail :repeated_column(name) }
+    columns[name] = kind
   }
 
   columns
@@ -77,11 +77,12 @@ fn parse_columns(text: Str) -> List<Column> fails TemplateProblem {
 // Returns the text that `cut` reads as this ending.
 pub fn write(ending: Ending) -> Text {
   match ending.takes {
-    :table(columns) => "\{{ending.name}:table {columns.map(write_column).join(" | ")}}"
+    :table(columns) =>
+      "\{{ending.name}:table {columns.map((name, kind) => write_column(name, kind)).join(" | ")}}"
     :block => "\{{ending.name}:block}"
   }
 }
 
-fn write_column(column: Column) -> Text {
-  "{templates.escape(column.name).replace("|", `\|`)}:{column.kind.name}"
+fn write_column(name: Str, kind: CellKind) -> Text {
+  "{templates.escape(name).replace("|", `\|`)}:{kind.name}"
 }

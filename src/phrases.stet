@@ -46,13 +46,24 @@ pub fn Phrases.bind<Tag: Owned + Copy>(
   spec form = attachments.form_of(below)
 
   claim (result is :undefined) == every template in @known { not template.fits(said, form) }
-  claim (result is :bound(_)) == any at in 0..@known.size { is_best(@known, said, form, at) }
+  claim (result is :bound(_) | :mismatched(_, _))
+    == any at in 0..@known.size { is_best(@known, said, form, at) }
   claim if result is :bound(step) {
     any at in 0..@known.size {
       is_best(@known, said, form, at)
         and identical(step.tag, @tags[at])
         and step.template == @known[at].text
         and templates.are_read_from(@known[at], said, step.arguments)
+        and contents.is_read_from(@known[at].ending, below, step.content)
+    }
+  }
+
+  // Only a table with a flaw keeps a sentence from being bound to the best template.
+  claim if result is :mismatched(template, flaws) {
+    any at in 0..@known.size {
+      is_best(@known, said, form, at)
+        and template == @known[at].text
+        and contents.are_the_flaws(@known[at].ending, below, flaws.value)
     }
   }
 

@@ -54,12 +54,8 @@ pub fn make<Tag: Owned + Copy>(known: Phrases<Tag>, all: [Feature]) -> Plan<Tag>
   claim wording.are_the_problems(result.scenarios, result.problems)
   claim wording.are_the_unused(known, result.scenarios, result.unused)
 
-  var scenarios = List<BoundScenario<Tag>>(), latest = Latest<Tag>()
-  for feature in all {
-    scenarios.append(
-      feature.scenarios.map(each => bind_scenario(known, feature.source, each, edit latest))
-    )
-  }
+  var scenarios = List<BoundScenario<Tag>>()
+  for feature in all { scenarios.append(bind_feature(known, feature)) }
 
   Plan {
     problems: wording.find_problems(scenarios),
@@ -185,13 +181,29 @@ pub fn Plan.run_until<Tag: Owned, State, E: Shown>(
 
 pub spec fn was_told_to_stop() -> Bool { running.ask_to_stop returned true }
 
+fn bind_feature<Tag: Owned + Copy>(
+  known: Phrases<Tag>,
+  feature: Feature,
+) -> List<BoundScenario<Tag>> {
+  claim result.size == feature.scenarios.size
+  claim every nth, each in result {
+    is_bound_from(known, feature.source, feature.scenarios[nth], each)
+  }
+
+  var latest = Latest<Tag>()
+  feature.scenarios.map(each => bind_scenario(known, feature.source, each, edit latest))
+}
+
 fn bind_scenario<Tag: Owned + Copy>(
   known: Phrases<Tag>,
   source: Str,
   scenario: Scenario,
   edit latest: Latest<Tag>,
 ) -> BoundScenario<Tag> {
+  proved require is_fresh(known, latest)
+
   claim is_bound_from(known, source, scenario, result)
+  claim is_fresh(known, latest)
 
   BoundScenario {
     source,
@@ -241,6 +253,12 @@ spec fn are_bound_from<Tag: Owned + Copy>(
   }
 }
 
+spec fn is_fresh<Tag: Owned + Copy>(known: Phrases<Tag>, latest: Latest<Tag>) -> Bool {
+  every _, each in latest {
+    identical(each.binding, known.bind(each.sentence.text, each.sentence.below))
+  }
+}
+
 // The latest sentence on each line that had something below it. Scenarios that have the same one
 // share its binding, or a background's table would take up memory again in each of them.
 type Latest<Tag: Owned> = Map<Int, BoundSentence<Tag>>
@@ -250,6 +268,10 @@ fn bind_all<Tag: Owned + Copy>(
   all: [Sentence],
   edit latest: Latest<Tag>,
 ) -> List<BoundSentence<Tag>> {
+  proved require is_fresh(known, latest)
+
+  claim are_bound_from(known, all, result) and is_fresh(known, latest)
+
   all.map(sentence => bind_one(known, sentence, edit latest))
 }
 
@@ -258,6 +280,11 @@ fn bind_one<Tag: Owned + Copy>(
   sentence: Sentence,
   edit latest: Latest<Tag>,
 ) -> BoundSentence<Tag> {
+  proved require is_fresh(known, latest)
+
+  claim result.sentence == sentence and is_fresh(known, latest)
+  claim identical(result.binding, known.bind(sentence.text, sentence.below))
+
   if sentence.below is none {
     return BoundSentence { sentence, binding: known.bind(sentence.text, sentence.below) }
   }

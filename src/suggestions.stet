@@ -2,7 +2,7 @@
 import unicode
 import ./attachments { Form, Table }
 import ./blanks { CellKind, Kind }
-import ./endings { Column, Ending, Takes }
+import ./endings { Ending, Takes }
 import ./syntax { Fill, Sentence }
 import ./templates { Blank, Slot }
 import ./words { Span }
@@ -53,7 +53,7 @@ fn widened(kind: CellKind, cell: Str) -> CellKind {
 fn Suggestion.template(self, form: Form) -> Text {
   takes: Takes = match form {
     :nothing => return @words
-    :table => :table(@columns.map((name, kind) => Column { name, kind: kind else :text }))
+    :table => :table(Map.of_pairs(@columns.map((name, kind) => (name, kind else CellKind.text))))
     :block => :block
   }
 

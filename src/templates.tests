@@ -65,7 +65,7 @@ test "a column's name may hold anything, even the end of a quote" {
   template = parse(`say "x {t:table 5":int|a\|b: {{c}} : text }`)
   some(:table(columns)) = template.ending?.takes else panic("expected a table")
   expect template.slots == [:fixed("say"), :fixed(`"x`)]
-  expect columns.map(column => "{column.name}={column.kind.name}") == [`5"=int`, `a|b: {c}=text`]
+  expect columns.map((name, kind) => "{name}={kind.name}") == [`5"=int`, `a|b: {c}=text`]
 }
 
 expect parse(`x {{b:block}}`).slots == [:fixed("x"), :fixed(`{b:block}`)]

@@ -44,6 +44,12 @@ fn add_problems<Tag: Owned>(edit problems: Set<Problem>, source: Str, all: [Boun
 }
 
 fn add_flaws(edit problems: Set<Problem>, source: Str, flaws: [Flaw]) {
+  claim every problem: Problem {
+    problems.has(problem)
+      == ((old problems).has(problem)
+        or (problem.source == source and names_a_flaw(problem, flaws)))
+  }
+
   for flaw in flaws {
     problems.add(Problem { source, line: flaw.line, text: flaw.description(), rivals: [], flaw })
   }
