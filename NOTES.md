@@ -41,6 +41,7 @@
 - A line of `"""` or of backticks in a description is prose, and opens no block.
 - The word after a block's opening mark can't hold that mark, so `"""Hi"""` is refused. It would lose its text, and take the sentences below it for the block's.
 - A cell isn't trimmed again after it's filled, so `<sign> <n>` with an empty sign starts with a space, and isn't a number.
+- A template's column may have spaces around its name and its type, which are ignored.
 - A table with a missing or an unexpected column still has the cells of its other columns checked.
 - A template's table or block can't have the name of one of its blanks. A column can.
 - A suggestion calls its block `body` and its table `rows`. Where several tables share it, the first is the first that a run would come to.

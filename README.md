@@ -62,7 +62,7 @@ demo/ is a whole program, whose report shows a failure, a suggestion and an unus
 |-|-|
 | `phrases.add(template, tag)` | Registers a template, or fails with a `TemplateError`. Templates may share a tag. |
 | `sentences.parse(source, text)` | Reads and expands a feature, or fails with a `SyntaxError` that has its line. |
-| `sentences.plan(phrases, features)` | Binds every sentence and runs nothing. The plan has `problems` (undefined and ambiguous sentences), `suggestions` (templates for the undefined ones) and `unused` templates. |
+| `sentences.plan(phrases, features)` | Binds every sentence and runs nothing. The plan has `problems` (undefined and ambiguous sentences, and the flaws of tables), `suggestions` (templates for the undefined ones) and `unused` templates. |
 | `plan.run(new_state, execute)` | Runs the scenarios in order. The report has the plan's three lists, and `scenarios`, with each sentence's line and outcome. |
 | `plan.run_until(should_stop, new_state, execute)` | The same, for a run that you may want to stop. See Stopping a run. |
 | `report.verify()`, `report.has_passed()` | A run passes if there's a scenario and all of them passed. Otherwise `verify` fails with a `NotPassed`, which a program can catch, and whose text says what went wrong. `"{report}"` is the whole report. |
@@ -71,7 +71,7 @@ demo/ is a whole program, whose report shows a failure, a suggestion and an unus
 
 A step fails when `execute` fails, with any failure that can be printed. **A panic or a false `expect` isn't a failure:** it ends the whole run, with no cleanup steps, so compare values with `sentences.check_equal`. `new_state` can't fail, so put setup that might in a background step. The state is dropped after each scenario, which runs its type's own `cleanup` if it has one.
 
-A scenario with an undefined or ambiguous sentence is `blocked`, and none of it runs. The others still do. To run all or nothing, first check that `plan.problems` is empty.
+A scenario with an undefined, ambiguous or mismatched sentence is `blocked`, and none of it runs. The others still do. To run all or nothing, first check that `plan.problems` is empty.
 
 ## Stopping a run
 `plan.run` starts every scenario even after its task is canceled, and all of their cleanups then share 5 seconds. So wherever there's a cancel or a time limit, use `run_until`. With `import tasks`, the example above would end like this:
@@ -101,43 +101,116 @@ A blank is `{name:type}`, so write templates between backticks.
 
 - A template is matched word by word. Case and punctuation count. The keyword and the amount of space between words don't.
 - A word may have one blank with fixed text around it, as in `${price:decimal},`. A quoted text counts as one word. Write `{{` or `}}` for a brace.
+- A template may end with a table or a block. See Tables and blocks.
 - If several templates fit, the one with more fixed words wins. With as many, one wins if it's narrower in some word and wider in none. A fixed word is narrowest, then the blank with more fixed text around it, and then `int`, `decimal` and `word`, in that order. `quoted` ranks with `word`. If none beats all the rest, the sentence is ambiguous.
 
 ## Features
-The format is the core of Gherkin, plus `Cleanup:`. Indentation means nothing, and a line that starts with `#` is a comment.
+The format is the core of Gherkin, plus `Cleanup:`. Outside a block, indentation means nothing, and a line that starts with `#` is a comment.
 
 | Heading | Below it |
 |-|-|
 | `Feature:` (optional) | A description, which is skipped. See below for what it can't hold |
 | `Background:` | Sentences that begin every scenario. It goes above the first one |
-| `Scenario:` or `Scenario Outline:` | Sentences, each starting with Given, When, Then, And or But |
+| `Scenario:` or `Scenario Outline:` | Sentences, each starting with Given, When, Then, And or But. Any sentence may have a table or a block below it |
 | `Examples:` | A table whose first row names the columns. Each other row is one scenario, with its values in place of `<column>` in the outline's title, steps and cleanup. Write `\|` for a bar in a cell |
 | `Cleanup:` | Sentences that all run at the end, whatever failed. **Above the first scenario it's shared by all of them, and below a scenario it's that one's alone.** A scenario's own goes first |
 
-Tags, `Rule:`, doc strings and tables under a step aren't supported. Outside a description, any line that isn't understood is refused, and never skipped.
+Tags and `Rule:` aren't supported. Outside a description, any line that isn't understood is refused, and never skipped.
 
-The sentences of the background, the shared cleanup and a scenario with no examples are never filled. The first of them with a placeholder that's named exactly as a column of any table in the feature is refused. Other text in angle brackets there, such as `<b>`, reaches the step as it's written.
+The sentences of the background, the shared cleanup and a scenario with no examples are never filled. The first of them with a placeholder that's named exactly as a column of any examples in the feature is refused. Other text in angle brackets there, such as `<b>`, reaches the step as it's written.
 
 So that a mistyped first scenario isn't skipped, a description's line is refused if it starts with `@`, or if the run of letters that it starts with is, in any case, Given, When, Then, Background, Cleanup, Scenario, Scenarios, Example or Examples. So is one that reads as a sentence or a row. If it's honest prose, such as `when it rains`, reword it or make it a comment.
 
 **A first scenario still slips past if none of its lines starts in those ways.** Its heading has to be missing, be misspelled (`Senario: Empty`) or follow something else (`1. Scenario: Empty`), and each of its sentences has to be misspelled (`Gvien a shop`), follow something else (`* Given a shop`), or start with a miscased And or But (`and a till`).
 
+## Tables and blocks
+A sentence may have one table or one block of text below it, with blank lines and comments between if you like. Its template ends with a name for that:
+
+```stet
+import acme/sentences { Phrases, Step }
+
+const feature_text = """
+  Scenario Outline: Mailing a price
+    Given the prices are
+      | item     | unit price |
+      | red figs | <price>    |
+      | nuts     | 3          |
+    When I ask about "red figs"
+    Then the mail reads
+      ```html
+      Dear customer,
+      <b>red figs</b> cost <price>.
+      ```
+
+    Examples:
+      | price |
+      | 0.25  |
+      | 1.50  |
+  """
+
+type Usd = Decimal(2)
+type Tag = set_prices | ask | check_mail
+type Shop { prices: Map<Text, Usd> = Map(), mail: Text = "" }
+data NotSold { item: Text }
+
+fn execute(edit shop: Shop, step: Step<Tag>) {
+  match step.tag {
+    :set_prices => {
+      for row in step.rows("prices") {
+        shop.prices[row.text("item")] = row.decimal<Usd>("unit price")
+      }
+    }
+    :ask => {
+      item = step.text("item")
+      price = shop.prices.get(item) else fail NotSold { item }
+      shop.mail = "Dear customer,\n<b>{item}</b> cost {price}."
+    }
+    :check_mail => sentences.check_equal(shop.mail, step.text("body"))
+  }
+}
+
+test "the shop's scenarios pass" {
+  var phrases = Phrases<Tag>.new()
+  phrases.add(`the prices are {prices:table item:text | unit price:decimal}`, :set_prices)
+  phrases.add(`I ask about {item:quoted}`, :ask)
+  phrases.add(`the mail reads {body:block}`, :check_mail)
+
+  plan = sentences.plan(phrases, [sentences.parse("shop.feature", feature_text)])
+  sentences.expect_passed(plan.run(() => Shop {}, execute))
+}
+```
+
+A template only fits if it takes what's below the sentence: a table, a block or nothing. Among those, the words choose, and columns play no part.
+
+**A table** is written as in examples, but makes no scenarios. Its first row names the columns, and may stand alone. A blank line or a comment doesn't end it.
+- In a template, each column is `name:type`. `int` and `decimal` take what those blanks do, and `text` takes any cell, even an empty one. A name may hold anything. Write `\|` for a bar in it, and `{{` or `}}` for a brace.
+- The table has to have exactly those columns, in any order, and each cell has to suit its type. Otherwise the sentence is `mismatched`. Each missing or unexpected column and each bad cell is then one of the plan's `problems`, whose `flaw` has its line, its column and any cell's text.
+- `step.rows("name")` gives the rows in order. Each has its `line`, and `int`, `decimal`, `text` and `get` methods that take a column's name. They work as a step's do, but fail with a `CellError`.
+
+**A block** opens with a line of `"""` or of three backticks, where one word may follow and is ignored. It closes at the next line with only the same mark. Every line between is text, and loses its leading spaces and tabs, up to as many as the opening line has. `step.text("name")` gives them joined by LF, with none at the end.
+
+**An example's values** go into cells and blocks exactly as they are, wherever they go into the sentence, but never into a column's name. Types are checked afterward. A cell's placeholders are refused as a sentence's are. A block often holds HTML, so there one that can't be filled is only refused if it names a column of any examples in the feature.
+
+**A suggestion** includes the sentence's block or table. Each column gets the first of `int`, `decimal` and `text` that all of its cells suit, or `text` if it has none. Suggestions that would differ only in their columns become one, with the first table's columns, typed by all the tables' cells.
+
 ## What's proved
 **Reading a feature** (`sentences.parse`)
-- If a text is accepted, each line that reads as a sentence is in at least one scenario, and no other line is.
-- Each table row below another row is exactly one scenario, and the row that names the columns is none.
+- If a text is accepted, each line outside a block that reads as a sentence is in at least one scenario, and no other line is.
+- Each row of examples below another row is exactly one scenario. The row that names the columns is none, and so is any row in a sentence's table or block.
+- In every scenario, a sentence has a table or a block exactly when one is the next thing below it. A table has each row up to the next line that's no row, blank line or comment, in order, and no other. A block has as many lines as there are between its marks.
 - A scenario's steps are the background and then its own, and its cleanup is its own and then the shared one.
 
-These claims follow sentences and rows by their line numbers, and rely on the parser's own idea of what a line is. Only tested: telling headings, sentences and rows apart, which texts are refused, which heading a sentence or a table belongs to, a sentence's text, and filling in values.
+These claims follow sentences and rows by their line numbers, and rely on the parser's own idea of what a line is. Only tested: telling headings, sentences and rows apart, which texts are refused, which heading a sentence or a table of examples belongs to, the text of a sentence, a cell or a block's line, and filling in values.
 
 **Binding** (`phrases.add`, `phrases.bind`, `sentences.plan`)
-- A template fits exactly when the sentence has as many words, the fixed words and the text around the blanks match, and each blank's type reads what's left.
+- A template fits exactly when it takes what's below the sentence, the sentence has as many words, the fixed words and the text around the blanks match, and each blank's type reads what's left.
 - That text is read as it's written, with two exceptions, both for doubled quote marks. Between a template's own marks, as in `"Dear {who:word}"`, each pair is read as one mark. Where no quote opens, as in `from:"a""b"`, a `quoted` blank doesn't fit a text with marks inside. A `word` blank's value is just the text that's read, so it's never changed unless its template has a mark on each side of it.
-- A sentence is bound exactly when one template that fits it beats all the others that do, by the rule under Templates. The proofs have their own statement of that rule (src/specificity.stet). The step has the tag that the template was registered with, and a value for each blank from the word in its place.
+- A sentence is bound or mismatched exactly when one template that fits it beats all the others that do, by the rule under Templates. The proofs have their own statement of that rule (src/specificity.stet). The step has the tag that the template was registered with, and a value for each blank from the word in its place.
+- It's mismatched exactly when its table lacks one of that template's columns, has another, or has a cell that its column's type doesn't read. Its flaws are then exactly those. Otherwise the step has each of the table's rows, in order, with its line and a value from each cell under that cell's column, or else the block's lines joined together.
 - It's undefined exactly when no template fits. Otherwise it's ambiguous, and its rivals are the two or more templates that nothing beats. Of two templates that differ only in their blanks' names, neither is chosen.
-- A plan has every scenario of every feature, in order, with each step and cleanup sentence bound in that way. Its `problems` are exactly the sentences that aren't bound, and its `unused` are exactly the templates that no sentence is bound to or tied over.
+- A plan has every scenario of every feature, in order, with each step and cleanup sentence bound in that way. Its `problems` are exactly the undefined and ambiguous sentences and the mismatched ones' flaws. Its `unused` are exactly the templates that no sentence is bound to, mismatched with or tied over.
 
-Only tested: reading a template's text, splitting a sentence into words, which marks open and close a quote, which words each type accepts, the values of `decimal` and `quoted` blanks, and the methods of `Step`.
+Only tested: reading a template's text, splitting a sentence into words, which marks open and close a quote, which words and cells each type accepts, the values of `decimal` blanks and cells and of `quoted` blanks, what a block's lines are joined with, a flaw's wording, and the methods of `Step` and `Row`.
 
 **Running a scenario**
 - If one of its sentences isn't bound, neither of your functions is called, and it's reported as blocked.
@@ -159,7 +232,7 @@ Which step each call gets is proved for one scenario's run, and for a run of sev
 The generic code is proved for the demo's types, and for Int tags and states. The claims about calls of your functions are proved for ones that may do anything to an Int state, fail at any step and say to stop at any time (proved.stet). All of them are about calls that return, so they suppose that your steps don't panic.
 
 ## What's checked at run time
-The package isn't proved never to panic. Its indexes and sums are guarded where they aren't proved, and it checks that a chosen template fits, and that a step is bound before it's executed.
+The package isn't proved never to panic. Its indexes and sums are guarded where they aren't proved, and it checks that a chosen template fits, that a table's rows are as wide as its first, and that a step is bound before it's executed.
 
 ## What's only tested
-Besides the parts named above: suggestions, listing each problem once, `scenario_at`, the report's text, dropping each state, and stopping and cleaning up after a cancel or a time limit. Generated runs of several features, some of them stopped, are compared with a model, and so is the choice among generated templates. Generated features have to lose no mistyped line and leave no column's placeholder unfilled, generated sentences have to fit their suggestions, and generated cells have to arrive unchanged from between quote marks. test/readme.sh runs this page's examples in a project of its own, and reads what their failures print. test/large.stet runs 100,000 example rows against 1,000 templates, which takes about 5 seconds and 200 MB, looks up every line of 4,000 scenarios, which takes about 6 seconds, and cancels a run of 100,000 whose steps never wait.
+Besides the parts named above: suggestions, listing each problem once, `scenario_at`, the report's text, dropping each state, and stopping and cleaning up after a cancel or a time limit. Generated runs of several features, some of them stopped, are compared with a model, and so is the choice among generated templates. Generated features have to lose no mistyped line and leave no column's placeholder unfilled, generated sentences have to fit their suggestions, generated cells have to arrive unchanged from between quote marks, generated tables and blocks have to reach their own steps whole, and tables with generated column names have to suit their suggestions. test/readme.sh runs this page's examples in a project of its own, and reads what their failures print. test/large.stet runs 100,000 example rows against 1,000 templates, which takes about 5 seconds and 200 MB, looks up every line of 4,000 scenarios, which takes about 6 seconds, and cancels a run of 100,000 whose steps never wait. It also runs a table and a block of 50,000 lines each, which takes well under a second, even if 100 scenarios share them as their background.

@@ -99,3 +99,16 @@ passes
 sed 's/30s/0s/' limited > shop/src/shop.tests
 fails
 echo "2 scenarios: 0 passed, 0 failed, 0 blocked, 2 stopped" | prints
+
+# The third example has a table and a block. A bad cell is found before anything runs.
+code_block 3 > shop/src/shop.tests
+passes
+code_block 3 | sed 's/| 3  */| free /' > shop/src/shop.tests
+fails
+prints <<'END'
+shop.feature:5: mismatched: the column `unit price` needs a number, but has `free`
+2 scenarios: 0 passed, 0 failed, 2 blocked
+END
+code_block 3 | sed 's/^      Dear customer/      Dear Ann/' > shop/src/shop.tests
+fails
+echo "2 scenarios: 0 passed, 2 failed, 0 blocked" | prints
