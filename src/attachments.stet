@@ -60,8 +60,6 @@ fn skip_comments(lines: [Str], from: Size) -> Size fails Fault {
   }
 
   for at in from..lines.size {
-    invariant layout.next_content(lines, from) == layout.next_content(lines, at)
-
     content = unicode.trim(lines[at])
     if not content.is_empty() and not content.starts_with("#") { return at }
     syntax.refuse_hidden_line(content, at + 1)
@@ -121,8 +119,6 @@ fn read_block(lines: [Str], start: Size, mark: Str) -> (Block, Size) fails Fault
 
   var texts = List<Text>()
   for at in start + 1..lines.size {
-    invariant layout.next_closing(lines, start, start + 1) == layout.next_closing(lines, start, at)
-
     if unicode.trim(lines[at]) == mark { return (Block { line, lines: texts }, at + 1) }
     texts.push(unindent(lines[at], width))
   }

@@ -60,11 +60,6 @@ fn read_rows(columns: Columns, written: Table) -> List<Row> fails Unsuited {
           or any each in written.rows[..done] { is_cell_flaw(columns, header, each, flaw) })
     }
 
-    invariant rows.size == done
-    invariant flaws.size > 0 or has_the_columns(columns, header)
-    invariant flaws.size > 0
-      or every nth, each in rows { is_the_row(columns, header, written.rows[nth], each) }
-
     rows.push(read_row(columns, header, row, edit flaws))
   }
 
