@@ -22,6 +22,9 @@ pub fn Block.line_of(self, nth: Size) -> Int { @line + 1 + nth }
 pub type Form = nothing | table | block
 
 pub fn form_of(below: Frozen<Attachment>?) -> Form {
+  claim (result is :nothing) == (below is none)
+  claim (result is :block) == (below is some(:block(_)))
+
   match below {
     none => :nothing
     some(:table(_)) => :table

@@ -13,6 +13,9 @@ pub type Takes = table(Columns) | block
 pub type Columns = Map<Text, CellKind>
 
 pub fn form_of(ending: Frozen<Ending>?) -> Form {
+  claim (result is :nothing) == (ending is none)
+  claim (result is :block) == (ending is some(end) and end.takes is :block)
+
   match ending?.takes {
     none => :nothing
     some(:table(_)) => :table
