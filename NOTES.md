@@ -1,7 +1,7 @@
 # Notes
 
 ## Open questions
-- Should a blank line end a sentence's table? For now it doesn't, as in examples. So two tables that are only a blank line or a comment apart are read as one, and the second one's names become a row.
+- Should there be a way to write a slash in a fixed word? For now there's none, so a template with `km/h`, `1/2` or `src/main.c` takes either half, and no longer the whole word. Only a blank takes that, as in `km/{per:word}`. Taking the whole word too would break rule 12, since `h/km` wouldn't take it.
 
 ## Rules that must always hold
 1. A sentence that fits two equally specific templates is reported as ambiguous and never run.
@@ -14,16 +14,18 @@
 8. Every scenario that starts gets its cleanup, and none starts after I've told the run to stop.
 9. A step gets every row and every line of text that I wrote below its sentence, in order, and no other's.
 10. A table that doesn't suit its template is found before anything runs, and no part of its scenario runs.
+11. Whichever of a word's spellings I write, that template reads the same values from my sentence.
+12. The order in which I list the spellings never changes which step runs.
 
 ## Other rules
 - Undefined or ambiguous wording, or a mismatched table, blocks only the scenarios that hold it, and the others run.
-- Of two templates that fit, the one with more fixed words wins. With as many, one wins only if it's narrower in some word and wider in none. Otherwise they're equally specific.
+- Of two templates that fit, the one with more fixed words wins, and a word with spellings is one fixed word like any other. With as many, one wins only if it's narrower in some word and wider in none. Otherwise they're equally specific.
 - A cleanup is sentences under a `Cleanup:` heading, which the function for steps runs.
 - A panic or a false `expect` in a step ends the whole run, with no cleanup steps and no report. Rules 3 and 8 cover steps that return or fail.
 - A template is unused if no sentence is bound to it, even if it fits some and always loses. One that's in a tie, that's chosen for a mismatched sentence, or that's bound in a blocked scenario, counts as used. Unused templates don't fail a run.
 - Registering a template twice is allowed, and makes its sentences ambiguous.
 - A problem is listed once for each source, line and wording, however many scenarios share it. A table's is listed once for each source, line, column and cell's text, however the sentence above it is filled in.
-- In a suggestion, quoted texts, numbers and one-word example values become blanks. Two suggestions never differ only in their blanks' names.
+- In a suggestion, quoted texts, numbers and one-word example values become blanks. So does a word such as `km/h`, which a template would read as spellings, or the suggestion would break rule 7. Two suggestions never differ only in their blanks' names.
 - A whole number that's too large for an Int doesn't fit `int`, so it may go to a `decimal` or `word` template.
 - A placeholder is `<name>` with no space at either end of the name. It's only filled in a scenario that has examples, where one with no column is refused, unless it's in a block and names no column of any examples. A cell's value is never searched for more placeholders, and a title that isn't filled keeps them as they're written.
 - An empty cell fills in nothing, so `I delete <kind> files` becomes `I delete files`, which may fit another template.
@@ -45,3 +47,4 @@
 - A table with a missing or an unexpected column still has the cells of its other columns checked.
 - A template's table or block can't have the name of one of its blanks. A column can.
 - A suggestion calls its block `body` and its table `rows`. Where several tables share it, the first is the first that a run would come to.
+- Only `"` is a quote mark, and a doubled brace is no blank, so `isn't/aren't` and `{{a}}/{{b}}` list spellings.
