@@ -3,6 +3,7 @@ import unicode
 import ./attachments { Form, Table }
 import ./blanks { CellKind, Kind }
 import ./endings { Ending, Takes }
+import ./spellings
 import ./syntax { Fill, Sentence }
 import ./templates { Blank, Slot }
 import ./words { Span }
@@ -78,13 +79,16 @@ fn ending_name(form: Form, slots: [Slot]) -> Text {
   name
 }
 
-// A quoted text, a number or an example's value becomes a blank. It's named after the example's
-// column if there is one.
+// A quoted text, a number, an example's value or a word that lists spellings becomes a blank. It's
+// named after the example's column if there is one.
 fn slot_for(sentence: Sentence, span: Span) -> Slot {
   word = sentence.text[span.start..span.end]
   fills = fills_in(sentence.fills, span)
-  (kind, part) =
-    find_quoted(word) else find_number(word) else find_filled(word, fills) else return :fixed(word)
+  (kind, part) = find_quoted(word)
+    else find_number(word)
+    else find_filled(word, fills)
+    else find_spellings(word)
+    else return :fixed(word)
 
   name = if fills.first() is some(fill) { name_for(fill.column) } else { default_name(kind) }
   :blank(Blank { name, kind, prefix: word[..part.start], suffix: word[part.end..] })
@@ -115,6 +119,11 @@ fn find_filled(word: Str, fills: [Fill]) -> (Kind, Span)? {
   // Taking a quote mark out could change how the template splits into words.
   if value.has('"') { return none }
   (try narrowest([:int, :decimal, :word], value), part)
+}
+
+// As a fixed word, `km/h` would take `km` and `h`, and not the sentence that it came from.
+fn find_spellings(word: Str) -> (Kind, Span)? {
+  if spellings.of(word) is none { none } else { (:word, Span { start: 0, end: word.size }) }
 }
 
 fn narrowest(kinds: [Kind], text: Str) -> Kind? {

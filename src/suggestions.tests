@@ -24,6 +24,8 @@ test suggestion {
   "from +3 to -4"              => `from {number:int} to {number2:int}`
   "99999999999999999999"       => `{number:decimal}`
   `{a:int} {4}`                => `{{a:int}} {{{number:int}}}`
+  "50 km/h on 7/1/2027"        => `{number:int} {text:word} on {text2:word}`
+  `/home a//b 5"/6" "yes/no"`  => `/home a//b 5"/6" {text:quoted}`
 }
 
 test "an example's values become blanks that are named after its columns" {
@@ -33,6 +35,8 @@ test "an example's values become blanks that are named after its columns" {
 
   expect suggested([filled("at <a>:<unit: price>", "9", "30")]) == [`at {a:word}`]
   expect suggested([filled("I buy <a>", "red figs", "")]) == ["I buy red figs"]
+  expect suggested([filled("I pay <a>/kg", "5", "")]) == [`I pay {a:int}/kg`]
+  expect suggested([filled("I drive <a>", "at km/h", "")]) == [`I drive at {text:word}`]
 }
 
 test "a value with a quote mark in it stays as it's written" {
@@ -66,6 +70,7 @@ table Piece   | written: Str {
   colon       | ":"
   minus       | "-"
   dot         | "."
+  slash       | "/"
   digit       | "7"
   letter      | "é"
   placeholder | "<a>"
@@ -77,13 +82,13 @@ test "an awkward sentence fits its suggestion" (sentence: List<Piece>, value: Li
   expect_a_fit(filled("x {joined(sentence)}", joined(value), ""))
 }
 
-// In these features, / stands for a line break.
 fn steps_of(text: Str) -> List<Sentence> {
-  feature = features.parse("f", "Scenario:\n{text.replace(" / ", "\n")}")
+  feature = features.parse("f", "Scenario:\n{text}")
   feature.scenarios.flat_map(scenario => scenario.steps)
 }
 
-fn suggested_for(text: Str) -> List<Text> { suggested(steps_of(text)) }
+// In these features, / stands for a line break.
+fn suggested_for(text: Str) -> List<Text> { suggested(steps_of(text.replace(" / ", "\n"))) }
 
 test suggested_for {
   `Given a 1 / """ / """ / And a 2`                                 => [`a {number:int} {body:block}`, `a {number:int}`]
@@ -100,6 +105,7 @@ table NamePiece | written: Str {
   left          | `{`
   right         | `}`
   colon         | ":"
+  slash         | "/"
   quote         | `"`
   kind          | ":int"
   spaces        | "  "
@@ -118,7 +124,7 @@ test "a table suits its suggestion, whatever its columns are called" (
   }
 
   [step] = steps_of(
-    "Given x {joined(sentence)} / | {header.keys().join(" | ")} | / |{" 1 |".repeat(header.size)}"
+    "Given x {joined(sentence)}\n| {header.keys().join(" | ")} |\n|{" 1 |".repeat(header.size)}"
   ) else panic("expected one step")
   var known = phrases.Phrases<Int>.new()
   known.add(suggested([step])[0], 0)

@@ -90,6 +90,7 @@ table Word           | written: Str {
   decimal            | "0.5"
   price              | "$7,"
   quoted             | `"a b"`
+  slashed            | "fig/7"
   brace              | `{n:int}`
   placeholder        | "<a>"
   quoted_placeholder | `"<a>"`
