@@ -101,8 +101,18 @@ A blank is `{name:type}`, so write templates between backticks.
 
 - A template is matched word by word. Case and punctuation count. The keyword and the amount of space between words don't.
 - A word may have one blank with fixed text around it, as in `${price:decimal},`. A quoted text counts as one word. Write `{{` or `}}` for a brace.
+- A word may list two or more spellings, with a slash between each and the next. See Spellings, below.
 - A template may end with a table or a block. See Tables and blocks.
 - If several templates fit, the one with more fixed words wins. With as many, one wins if it's narrower in some word and wider in none. A fixed word is narrowest, then the blank with more fixed text around it, and then `int`, `decimal` and `word`, in that order. `quoted` ranks with `word`. If none beats all the rest, the sentence is ambiguous.
+
+### Spellings
+`there is/are {n:int} fig/figs` takes both `there is 1 fig` and `there are 2 figs`. A sentence's word fits if it's any one of the spellings. Each word is matched by itself, so `there is 3 figs` fits too.
+
+- Case and punctuation belong to the spelling that they're written in, as in `box,/boxes,`. The order of the spellings doesn't matter, and listing one twice does no harm.
+- A word lists no spellings if one of them would be empty (`/home`), or if it has a blank (`{n:int}/kg`) or a quote mark (`"yes/no"`) in it. Nor does a table's column name. There a slash is an ordinary character.
+- **Anywhere else, nothing escapes a slash:** `km/h` takes `km` or `h`, and not `km/h`. To take such a word whole, use a blank, as in `{unit:word}` or `km/{per:word}`. A suggestion has a `word` blank in its place, and never lists spellings.
+- When templates are compared, a word with spellings counts as one fixed word, and is exactly as narrow as any other. So if `there are {n:int} figs` is registered too, `there are 2 figs` is ambiguous.
+- The step isn't told which spelling was used. A template is used or unused as a whole, and reports show it as it was registered.
 
 ## Features
 The format is the core of Gherkin, plus `Cleanup:`. Outside a block, indentation means nothing, and a line that starts with `#` is a comment.

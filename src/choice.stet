@@ -77,7 +77,7 @@ pub fn is_more_specific(a: Template, b: Template) -> Bool {
   is_narrower_somewhere(a, b) and not is_narrower_somewhere(b, a)
 }
 
-fn fixed_words(template: Template) -> Int { template.slots.count(slot => slot is :fixed(_)) }
+fn fixed_words(template: Template) -> Int { template.slots.count(slot => slot is not :blank(_)) }
 
 fn is_narrower_somewhere(a: Template, b: Template) -> Bool {
   claim result == has_narrower_word(a, b)

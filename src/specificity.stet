@@ -31,9 +31,12 @@ pub spec fn is_unbeaten(known: [Template], sentence: [Str], below: Form, at: Int
 
 // More fixed words win. With as many, one wins if it's narrower in some word and wider in none.
 pub spec fn beats(a: Template, b: Template) -> Bool {
-  lead = a.slots.count(slot => slot is :fixed(_)) - b.slots.count(slot => slot is :fixed(_))
+  lead = a.slots.count(is_fixed) - b.slots.count(is_fixed)
   lead > 0 or (lead == 0 and has_narrower_word(a, b) and not has_narrower_word(b, a))
 }
+
+// A word with spellings counts as one fixed word, and is as narrow as any other.
+spec fn is_fixed(slot: Slot) -> Bool { slot is :fixed(_) | :one_of(_) }
 
 pub spec fn has_narrower_word(a: Template, b: Template) -> Bool {
   any at in 0..min(a.slots.size, b.slots.size) { is_narrower_word(a.slots[at], b.slots[at]) }
@@ -49,7 +52,7 @@ pub spec fn is_narrower_word(a: Slot, b: Slot) -> Bool {
       - theirs.suffix.char_count()
     lead > 0 or (lead == 0 and is_narrower_kind(ours.kind, theirs.kind))
   } else {
-    a is :fixed(_) and b is :blank(_)
+    is_fixed(a) and b is :blank(_)
   }
 }
 

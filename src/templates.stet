@@ -3,12 +3,13 @@
 import ./attachments { Form }
 import ./blanks { Kind, Value }
 import ./endings { Ending }
+import ./spellings
 import ./words
 
 pub data Template { text: Text, slots: List<Slot>, ending: Frozen<Ending>? = none }
 
-// One word of a template.
-pub type Slot = fixed(Text) | blank(Blank)
+// One word of a template. `one_of` is a fixed word that lists its spellings.
+pub type Slot = fixed(Text) | one_of(List<Text>) | blank(Blank)
 
 // `prefix` and `suffix` are the rest of the blank's word, such as a currency sign or a comma.
 pub data Blank { name: Text, kind: Kind, prefix: Text, suffix: Text }
@@ -71,7 +72,7 @@ fn parse_parts(text: Str) -> Template fails TemplateProblem {
 
 fn parse_slot(word: Str) -> Slot fails TemplateProblem {
   (prefix, from_blank) = cut_at_blank(word)
-  rest = from_blank else return :fixed(prefix)
+  rest = from_blank else return fixed_slot(prefix)
   (inside, after_blank) = rest.cut('}')
   (suffix, second_blank) = cut_at_blank(after_blank else fail :stray_brace)
   if second_blank is not none { fail :two_blanks_in_word(word) }
@@ -82,6 +83,10 @@ fn parse_slot(word: Str) -> Slot fails TemplateProblem {
   if kind_name is "table" | "block" { fail :misplaced_ending }
   kind = Kind.from_name(kind_name) else fail :unknown_kind(kind_name)
   :blank(Blank { name, kind, prefix, suffix })
+}
+
+fn fixed_slot(take word: Text) -> Slot {
+  if spellings.of(word) is some(listed) { :one_of(listed) } else { :fixed(word) }
 }
 
 // Returns the fixed text before the first blank, and what follows that blank's opening brace.
@@ -108,12 +113,14 @@ pub inline fn cut_at_brace(text: Str) -> (Text, Char?, Str) {
   (fixed, none, rest)
 }
 
-// Returns the text that `parse` reads as these slots.
+// Returns the text that `parse` reads as these slots. Nothing escapes a slash, so a `fixed` one
+// mustn't list spellings.
 pub fn write(slots: [Slot]) -> Text { slots.map(write_slot).join(" ") }
 
 fn write_slot(slot: Slot) -> Text {
   match slot {
     :fixed(word) => escape(word)
+    :one_of(listed) => escape(listed.join("/"))
     :blank(Blank { name, kind, prefix, suffix }) => {
       "{escape(prefix)}\{{name}:{kind.name}}{escape(suffix)}"
     }
@@ -183,6 +190,7 @@ pub fn Template.read(self, sentence: [Str]) -> List<Argument>? {
   // Most templates differ in a fixed word, which is far cheaper to compare than a blank is to read.
   for at, slot in @slots {
     if slot is :fixed(word) and word != sentence[at] { return none }
+    if slot is :one_of(listed) and not listed.has(sentence[at]) { return none }
   }
 
   var arguments = List<Argument>()
@@ -202,6 +210,7 @@ pub fn Template.fits(self, sentence: [Str], below: Form) -> Bool {
 spec fn Slot.takes(self, word: Str) -> Bool {
   match self {
     :fixed(fixed) => fixed == word
+    :one_of(listed) => any spelling in listed { spelling == word }
     :blank(blank) => blank.read(word) is not none
   }
 }

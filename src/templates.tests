@@ -22,6 +22,15 @@ test values {
   `"say {what:quoted}"`, `"say ""hi"""`           => [:text("hi")]
   `a"={what:quoted}a"`, `a"=""a"`                 => [:text("")]
   `{{}} and {{{n:int}}}`, `{} and {4}`            => [:int(4)]
+  `{{a}}/{{b}} {n/m:int}`, `{b} 4`                => [:int(4)]
+  "is/are", "is/are"                              => none
+  "is/are", "is are"                              => none
+  "a//b c/", "a//b c/"                            => []
+  "a//b", "a"                                     => none
+  `a/b{n:int}`, "a/b4"                            => [:int(4)]
+  `a/b{n:int}`, "b4"                              => none
+  `"a b/c d" e/f`, `"a b/c d" f`                  => []
+  `"a b/c d"`, `"a b d"`                          => none
 }
 
 fn refusal(template: Str) -> TemplateProblem? {
@@ -85,7 +94,7 @@ test "two blanks in a quoted text aren't blamed on a missing space" {
 
 test "slots that are written out read back the same" (kinds: List<Kind?>, around: List<Bool>) {
   fixed = around.map(is_left => if is_left { `{` } else { `}` }).join("") + "é"
-  var slots: List<Slot> = [:fixed(fixed)]
+  var slots: List<Slot> = [:fixed(fixed), :one_of([fixed, "x", fixed])]
   for at, kind in kinds {
     slots.push(
       if kind is some(blank) {

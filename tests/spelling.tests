@@ -1,0 +1,135 @@
+// Follows a template whose words list spellings, from its sentences to the report.
+import sentences { Phrases, Plan, Report }
+
+const figs = `there is/are {n:int} fig/figs`
+
+// Each template's tag is its position.
+fn phrases_of(templates: [Str]) -> Phrases<Int> {
+  var phrases = Phrases<Int>.new()
+  for at, template in templates { phrases.add(template, at) }
+  phrases
+}
+
+fn plan_of(templates: [Str], text: Str) -> Plan<Int> {
+  sentences.plan(phrases_of(templates), [sentences.parse("f", "Scenario:\nGiven {text}")])
+}
+
+fn report_of(templates: [Str], text: Str) -> Report {
+  plan_of(templates, text).run(() => 0, (edit _, _) => {})
+}
+
+// Runs a sentence as a scenario of its own, and says which template took it, or why none did.
+fn taker(templates: [Str], sentence: Str) -> Text {
+  var ran = List<Text>()
+  report = plan_of(templates, sentence).run(() => 0, (edit _, step) => ran.push(step.template))
+  if report.has_passed() { ran.join(" and ") } else { "{report.scenarios[0].steps[0].outcome}" }
+}
+
+test "a word fits any of its spellings, and the step only gets the blanks' values" {
+  (sentence, n) = each(("there is 1 fig", 1), ("there are 2 figs", 2), ("there is 3 figs", 3))
+  expect taker([figs], sentence) == figs
+  :bound(step) = phrases_of([figs]).bind(sentence) else panic("it isn't bound")
+  expect step.arguments == [sentences.Argument { name: "n", value: :int(n) }]
+}
+
+test "a word fits nothing but its spellings" {
+  sentence = each("there were 2 figs", "there are 2 Figs", "there are 2 figs.", "there are 2")
+  expect taker([figs], sentence) == "undefined"
+}
+
+test "a template is used or unused as a whole, and is shown as it was registered" {
+  expect plan_of([figs], "there is 1 fig").unused.is_empty()
+  expect plan_of([figs], "there were 2 figs").unused == [figs]
+  expect "{report_of([figs], "there were 2 figs")}".contains(figs)
+}
+
+test "a word may have more than two spellings" {
+  seeing = `I see a/an/the {what:word}`
+  for sentence in ["I see a fig", "I see an owl", "I see the owl"] {
+    expect taker([seeing], sentence) == seeing
+  }
+
+  expect taker([seeing], each("I see th owl", "I see owl")) == "undefined"
+}
+
+test "punctuation belongs to the spelling that it's written in" {
+  packing = `{n:int} box,/boxes, packed`
+  expect taker([packing], each("1 box, packed", "2 boxes, packed")) == packing
+  expect taker([packing], "2 boxes packed") == "undefined"
+  expect taker(["a box/boxes,"], "a box,") == "undefined"
+}
+
+test "listing a spelling twice does no harm" {
+  expect taker(["one fig/fig"], "one fig") == "one fig/fig"
+}
+
+test "a word with spellings counts as one fixed word" {
+  any_verb = `there {verb:word} {n:int} figs`
+  expect taker([figs, any_verb], "there are 2 figs") == figs
+  expect taker([figs, any_verb], "there were 2 figs") == any_verb
+
+  any_amount = `there are {n:decimal} figs`
+  expect taker([figs, any_amount], "there are 2 figs") == figs
+  expect taker([figs, any_amount], "there are 2.5 figs") == any_amount
+}
+
+test "a word with spellings is exactly as narrow as any other fixed word" {
+  listing = each(figs, `there are/is {n:int} figs/fig`)
+  plain = `there are {n:int} figs`
+  both = if each(false, true) { [listing, plain] } else { [plain, listing] }
+  expect taker(both, "there are 2 figs") == "ambiguous"
+  expect plan_of(both, "there are 2 figs").problems[0].rivals == both.map(text => Text(text))
+  expect taker(both, "there is 1 fig") == listing
+}
+
+test "an example's values may be spellings" {
+  outline = """
+    there <verb> <n> <noun>
+    Examples:
+      | verb | n | noun |
+      | is   | 1 | fig  |
+      | are  | 2 | figs |
+      | are  | 2 | nuts |
+    """
+
+  expect report_of([figs], outline).scenarios.map(result => result.status)
+    == [:passed, :passed, :blocked]
+}
+
+const prices = `the price/prices is/are {t:table item:text | price/kg:decimal}`
+
+type Usd = Decimal(2)
+
+test "a column's name lists no spellings" {
+  text = "the prices are\n| item | price/kg |\n| figs | 2 |"
+  expect taker([prices], text) == prices
+  :bound(step) = plan_of([prices], text).scenarios[0].steps[0].binding else panic("it has run")
+  expect step.rows("t").map(row => row.decimal<Usd>("price/kg")) == [2]
+}
+
+test "half of a column's name isn't that column" {
+  text = "the prices are\n| item | price |\n| figs | 2 |"
+  expect taker([prices], text) == "mismatched"
+  expect plan_of([prices], text).problems.map(problem => problem.text)
+    == ["the column `price/kg` is missing", "the column `price` is unexpected"]
+}
+
+test "a word with an empty spelling, a blank or a quote mark lists none" {
+  known = ["I open /home", `I pay {n:int}/kg`, `I say "yes/no"`]
+  for at, sentence in ["I open /home", "I pay 5/kg", `I say "yes/no"`] {
+    expect taker(known, sentence) == known[at]
+  }
+
+  expect taker(known, each("I open home", "I pay 5", `I say "yes`)) == "undefined"
+}
+
+test "nothing guesses which words go together" {
+  expect plan_of([], "there is 1 fig\nAnd there are 2 figs").suggestions
+    == [`there is {number:int} fig`, `there are {number:int} figs`]
+}
+
+test "a sentence with a slash in it fits its suggestion" {
+  sentence = each("I drive 50 km/h", "I add 1/2 cup", "I open src/main.c", `I see {a}/{b}`)
+  [suggestion] = plan_of([], sentence).suggestions else panic("expected one suggestion")
+  expect taker([suggestion], sentence) == suggestion
+}
