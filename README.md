@@ -245,4 +245,4 @@ The generic code is proved for the demo's types, and for Int tags and states. Th
 The package isn't proved never to panic. Its indexes and sums are guarded where they aren't proved, and it checks that a chosen template fits, that a table's rows are as wide as its first, and that a step is bound before it's executed.
 
 ## What's only tested
-Besides the parts named above: suggestions, listing each problem once, `scenario_at`, the report's text, dropping each state, and stopping and cleaning up after a cancel or a time limit. Generated runs of several features, some of them stopped, are compared with a model, and so is the choice among generated templates. Generated features have to lose no mistyped line and leave no column's placeholder unfilled, generated sentences have to fit their suggestions, generated cells have to arrive unchanged from between quote marks, generated tables and blocks have to reach their own steps whole, and tables with generated column names have to suit their suggestions. test/readme.sh runs this page's examples in a project of its own, and reads what their failures print. test/large.stet runs 100,000 example rows against 1,000 templates, which takes about 5 seconds and 200 MB, looks up every line of 4,000 scenarios, which takes about 6 seconds, and cancels a run of 100,000 whose steps never wait. It also runs a table and a block of 50,000 lines each, which takes well under a second, even if 100 scenarios share them as their background.
+Besides the parts named above: suggestions, listing each problem once, `scenario_at`, the report's text, dropping each state, and stopping and cleaning up after a cancel or a time limit. Generated runs of several features, some of them stopped, are compared with a model, and so is the choice among generated templates. Generated features have to lose no mistyped line and leave no column's placeholder unfilled, generated sentences have to fit their suggestions, generated cells have to arrive unchanged from between quote marks, generated tables and blocks have to reach their own steps whole, and tables with generated column names have to suit their suggestions. test/readme.sh runs this page's examples in a project of its own, and reads what their failures print. test/large.stet runs 100,000 example rows against 1,000 templates, which takes about 5 seconds and 200 MB, does so again with spellings in each template, looks up every line of 4,000 scenarios, which takes about 6 seconds, and cancels a run of 100,000 whose steps never wait. It also runs a table and a block of 50,000 lines each, which takes well under a second, even if 100 scenarios share them as their background, and binds a word of 100,000 spellings.

@@ -180,7 +180,7 @@ fn is_in_quote(prefix: Str, suffix: Str) -> Bool {
 }
 
 // Returns what a sentence's words put in the blanks, or none if they don't fit.
-pub fn Template.read(self, sentence: [Str]) -> List<Argument>? {
+pub inline fn Template.read(self, sentence: [Str]) -> List<Argument>? {
   claim (result is not none)
     == (sentence.size == @slots.size and every at, slot in @slots { slot.takes(sentence[at]) })
   claim if result is some(arguments) { are_read_from(self, sentence, arguments) }
@@ -190,6 +190,10 @@ pub fn Template.read(self, sentence: [Str]) -> List<Argument>? {
   // Most templates differ in a fixed word, which is far cheaper to compare than a blank is to read.
   for at, slot in @slots {
     if slot is :fixed(word) and word != sentence[at] { return none }
+  }
+
+  // A loop of their own keeps spellings from slowing the one above, where most templates stop.
+  for at, slot in @slots {
     if slot is :one_of(listed) and not listed.has(sentence[at]) { return none }
   }
 

@@ -2,9 +2,9 @@
 import sentences { Phrases }
 import tasks
 
-fn many_rows(template_count: Int, row_count: Int) {
+fn many_rows(template_count: Int, row_count: Int, verb: Str = "add") {
   var phrases = Phrases<Int>.new()
-  for n in 0..template_count { phrases.add("I add \{n:int} to counter{n}", n) }
+  for n in 0..template_count { phrases.add("I {verb} \{n:int} to counter{n}", n) }
 
   var text = "Background:\nGiven I add 1 to counter0\nScenario:\nWhen I add <n> to counter<c>\n"
   text += "Cleanup:\nThen I add 2 to counter1\nExamples:\n| n | c |\n"
@@ -126,6 +126,14 @@ fn wide_table(column_count: Int) {
   expect_a_good_suggestion("Scenario:\nGiven a\n| {names} |\n|{" 1 |".repeat(column_count)}")
 }
 
+fn many_spellings(count: Int) {
+  var phrases = Phrases<Int>.new()
+  phrases.add("a {List.filled_by(count, at => "fig{at}").join("/")}", 0)
+  text = "Scenario:\nGiven a fig0\nAnd a fig{count - 1}\nAnd a fig{count}"
+  problems = sentences.plan(phrases, [sentences.parse("spellings", text)]).problems
+  sentences.check_equal(problems.map(problem => problem.line), [4])
+}
+
 fn timed<E>(name: Str, work: fn() fails E) fails E {
   start = Clock.monotonic()
   work()
@@ -134,6 +142,8 @@ fn timed<E>(name: Str, work: fn() fails E) fails E {
 
 fn main() {
   timed("100,000 rows and 1,000 templates", () => many_rows(1_000, 100_000))
+  timed("the same, with spellings", () => many_rows(1_000, 100_000, verb: "put/add"))
+  timed("a word of 100,000 spellings", () => many_spellings(100_000))
   timed("100,000 unknown sentences", () => many_unknown_sentences(100_000))
   timed("every line of 4,000 scenarios", () => every_line(4_000))
   timed("100,000 scenarios, canceled", () => canceled_run(100_000))
@@ -142,7 +152,21 @@ fn main() {
   timed("the same, with a bad cell in each row", () => shared_bad_table(50_000, 100))
   timed("the same, with no templates", () => shared_unknown_table(50_000, 100))
   timed("a table of 100,000 columns", () => wide_table(100_000))
-  for piece in [`7 `, `<a> `, `"<a>" `, `<a>`, `("`, `5" `, `x"<a>"`, `"`, `<`, `{`, "a\r"] {
+  for piece in [
+    `7 `,
+    `<a> `,
+    `"<a>" `,
+    `<a>`,
+    `("`,
+    `5" `,
+    `x"<a>"`,
+    `"`,
+    `<`,
+    `{`,
+    `a/b `,
+    `a/`,
+    "a\r",
+  ] {
     timed("a sentence of 100,000 times {piece.trim()}", () => long_sentence(piece, 100_000))
   }
 }
