@@ -1,4 +1,5 @@
 // Follows a template whose words list spellings, from its sentences to the report.
+import random
 import sentences { Phrases, Plan, Report }
 
 const figs = `there is/are {n:int} fig/figs`
@@ -132,4 +133,89 @@ test "a sentence with a slash in it fits its suggestion" {
   sentence = each("I drive 50 km/h", "I add 1/2 cup", "I open src/main.c", `I see {a}/{b}`)
   [suggestion] = plan_of([], sentence).suggestions else panic("expected one suggestion")
   expect taker([suggestion], sentence) == suggestion
+}
+
+// There are few of these, so that generated templates often overlap. A quote could open after `=`,
+// and `braced` looks like a blank.
+table Spelling | said: Str | written: Str {
+  fig          | "fig"     | "fig"
+  seven        | "7"       | "7"
+  open         | "é="      | "é="
+  braced       | `{n:int}` | `{{n:int}}`
+}
+
+type Spellings = List<Spelling> where 1 <= it.size <= 4
+type Word = listed(Spellings) | int | word
+type Wording = [Word; 2]
+
+fn template_of(wording: [Word]) -> Text {
+  var written = List<Text>()
+  for at, word in wording {
+    written.push(match word {
+      :listed(spellings) => spellings.map(spelling => spelling.written).join("/")
+      :int => "\{b{at}:int}"
+      :word => "\{b{at}:word}"
+    })
+  }
+
+  written.join(" ")
+}
+
+fn sentence_of(said: [Spelling]) -> Text { said.map(spelling => spelling.said).join(" ") }
+
+// Says what a sentence is bound to, without the templates' text.
+fn binding_of(wordings: [Wording], said: [Spelling]) -> Text {
+  known = wordings.map(wording => template_of(wording))
+  match phrases_of(known.map(text => text[..])).bind(sentence_of(said)) {
+    :bound(step) => "step {step.tag} with {step.arguments}"
+    :ambiguous(rivals) => "a tie of {known.map(text => rivals.has(text))}"
+    :undefined => "undefined"
+    :mismatched(_, _) => panic("there's no table")
+  }
+}
+
+// Tries every sentence against the templates, and again once `rewrite` has changed each word's
+// spellings. It's also given the sentence's word in that place.
+fn expect_the_same_bindings(wordings: [Wording], rewrite: fn(Spellings, Spelling) -> Spellings) {
+  for first in Spelling.all {
+    for second in Spelling.all {
+      said = [first, second]
+      var rewritten = copy wordings
+      for edit wording in rewritten {
+        for at in 0..2 {
+          if wording[at] is :listed(all) { wording[at] = :listed(rewrite(all, said[at])) }
+        }
+      }
+
+      expect binding_of(rewritten, said) == binding_of(wordings, said)
+    }
+  }
+}
+
+test "a word with spellings binds as the plain word that was said would" (wordings: List<Wording>) {
+  expect_the_same_bindings(wordings, (all, said) => [if all.has(said) { said } else { all[0] }])
+}
+
+test "the order of the spellings never changes which step runs" (
+  wordings: List<Wording>,
+  seed: u32,
+) {
+  var rng = random.new(seed)
+  expect_the_same_bindings(wordings, (all, _) => {
+    var shuffled = copy all[..]
+    rng.shuffle(edit shuffled)
+    shuffled
+  })
+}
+
+test "every spelling gives the same values" (before: Spellings, after: Spellings, n: Int) {
+  template = "{template_of([:listed(before)])} \{who:quoted} {template_of([:listed(after), :int])}"
+  phrases = phrases_of([template])
+  for first in before {
+    for second in after {
+      :bound(step) =
+        phrases.bind("{first.said} \"Ann / Lee\" {second.said} {n}") else panic("it isn't bound")
+      expect step.arguments.map(argument => argument.value) == [:text("Ann / Lee"), :int(n)]
+    }
+  }
 }
