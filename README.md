@@ -213,14 +213,15 @@ A template only fits if it takes what's below the sentence: a table, a block or 
 These claims follow sentences and rows by their line numbers, and rely on the parser's own idea of what a line is. Only tested: telling headings, sentences and rows apart, which texts are refused, which heading a sentence or a table of examples belongs to, the text of a sentence, a cell or a block's line, and filling in values.
 
 **Binding** (`phrases.add`, `phrases.bind`, `sentences.plan`)
-- A template fits exactly when it takes what's below the sentence, the sentence has as many words, the fixed words and the text around the blanks match, and each blank's type reads what's left.
+- A template fits exactly when it takes what's below the sentence, the sentence has as many words, the fixed words and the text around the blanks match, and each blank's type reads what's left. A word with spellings matches each of them, and nothing else.
 - That text is read as it's written, with two exceptions, both for doubled quote marks. Between a template's own marks, as in `"Dear {who:word}"`, each pair is read as one mark. Where no quote opens, as in `from:"a""b"`, a `quoted` blank doesn't fit a text with marks inside. A `word` blank's value is just the text that's read, so it's never changed unless its template has a mark on each side of it.
 - A sentence is bound or mismatched exactly when one template that fits it beats all the others that do, by the rule under Templates. The proofs have their own statement of that rule (src/specificity.stet). The step has the tag that the template was registered with, and a value for each blank from the word in its place.
 - It's mismatched exactly when its table lacks one of that template's columns, has another, or has a cell that its column's type doesn't read. Its flaws are then exactly those. Otherwise the step has each of the table's rows, in order, with its line and a value from each cell under that cell's column, or else the block's lines joined together.
-- It's undefined exactly when no template fits. Otherwise it's ambiguous, and its rivals are the two or more templates that nothing beats. Of two templates that differ only in their blanks' names, neither is chosen.
+- It's undefined exactly when no template fits. Otherwise it's ambiguous, and its rivals are the two or more templates that nothing beats. Of two templates that differ only in their blanks' names, or in the spellings that they list, neither is chosen for a sentence that fits both.
+- Whichever of a word's spellings a sentence has, that template reads the same values from it. Reordering or repeating the spellings that a word lists never changes which template is chosen, or the values that it reads.
 - A plan has every scenario of every feature, in order, with each step and cleanup sentence bound in that way. Its `problems` are exactly the undefined and ambiguous sentences and the mismatched ones' flaws. Its `unused` are exactly the templates that no sentence is bound to, mismatched with or tied over.
 
-Only tested: reading a template's text, splitting a sentence into words, which marks open and close a quote, which words and cells each type accepts, the values of `decimal` blanks and cells and of `quoted` blanks, what a block's lines are joined with, a flaw's wording, and the methods of `Step` and `Row`.
+Only tested: reading a template's text (and so which spellings its words list), splitting a sentence into words, which marks open and close a quote, which words and cells each type accepts, the values of `decimal` blanks and cells and of `quoted` blanks, what a block's lines are joined with, a flaw's wording, and the methods of `Step` and `Row`.
 
 **Running a scenario**
 - If one of its sentences isn't bound, neither of your functions is called, and it's reported as blocked.
@@ -245,4 +246,4 @@ The generic code is proved for the demo's types, and for Int tags and states. Th
 The package isn't proved never to panic. Its indexes and sums are guarded where they aren't proved, and it checks that a chosen template fits, that a table's rows are as wide as its first, and that a step is bound before it's executed.
 
 ## What's only tested
-Besides the parts named above: suggestions, listing each problem once, `scenario_at`, the report's text, dropping each state, and stopping and cleaning up after a cancel or a time limit. Generated runs of several features, some of them stopped, are compared with a model, and so is the choice among generated templates. Generated features have to lose no mistyped line and leave no column's placeholder unfilled, generated sentences have to fit their suggestions, generated cells have to arrive unchanged from between quote marks, generated tables and blocks have to reach their own steps whole, and tables with generated column names have to suit their suggestions. test/readme.sh runs this page's examples in a project of its own, and reads what their failures print. test/large.stet runs 100,000 example rows against 1,000 templates, which takes about 5 seconds and 200 MB, does so again with spellings in each template, looks up every line of 4,000 scenarios, which takes about 6 seconds, and cancels a run of 100,000 whose steps never wait. It also runs a table and a block of 50,000 lines each, which takes well under a second, even if 100 scenarios share them as their background, and binds a word of 100,000 spellings.
+Besides the parts named above: suggestions, listing each problem once, `scenario_at`, the report's text, dropping each state, and stopping and cleaning up after a cancel or a time limit. Generated runs of several features, some of them stopped, are compared with a model, and so is the choice among generated templates. Generated words with spellings have to bind as the plain word that was said would. Generated features have to lose no mistyped line and leave no column's placeholder unfilled, generated sentences have to fit their suggestions, generated cells have to arrive unchanged from between quote marks, generated tables and blocks have to reach their own steps whole, and tables with generated column names have to suit their suggestions. test/readme.sh runs this page's examples in a project of its own, and reads what their failures print. test/large.stet runs 100,000 example rows against 1,000 templates, which takes about 5 seconds and 200 MB, does so again with spellings in each template, looks up every line of 4,000 scenarios, which takes about 6 seconds, and cancels a run of 100,000 whose steps never wait. It also runs a table and a block of 50,000 lines each, which takes well under a second, even if 100 scenarios share them as their background, and binds a word of 100,000 spellings.

@@ -6,6 +6,7 @@ import ./src/attachments { Form }
 import ./src/choice
 import ./src/plans
 import ./src/running
+import ./src/specificity { beats, is_best }
 import ./src/templates { Slot, Template }
 
 // A function that takes closures is proved only for the ones that it's given, and can't make claims
@@ -159,7 +160,8 @@ spec fn is_call_of(at: Int, bound: BoundSentence<Int>, reported: SentenceResult)
 }
 
 // This says what a tie is without the package's own measure: two templates that differ only in the
-// names of their blanks. Neither is ever chosen for a sentence that fits the other.
+// names of their blanks, or in how their fixed words are spelled. Neither is ever chosen for a
+// sentence that fits the other.
 pub proof fn twins_are_never_chosen(
   known: [Template],
   sentence: [Str],
@@ -181,6 +183,111 @@ spec fn is_same_slot(a: Slot, b: Slot) -> Bool {
   if a is :blank(ours) and b is :blank(theirs) {
     ours.kind == theirs.kind and ours.prefix == theirs.prefix and ours.suffix == theirs.suffix
   } else {
-    a == b
+    a is not :blank(_) and b is not :blank(_)
   }
+}
+
+// Whichever of a word's spellings a sentence has, the template reads the same values from it.
+pub proof fn spellings_read_alike(template: Template, said: [Str], respelled: [Str]) {
+  require said.size == template.slots.size, respelled.size == template.slots.size
+  require every at, slot in template.slots {
+    said[at] == respelled[at]
+      or (slot is :one_of(listed) and lists(listed, said[at]) and lists(listed, respelled[at]))
+  }
+
+  claim identical(template.read(said), template.read(respelled))
+
+  templates.only_blanks_give_values(template, said, template, respelled)
+}
+
+// However the spellings are ordered or repeated, the same template is chosen, and reads the same
+// values.
+pub proof fn order_of_spellings_is_ignored(
+  known: [Template],
+  reordered: [Template],
+  sentence: [Str],
+  below: Form,
+  at: Size,
+) {
+  require known.size == reordered.size, at < known.size
+  require every nth, template in known { is_reordering(template, reordered[nth]) }
+  require can_try_all(known, sentence, below), can_try_all(reordered, sentence, below)
+
+  claim (choice.choose(known, sentence, below) == :chosen(at))
+    == (choice.choose(reordered, sentence, below) == :chosen(at))
+  claim identical(known[at].read(sentence), reordered[at].read(sentence))
+
+  if is_best(known, sentence, below, at) { best_stays_best(known, reordered, sentence, below, at) }
+  if is_best(reordered, sentence, below, at) {
+    best_stays_best(reordered, known, sentence, below, at)
+  }
+
+  best_is_chosen(known, sentence, below, at)
+  best_is_chosen(reordered, sentence, below, at)
+  reordering_reads_alike(known[at], reordered[at], sentence)
+}
+
+proof fn best_is_chosen(known: [Template], sentence: [Str], below: Form, at: Size) {
+  claim (choice.choose(known, sentence, below) == :chosen(at))
+    == is_best(known, sentence, below, at)
+}
+
+proof fn best_stays_best(
+  known: [Template],
+  reordered: [Template],
+  sentence: [Str],
+  below: Form,
+  at: Size,
+) {
+  require known.size == reordered.size, is_best(known, sentence, below, at)
+  require every nth, template in known { is_reordering(template, reordered[nth]) }
+  require can_try_all(known, sentence, below), can_try_all(reordered, sentence, below)
+
+  claim is_best(reordered, sentence, below, at)
+
+  reordering_reads_alike(known[at], reordered[at], sentence)
+  prove every other in 0..known.size {
+    if other != at and reordered[other].fits(sentence, below) {
+      beats(reordered[at], reordered[other])
+    }
+  } by {
+    reordering_reads_alike(known[other], reordered[other], sentence)
+    prove known[other].fits(sentence, below)
+    reordering_ranks_alike(known[at], known[other], reordered[at], reordered[other])
+  }
+}
+
+proof fn reordering_reads_alike(a: Template, b: Template, sentence: [Str]) {
+  require is_reordering(a, b)
+
+  claim identical(a.read(sentence), b.read(sentence))
+  claim every below: Form { a.fits(sentence, below) == b.fits(sentence, below) }
+
+  if sentence.size == a.slots.size { templates.only_blanks_give_values(a, sentence, b, sentence) }
+}
+
+proof fn reordering_ranks_alike(a: Template, b: Template, new_a: Template, new_b: Template) {
+  require is_reordering(a, new_a), is_reordering(b, new_b)
+
+  claim beats(a, b) == beats(new_a, new_b)
+}
+
+// Trying the templates doesn't panic, as it could if it ran out of memory.
+spec fn can_try_all(known: [Template], sentence: [Str], below: Form) -> Bool {
+  every template in known { template.fits(sentence, below) returns _ }
+}
+
+spec fn is_reordering(a: Template, b: Template) -> Bool {
+  identical(a.ending, b.ending) and a.slots.size == b.slots.size and every at, slot in a.slots {
+    if slot is :one_of(ours) and b.slots[at] is :one_of(theirs) {
+      every spelling in ours { theirs.has(spelling) }
+        and every spelling in theirs { ours.has(spelling) }
+    } else {
+      slot == b.slots[at]
+    }
+  }
+}
+
+spec fn lists(listed: [Text], word: Str) -> Bool {
+  any spelling in listed { spelling == word }
 }

@@ -233,3 +233,48 @@ pub spec fn are_read_from(template: Template, sentence: [Str], arguments: [Argum
 }
 
 spec fn count_blanks(slots: [Slot]) -> Int { slots.count(slot => slot is :blank(_)) }
+
+// The values depend only on the blanks, and on the words in their places.
+pub proof fn only_blanks_give_values(a: Template, said: [Str], b: Template, also_said: [Str]) {
+  require have_the_same_blanks(a, said, b, also_said)
+
+  claim if a.read(said) is some(ours) and b.read(also_said) is some(theirs) {
+    identical(ours, theirs)
+  }
+
+  ours = a.read(said) else return
+  theirs = b.read(also_said) else return
+  first_values_agree(a, said, ours, b, also_said, theirs, a.slots.size)
+}
+
+proof fn first_values_agree(
+  a: Template,
+  said: [Str],
+  ours: [Argument],
+  b: Template,
+  also_said: [Str],
+  theirs: [Argument],
+  count: Int,
+) {
+  require have_the_same_blanks(a, said, b, also_said), 0 <= count <= a.slots.size
+  require are_read_from(a, said, ours), are_read_from(b, also_said, theirs)
+  decreases count
+
+  claim count_blanks(a.slots[..count]) == count_blanks(b.slots[..count])
+  claim every nth in 0..count_blanks(a.slots[..count]) { identical(ours.get(nth), theirs.get(nth)) }
+
+  if count > 0 {
+    first_values_agree(a, said, ours, b, also_said, theirs, count - 1)
+  }
+}
+
+spec fn have_the_same_blanks(a: Template, said: [Str], b: Template, also_said: [Str]) -> Bool {
+  a.slots.size == b.slots.size
+    and said.size == a.slots.size
+    and also_said.size == b.slots.size
+    and every at, slot in a.slots {
+      if slot is :blank(_) or b.slots[at] is :blank(_) {
+        slot == b.slots[at] and said[at] == also_said[at]
+      }
+    }
+}
