@@ -217,11 +217,13 @@ pub proof fn order_of_spellings_is_ignored(
     == (choice.choose(reordered, sentence, below) == :chosen(at))
   claim identical(known[at].read(sentence), reordered[at].read(sentence))
 
+  // A reordering can be undone, so the same argument serves in both directions.
   if is_best(known, sentence, below, at) { best_stays_best(known, reordered, sentence, below, at) }
   if is_best(reordered, sentence, below, at) {
     best_stays_best(reordered, known, sentence, below, at)
   }
 
+  // In either list, the best template is the one that's chosen.
   best_is_chosen(known, sentence, below, at)
   best_is_chosen(reordered, sentence, below, at)
   reordering_reads_alike(known[at], reordered[at], sentence)
@@ -245,14 +247,12 @@ proof fn best_stays_best(
 
   claim is_best(reordered, sentence, below, at)
 
-  reordering_reads_alike(known[at], reordered[at], sentence)
   prove every other in 0..known.size {
     if other != at and reordered[other].fits(sentence, below) {
       beats(reordered[at], reordered[other])
     }
   } by {
     reordering_reads_alike(known[other], reordered[other], sentence)
-    prove known[other].fits(sentence, below)
     reordering_ranks_alike(known[at], known[other], reordered[at], reordered[other])
   }
 }
