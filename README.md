@@ -206,19 +206,20 @@ A template only fits if it takes what's below the sentence: a table, a block or 
 ## What's proved
 **Reading a feature** (`sentences.parse`)
 - If a text is accepted, each line outside a block that reads as a sentence is in at least one scenario, and no other line is.
-- Each row of examples below another row is exactly one scenario. The row that names the columns is none, and so is any row in a sentence's table or block.
+- Each row of values in a table of examples makes exactly one scenario. No other row makes one.
 - In every scenario, a sentence has a table or a block exactly when one is the next thing below it. A table has each row up to the next line that's no row, blank line or comment, in order, and no other. A block has as many lines as there are between its marks.
-- A scenario's steps are the background and then its own, and its cleanup is its own and then the shared one.
+- A scenario's steps are the background and then its own, and its cleanup is its own and then the shared one. Only putting those parts together is proved. It's only tested that each part has the sentences under its heading, once each and in the order that you wrote them.
 
-These claims follow sentences and rows by their line numbers, and rely on the parser's own idea of what a line is. Only tested: telling headings, sentences and rows apart, which texts are refused, which heading a sentence or a table of examples belongs to, the text of a sentence, a cell or a block's line, and filling in values.
+These claims follow sentences and rows by their line numbers, as the parser reads them. So they don't protect a sentence that it takes for a description or a title, or for the text of a block that wasn't closed where you meant. Only tested: telling headings, sentences and rows apart, which texts are refused, which outline a table of examples belongs to, the order of the scenarios, the text of a sentence, a cell or a block's line, and filling in values.
 
 **Binding** (`phrases.add`, `phrases.bind`, `sentences.plan`)
 - A template fits exactly when it takes what's below the sentence, the sentence has as many words, the fixed words and the text around the blanks match, and each blank's type reads what's left. A word with spellings matches each of them, and nothing else.
-- That text is read as it's written, with two exceptions, both for doubled quote marks. Between a template's own marks, as in `"Dear {who:word}"`, each pair is read as one mark. Where no quote opens, as in `from:"a""b"`, a `quoted` blank doesn't fit a text with marks inside. A `word` blank's value is just the text that's read, so it's never changed unless its template has a mark on each side of it.
-- A sentence is bound or mismatched exactly when one template that fits it beats all the others that do, by the rule under Templates. The proofs have their own statement of that rule (src/specificity.stet). The step has the tag that the template was registered with, and a value for each blank from the word in its place.
-- It's mismatched exactly when its table lacks one of that template's columns, has another, or has a cell that its column's type doesn't read. Its flaws are then exactly those. Otherwise the step has each of the table's rows, in order, with its line and a value from each cell under that cell's column, or else the block's lines joined together.
-- It's undefined exactly when no template fits. Otherwise it's ambiguous, and its rivals are the two or more templates that nothing beats. Of two templates that differ only in their blanks' names, or in the spellings that they list, neither is chosen for a sentence that fits both.
-- Whichever of a word's spellings a sentence has, that template reads the same values from it. Reordering or repeating the spellings that a word lists never changes which template is chosen, or the values that it reads.
+- An `int` blank's value is the number that's written. A `word` blank's is the text that's written, unless its template has a quote mark on each side of it.
+- Doubled quote marks are special in two places. Between a template's own marks, as in `"Dear {who:word}"`, each pair is read as one mark. Where no quote opens, as in `from:"a""b"`, they keep a `quoted` blank from fitting.
+- A sentence is bound or mismatched exactly when one template that fits it beats all the others that do, by the rule under Templates. The step has the tag that the template was registered with, and a value for each blank from the word in its place.
+- Such a sentence is mismatched exactly when its table lacks one of that template's columns, has another, or has a cell that its column's type doesn't read. Its flaws are then exactly those. Otherwise the step has each of the table's rows, in order, with its line and a value from each cell under that cell's column, or else the block's lines joined together.
+- A sentence is undefined exactly when no template fits. It's ambiguous when some fit and none beats all the others, and its rivals are the two or more templates that nothing beats. Of two templates that differ only in their blanks' names, or in the spellings that they list, neither is chosen for a sentence that fits both.
+- Whichever of a word's spellings a sentence has, that template reads the same values from it, though with another spelling, another template may win or tie. Reordering or repeating the spellings that a word lists never changes which template is chosen, or the values that it reads.
 - A plan has every scenario of every feature, in order, with each step and cleanup sentence bound in that way. Its `problems` are exactly the undefined and ambiguous sentences and the mismatched ones' flaws. Its `unused` are exactly the templates that no sentence is bound to, mismatched with or tied over.
 
 Only tested: reading a template's text (and so which spellings its words list), splitting a sentence into words, which marks open and close a quote, which words and cells each type accepts, the values of `decimal` blanks and cells and of `quoted` blanks, what a block's lines are joined with, a flaw's wording, and the methods of `Step` and `Row`.
@@ -234,13 +235,13 @@ Only tested: reading a template's text (and so which spellings its words list), 
 - A run passes exactly when there's a scenario, none is blocked and no call of `execute` fails. Then there were as many calls as sentences. `verify` succeeds exactly when it passes.
 
 **A run that can be stopped** (`plan.run_until`)
-- `should_stop` is called once before each scenario that starts, and at no other time but the one at which it returns true. After that, none of your functions is called.
-- Each scenario gets exactly one result, in order. Up to the stop, it's the one that running it gave, so each that got a state has had all of its cleanup. After it, a blocked one is blocked, and any other is stopped with every sentence skipped.
+- `should_stop` is called once before each scenario that would start, and at no other time. Once it returns true, none of your functions is called.
+- Each scenario gets exactly one result, in order. Up to the stop, it's the one that running it gave, so `execute` was called with every cleanup step of each scenario that started. After it, a blocked one is blocked, and any other is stopped with every sentence skipped.
 - A scenario is stopped exactly when `should_stop` has returned true before it and it isn't blocked. A run passes exactly when `run`'s conditions hold and `should_stop` never returned true.
 
-Which step each call gets is proved for one scenario's run, and for a run of several it's only tested, beyond what's above. So is a failure's text, and that later steps get the state as the earlier ones left it.
+Only tested: which step each call gets over a run of several scenarios (it's proved for each scenario by itself), a failure's text, and that later steps get the state as the earlier ones left it.
 
-The generic code is proved for the demo's types, and for Int tags and states. The claims about calls of your functions are proved for ones that may do anything to an Int state, fail at any step and say to stop at any time (proved.stet). All of them are about calls that return, so they suppose that your steps don't panic.
+**What these proofs suppose.** Your steps return or fail, and don't panic or reach a false `expect`. A cleanup step is proved to be called, but it can still fail, as it may if it waits more than 5 seconds past a cancel or a time limit, even in `run_until`. The proofs are for the demo's types, and for Int tags and states, where any step may fail or do anything to the state, and `should_stop` may return true at any time (proved.stet).
 
 ## What's checked at run time
 The package isn't proved never to panic. Its indexes and sums are guarded where they aren't proved, and it checks that a chosen template fits, that a table's rows are as wide as its first, and that a step is bound before it's executed.
