@@ -45,3 +45,41 @@ These follow the written rules, but could hurt a user. I saw each of them, and t
 6. **A cleanup can be missed.** A false `expect` in a step ends the run without it. After a time limit, `plan.run` left three of five accounts open when each took 2 s to close, and `run_until` left one that took 6 s.
 7. **Suggestions can tie with each other.** `<who> buys figs` and `Ann buys <what>`, filled with `Ann` and `figs`, get a suggestion each. With both registered, both sentences are ambiguous.
 8. **Some large suites cost far more than their neighbors.** With 1,000 templates and 100,000 examples, a background of 20 sentences takes planning from 2 s to 56 s. With 10,000 examples, an outline's table of 1,000 rows takes 22 MB, but 2.5 GB if the sentence above it has a placeholder. A block of 1,000 lines takes 22 MB, but 950 MB if it's HTML, even with nothing to fill.
+
+## 2027-01-07, at 6e67fb0
+A second look at the same code, so the findings above still stand, and aren't repeated. I read the code, and called the package from projects of my own. I tried:
+- Odd names for the examples' columns. In 20,000 outlines with up to three tables of examples each, every value reached its title, sentence, cell, block and cleanup unchanged. Those names had no angle brackets, for which see bug 1.
+- The caller's side: states with a `cleanup` of their own, tags that hold values, several types of failure, a plan that's run twice, inside its own step or by four tasks at once, a time limit that ends during a cleanup, the edges of `step.decimal`, and `stet release` of a project that uses the package. I found no bug there.
+- Text from elsewhere: Markdown tables, a word processor's quote marks, Persian, a feature inside a block, and two files joined together.
+- Other large shapes: 100,000 features, outlines or tables of examples, a scenario of 500,000 sentences, a table of 3,000 columns, and numbers of 2,000,000 digits. Each took about a second or less.
+
+### Bugs
+**1. A column whose name has `<` or `>` in it is never filled, and the run can pass.** Register `the adult flag is {f:quoted}`.
+
+```
+Scenario Outline: check
+  Given the adult flag is "<age >= 18>"
+  Examples:
+    | age >= 18 |
+    | yes       |
+    | no        |
+```
+
+- Right: the steps get `yes` and `no`, as they do if the column is `age ≥ 18`. Or else the feature is refused. README.md puts a row's values in place of `<column>`, and NOTES.md only rules out a name with a space at either end.
+- Seen: both steps get the text `<age >= 18>`, with no problem listed, and the report ends `2 scenarios: 2 passed, 0 failed, 0 blocked`.
+- `<age < 18>` is left in the same way in a sentence, a cell and a block, and so is `<from->to>` in a block. In a background, `"<age >= 18>"` isn't refused, though README.md refuses a placeholder there that's named exactly as a column.
+- A step can also get another column's value. With `| 20 | yes |` under `| age | age>=18 |`, `"<age>=18>"` arrives as `20=18>`.
+
+**2. A large table or block in an outline makes parsing take up to a minute, even with nothing in it to fill.** Register `the prices are {r:table item:text | price:decimal}` and `I sell {n:int}`. An outline has `Given the prices are`, above 50,000 rows such as `| fig 1 | 0.25 |`, and then `When I sell <n>`, with 100,000 example rows. README.md names each of those sizes, though not together. Unlike the earlier review's bug 2, the feature has no mistake, and the time is spent before planning.
+- Right: about 0.18 s, which `sentences.parse` takes for the same scenarios when that sentence and its table are in the background.
+- Seen: 59 s, or 11 s with 10,000 rows. A block of 50,000 plain lines in the table's place takes 39 s. The results are right, and with 2,000 rows and 10,000 examples it's only 0.2 s.
+
+### For the owner to decide
+These follow the written rules, but could hurt a user. I saw each of them, and the first four can end in a run that passes.
+1. **A suggestion can take sentences from a template that works.** With README.md's `I sell {count:int} {fruit:word}`, the sentence `I sell 2.5 figs` gets the suggestion `I sell {number:decimal} figs`. Once that's registered, `I sell 3 figs` runs the new step too. The only hint is an unused template, if no other fruit is sold.
+2. **A Markdown table's `|---|---|` line is a row.** Below a sentence with `text` columns, the step gets an extra row of `---`. In examples, such a line makes an extra scenario.
+3. **A word processor's quote marks become part of a value.** With `I greet {x:quoted}` and `I greet {x:word}`, `I greet “Ann”` goes to the second, which gets `“Ann”` with its marks.
+4. **Text can miss its step with no warning.** A block that opens with `"""Hello`, or with three backticks and then `{"a":1}`, loses that text as its ignored word. `"< left >"` reaches the step as it's written, and nothing says that no placeholder uses the column `left`.
+5. **A report can hide why `check_equal` failed.** If two texts differ only in a last newline, it reads `expected a, but got a`. If one has CR LF, both are printed alike too. A block never ends with a newline or has CR LF, so comparing one with a real mail or file meets this.
+6. **Some suggestions can't be copied from a failed test.** The runner prints the joiner in the Persian `می‌خواهم` as `\u{200c}`, and likewise the one in some emoji. Pasted between backticks, that suggestion is refused as a blank with no type.
+7. **Wide examples and long templates take much memory.** 100,000 examples of 50 one-digit columns, which are 10 MB of text, take 960 MB. With one column, and a template that lists 1,000 or 5,000 spellings, they take 850 MB or 4.3 GB.
