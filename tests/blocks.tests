@@ -94,3 +94,45 @@ test "a template only fits if it takes what's below the sentence" {
   expect plan.problems.map(problem => "{problem}")
     == ["f:2: undefined: the mail reads", "f:3: undefined: a shop"]
 }
+
+// Two scenarios with a block each. The arguments are its lines 3 to 5.
+fn two_blocks(opening: Str, inside: Str, closing: Str) -> Text {
+  "Scenario: one\n  Given a page\n    {opening}\n    {inside}\n    {closing}\n  Then boom\n"
+    + "Scenario: two\n  Then the reply is\n    ```json\n    \{}\n    ```"
+}
+
+data Boom {}
+
+test "a block ends at its own mark, and the later sentences and scenarios run" {
+  (opening, inside, closing) =
+    each(("````md", "Hello", "````"), ("````md", "```", "````"), (mark, "```js", mark))
+  var phrases = Phrases<Int>.new(), got = List<Text>()
+  phrases.add(`a page {b:block}`, 0)
+  phrases.add(`the reply is {b:block}`, 0)
+  phrases.add("boom", 1)
+  report = sentences.plan(phrases, [sentences.parse("f", two_blocks(opening, inside, closing))])
+    .run(
+      () => 0,
+      (edit _, step) => {
+        if step.tag == 1 { fail Boom {} }
+        got.push(step.text("b"))
+      },
+    )
+
+  expect got == [Text(inside), `{}`]
+  expect report.scenarios.map(scenario => scenario.status) == [:failed, :passed]
+}
+
+test "a line that only starts with its block's mark is refused, and names the opening line" {
+  (closing, line) = each(("````", 5), ("", 9))
+  text = two_blocks("```md", "Hello", closing)
+  expect sentences.parse("f", text) fails sentences.SyntaxError(error)
+    and error.line == line
+    and "{error}".contains("line 3")
+    and "{error}".contains("close it or use another mark")
+}
+
+test "four quote marks open no block, even if a later line could close it" {
+  text = two_blocks(`""""`, "Hello", `""""`).replace("```", each("```", mark))
+  expect refusal(text) is some((3, _))
+}
