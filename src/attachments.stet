@@ -112,7 +112,7 @@ pub fn opening_mark(content: Str) -> Str? {
 fn read_block(lines: [Str], start: Size, mark: Str) -> (Block, Size) fails Fault {
   proved require mark == layout.mark_at(lines, start)
 
-  claim if succeeds { result.1 == layout.next_closing(lines, start, start + 1) + 1 }
+  claim if succeeds { result.1 == layout.next_marked(lines, start, start + 1) + 1 }
   claim if succeeds { result.0.line == start + 1 and result.1 <= lines.size }
   claim if succeeds { result.0.lines.size == result.1 - start - 2 }
 

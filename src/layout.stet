@@ -17,8 +17,9 @@ pub spec fn is_written_from(lines: [Str], from: Int, below: Frozen<Attachment>?)
     some(:block(block)) => {
       has_mark(lines, start)
         and block.line == start + 1
-        and block.line + block.lines.size == next_closing(lines, start, start + 1)
+        and block.line + block.lines.size == next_marked(lines, start, start + 1)
         and block.line + block.lines.size < lines.size
+        and unicode.trim(lines[block.line + block.lines.size]) == mark_at(lines, start)
     }
   }
 }
@@ -66,7 +67,7 @@ pub spec fn end_from(lines: [Str], from: Int) -> Int {
 
   start = next_content(lines, from)
   if has_bar(lines, start) { return table_end(lines, start) }
-  if has_mark(lines, start) { next_closing(lines, start, start + 1) + 1 } else { start }
+  if has_mark(lines, start) { next_marked(lines, start, start + 1) + 1 } else { start }
 }
 
 pub spec fn table_end(lines: [Str], at: Int) -> Int {
@@ -88,22 +89,25 @@ pub spec fn next_content(lines: [Str], from: Int) -> Int {
   if content.size == 0 or content.starts_with("#") { next_content(lines, from + 1) } else { from }
 }
 
-// Finds the next line with only the mark that the line at `opening` starts with.
-pub spec fn next_closing(lines: [Str], opening: Int, from: Int) -> Int {
+// Finds the next line that starts with the same mark as the line at `opening`.
+pub spec fn next_marked(lines: [Str], opening: Int, from: Int) -> Int {
   decreases lines.size - from
 
   claim result >= from
 
   if from < 0 or from >= lines.size { return from }
-  if unicode.trim(lines[from]) == mark_at(lines, opening) {
+  if starts_with(lines, from, mark_at(lines, opening)) {
     from
   } else {
-    next_closing(lines, opening, from + 1)
+    next_marked(lines, opening, from + 1)
   }
 }
 
+// A mark is three quote marks, or all of the backticks that its line starts with.
 pub spec fn mark_at(lines: [Str], at: Int) -> Str {
-  if starts_with(lines, at, `"""`) { `"""` } else { "```" }
+  if not starts_with(lines, at, "```") { return `"""` }
+  content = unicode.trim(lines[at])
+  content[..content.bytes.skip(0, "`")]
 }
 
 pub spec fn has_bar(lines: [Str], at: Int) -> Bool { starts_with(lines, at, "|") }

@@ -1,5 +1,6 @@
 // Follows a block of text from below its sentence to the step.
 import sentences { Phrases, Plan, SyntaxProblem }
+import unicode
 
 const mark = `"""`
 
@@ -135,4 +136,58 @@ test "a line that only starts with its block's mark is refused, and names the op
 test "four quote marks open no block, even if a later line could close it" {
   text = two_blocks(`""""`, "Hello", `""""`).replace("```", each("```", mark))
   expect refusal(text) is some((3, _))
+}
+
+table Mark | written: Str {
+  quotes   | `"""`
+  three    | "```"
+  four     | "````"
+  five     | "`````"
+}
+
+table Indent | written: Str {
+  nothing    | ""
+  spaces     | "  "
+  tab        | "\t"
+  no_break   | "\u{a0}"
+}
+
+// What may follow a mark on a line that's meant as text.
+table Rest | written: Str {
+  nothing  | ""
+  word     | "js"
+  words    | " a b"
+  quote    | `"`
+}
+
+type Line = sentence | heading | marked(Indent, Mark, Rest)
+
+fn Line.written(self) -> Text {
+  match self {
+    :sentence => "And a shop"
+    :heading => "Scenario:"
+    :marked(indent, start, rest) => "{indent.written}{start.written}{rest.written}"
+  }
+}
+
+test "a block has every line up to the first that starts with its mark, and none after" (
+  own: Mark,
+  lines: List<Line>,
+) {
+  var text = "Scenario:\nThen the mail reads\n{own.written}{each("", "md")}\n"
+  var inside = List<Text>()
+  for line in lines {
+    content = unicode.trim(line.written())
+    if content == own.written { break }
+    text += "{line.written()}\n"
+    if content.starts_with(own.written) {
+      expect refusal("{text}{own.written}") is some((at, _)) and at == inside.size + 4
+      return
+    }
+
+    inside.push(line.written())
+  }
+
+  text += "{own.written}\nAnd a shop\nScenario:\nThen the mail reads\n```md\nb\n```"
+  expect bodies(text) == [inside.join("\n"), "-", "b"]
 }
