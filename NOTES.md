@@ -16,6 +16,7 @@
 10. A table that doesn't suit its template is found before anything runs, and no part of its scenario runs.
 11. Whichever of a word's spellings I write, that template reads the same values from my sentence.
 12. The order in which I list the spellings never changes which step runs.
+13. A block never runs on past a line that starts with its own mark.
 
 ## Other rules
 - Undefined or ambiguous wording, or a mismatched table, blocks only the scenarios that hold it, and the others run.

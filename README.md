@@ -197,7 +197,9 @@ A template only fits if it takes what's below the sentence: a table, a block or 
 - The table has to have exactly those columns, in any order, and each cell has to suit its type. Otherwise the sentence is `mismatched`. Each missing or unexpected column and each bad cell is then one of the plan's `problems`, whose `flaw` has its line, its column and any cell's text.
 - `step.rows("name")` gives the rows in order. Each has its `line`, and `int`, `decimal`, `text` and `get` methods that take a column's name. They work as a step's do, but fail with a `CellError`.
 
-**A block** opens with a line of `"""` or of three backticks, where one word may follow and is ignored. It closes at the next line with only the same mark. Every line between is text, and loses its leading spaces and tabs, up to as many as the opening line has. `step.text("name")` gives them joined by LF, with none at the end.
+**A block** opens with a line that has its mark, where one word may follow and is ignored. The mark is `"""`, or a whole run of three or more backticks, and an opening line that starts with four quote marks is refused. It closes at the next line with only the same mark. Every line between is text, and loses its leading spaces and tabs, up to as many as the opening line has. `step.text("name")` gives them joined by LF, with none at the end.
+- Inside a block, a line that starts with its mark, after any indent, and has more on it, is refused. To have such a line as text, use another mark, such as four backticks around lines that start with three.
+- **A block that you forget to close can still take the sentences below it,** if the next line that starts with its mark has nothing else on it. That line closes it, and the feature is only refused if what's left can't be read.
 
 **An example's values** go into cells and blocks exactly as they are, wherever they go into the sentence, but never into a column's name. Types are checked afterward. A cell's placeholders are refused as a sentence's are. A block often holds HTML, so there one that can't be filled is only refused if it names a column of any examples in the feature.
 
@@ -207,7 +209,7 @@ A template only fits if it takes what's below the sentence: a table, a block or 
 **Reading a feature** (`sentences.parse`)
 - If a text is accepted, each line outside a block that reads as a sentence is in at least one scenario, and no other line is.
 - Each row of values in a table of examples makes exactly one scenario. No other row makes one.
-- In every scenario, a sentence has a table or a block exactly when one is the next thing below it. A table has each row up to the next line that's no row, blank line or comment, in order, and no other. A block has as many lines as there are between its marks.
+- In every scenario, a sentence has a table or a block exactly when one is the next thing below it. A table has each row up to the next line that's no row, blank line or comment, in order, and no other. A block ends at the first line that starts with its mark, which has nothing else on it, and has as many lines as there are between the two.
 - A scenario's steps are the background and then its own, and its cleanup is its own and then the shared one. Only putting those parts together is proved. It's only tested that each part has the sentences under its heading, once each and in the order that you wrote them.
 
 These claims follow sentences and rows by their line numbers, as the parser reads them. So they don't protect a sentence that it takes for a description or a title, or for the text of a block that wasn't closed where you meant. Only tested: telling headings, sentences and rows apart, which texts are refused, which outline a table of examples belongs to, the order of the scenarios, the text of a sentence, a cell or a block's line, and filling in values.

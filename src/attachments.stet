@@ -106,7 +106,8 @@ fn row_at(lines: [Str], at: Size) -> Row? fails Fault {
 }
 
 pub fn opening_mark(content: Str) -> Str? {
-  if content.starts_with(`"""`) { `"""` } else if content.starts_with("```") { "```" } else { none }
+  if content.starts_with("```") { return content[..content.bytes.skip(0, "`")] }
+  if content.starts_with(`"""`) { `"""` } else { none }
 }
 
 fn read_block(lines: [Str], start: Size, mark: Str) -> (Block, Size) fails Fault {
@@ -115,14 +116,19 @@ fn read_block(lines: [Str], start: Size, mark: Str) -> (Block, Size) fails Fault
   claim if succeeds { result.1 == layout.next_marked(lines, start, start + 1) + 1 }
   claim if succeeds { result.0.line == start + 1 and result.1 <= lines.size }
   claim if succeeds { result.0.lines.size == result.1 - start - 2 }
+  claim if succeeds { unicode.trim(lines[result.1 - 1]) == mark }
 
   line = start + 1
-  check_opening(unicode.trim(lines[start]).trim_prefix(mark), mark, line)
+  check_opening(unicode.trim(lines[start]), mark, line)
   width = lines[start].bytes.skip(0, indentation)
 
   var texts = List<Text>()
   for at in start + 1..lines.size {
-    if unicode.trim(lines[at]) == mark { return (Block { line, lines: texts }, at + 1) }
+    content = unicode.trim(lines[at])
+    if content == mark { return (Block { line, lines: texts }, at + 1) }
+
+    // It may be meant to close this block or to open a later one, so going on could lose sentences.
+    if content.starts_with(mark) { fail Fault { line: at + 1, reason: :mark_in_block(line) } }
     texts.push(unindent(lines[at], width))
   }
 
@@ -131,7 +137,9 @@ fn read_block(lines: [Str], start: Size, mark: Str) -> (Block, Size) fails Fault
 
 // One word after the mark is ignored, so this refuses what may be meant as the block's text. That's
 // more than a word, a whole block on one line, or a word that an editor shows on the next line.
-fn check_opening(after_mark: Str, mark: Str, line: Int) fails Fault {
+fn check_opening(content: Str, mark: Str, line: Int) fails Fault {
+  if content.starts_with(`""""`) { fail Fault { line, reason: :four_quote_marks } }
+  after_mark = content.trim_prefix(mark)
   if not syntax.cut_at_break(after_mark).1.is_empty() {
     fail Fault { line, reason: :stray_line_break }
   }

@@ -54,6 +54,8 @@ pub type SyntaxProblem =
   | text_after_mark
   | second_attachment
   | unnamed_column
+  | four_quote_marks
+  | mark_in_block(Int)
 
 SyntaxError is Shown {
   fn text(self) -> Text {
@@ -81,6 +83,8 @@ SyntaxError is Shown {
       :text_after_mark => "only one word may follow the mark, so start the text on the next line"
       :second_attachment => "a sentence can only have one table or one block below it"
       :unnamed_column => "a column has no name"
+      :four_quote_marks => "a block opens with just three quote marks, or three or more backticks"
+      :mark_in_block(opening) => "this starts with the mark of the block from line {opening}, so close it or use another mark"
     }
 
     "{@source}:{@line}: {reason}"

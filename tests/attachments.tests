@@ -9,7 +9,8 @@ table BlockLine | written: Str      | filled: Str {
   heading       | "Examples:"       | "Examples:"
   sentence      | "  Given step 1 " | "  Given step 1 "
   row           | "\t| a |"         | "\t| a |"
-  opening       | "```text"         | "```text"
+  opening       | `"""text`         | `"""text`
+  shorter_mark  | "```text"         | "```text"
   other_mark    | `"""`             | `"""`
   html          | "<b><<v>></b>"    | `<b><"|"></b>`
 }
@@ -55,14 +56,14 @@ fn write(edit text: Text, heading: Str, section: Section, is_filled: Bool) -> Li
         }
       }
       :block(lines) => {
-        text += "  ```\n"
+        text += "  ````\n"
         for each in lines {
           written = each.written.replace("<v>", name)
           text += "  {written}\n"
           got.push(if is_filled { each.filled } else { written })
         }
 
-        text += "```\n"
+        text += "````\n"
       }
     }
 

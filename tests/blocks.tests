@@ -67,7 +67,8 @@ test body {
   "'''\n\n\n'''"                           => "\n"
   "\n# soon\n\n''' html\n a \n   '''  "    => " a "
   " \t'''\n\t\t\ta\n b\n   \n\u{a0}c\n'''" => "\ta\nb\n \n\u{a0}c"
-  "'''\n```\n'''x\n'''"                    => "```\n\"\"\"x"
+  "'''\n```\nx'''\n'''"                    => "```\nx\"\"\""
+  "```\n'''x\n```"                         => "\"\"\"x"
   "'''\na\rThen b\u{2028}| c |\n'''"       => "a\rThen b\u{2028}| c |"
 }
 
@@ -81,6 +82,8 @@ test refusal_below {
   "Examples:\n| a |\n| 1 |\n'''\n'''"  => (6, :misplaced_block)
   "''' Dear Ann\n'''"                  => (3, :text_after_mark)
   "'''Hi'''\nAnd a shop\n'''text\n'''" => (3, :text_after_mark)
+  "'''\n```\n'''x\n'''"                => (5, :mark_in_block(3))
+  "'''\"\n'''"                         => (3, :four_quote_marks)
   "'''\rHi\n'''"                       => (3, :stray_line_break)
   "# one\rAnd a shop\n'''\n'''"        => (3, :stray_line_break)
 }
