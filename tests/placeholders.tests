@@ -70,3 +70,38 @@ test "no column's placeholder is left unfilled, and other text in brackets stays
     }
   }
 }
+
+fn adult_outline(name: Str) -> Text {
+  "Scenario Outline:\nGiven the adult flag is \"<{name}>\"\nExamples:\n| {name} |\n| yes |\n| no |"
+}
+
+test "a column of examples can't have an angle bracket in its name" {
+  name = each("age >= 18", "age < 18", "from->to")
+  expect sentences.parse("f", adult_outline(name)) fails SyntaxError(error)
+    and error.line == 4
+    and "{error}".contains(name)
+}
+
+test "a column isn't taken for another whose name it starts with" {
+  text = "Scenario:\nGiven a \"<age>=18>\"\nExamples:\n| age | age>=18 |\n| 20 | yes |"
+  expect sentences.parse("f", text) fails SyntaxError(error) and error.line == 4
+}
+
+fn steps_of(template: Str, text: Str) -> List<sentences.Step<Int>> {
+  var phrases = sentences.Phrases<Int>.new(), got = List<sentences.Step<Int>>()
+  phrases.add(template, 0)
+  plan = sentences.plan(phrases, [sentences.parse("f", text)])
+  sentences.expect_passed(plan.run(() => 0, (edit _, step) => got.push(step)))
+  got
+}
+
+test "a column of examples may have other signs in its name" {
+  steps = steps_of(`the adult flag is {f:quoted}`, adult_outline("age ≥ 18"))
+  expect steps.map(step => step.text("f")) == ["yes", "no"]
+}
+
+test "a table below a sentence may have an angle bracket in a column's name" {
+  text = "Scenario:\nGiven the flags are\n| age >= 18 |\n| yes |"
+  steps = steps_of(`the flags are {t:table age >= 18:text}`, text)
+  expect steps[0].rows("t")[0].text("age >= 18") == "yes"
+}
