@@ -1,5 +1,6 @@
 // Puts placeholders in every kind of section, and sees which of them are left for a step to get.
 import sentences { SyntaxError }
+import unicode
 
 table Name | written: Str {
   lower    | "name"
@@ -104,4 +105,66 @@ test "a table below a sentence may have an angle bracket in a column's name" {
   text = "Scenario:\nGiven the flags are\n| age >= 18 |\n| yes |"
   steps = steps_of(`the flags are {t:table age >= 18:text}`, text)
   expect steps[0].rows("t")[0].text("age >= 18") == "yes"
+}
+
+// These are the pieces that mean something to a placeholder, a row, a quote or a line.
+table NamePiece | written: Str {
+  letter        | "é"
+  space         | " "
+  no_break      | "\u{a0}"
+  left          | "<"
+  right         | ">"
+  bar           | "|"
+  backslash     | `\`
+  quote         | `"`
+  colon         | ":"
+  hash          | "#"
+}
+
+fn expect_a_placeholder_or_a_refusal(name: Str) {
+  in_row = name.replace("|", `\|`)
+  text = """
+    Scenario: <{name}>
+    Given a "<{name}>"
+    | c |
+    | <{in_row}> |
+    Cleanup:
+    Then <{name}>
+    ```
+    <{name}>
+    ```
+    Examples:
+    | {in_row} |
+    | yes |
+    """
+
+  feature = sentences.parse("f", text) catch error {
+    expect name.has('<') or name.has('>')
+    expect error.line == 11 and "{error}".contains(name)
+    return
+  }
+
+  [only] = feature.scenarios else panic("expected one scenario")
+  expect only.title == "yes" and only.steps[0].text == `a "yes"` and only.cleanup[0].text == "yes"
+  expect only.steps[0].below is some(:table(written)) and written.rows[0].cells == ["yes"]
+  expect only.cleanup[0].below is some(:block(block)) and block.lines == ["yes"]
+}
+
+test "every column of an accepted feature fills a title, a sentence, a cell and a block" (
+  pieces: List<NamePiece>,
+) {
+  // A name with a bracket is refused, so each is tried without its brackets too.
+  kept = if each(false, true) {
+    pieces.filter(piece => piece is not :left | :right)
+  } else {
+    pieces
+  }
+
+  name = kept.map(piece => piece.written).join("")
+  if not unicode.trim(name).is_empty() { expect_a_placeholder_or_a_refusal(unicode.trim(name)) }
+}
+
+test "so does a column that's named with any printable ASCII sign" {
+  sign = Char(u8(each(33..127)))
+  expect_a_placeholder_or_a_refusal(each("{sign}", "a{sign}b"))
 }
