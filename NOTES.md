@@ -2,6 +2,7 @@
 
 ## Open questions
 - Should there be a way to write a slash in a fixed word? For now there's none, so a template with `km/h`, `1/2` or `src/main.c` takes either half, and no longer the whole word. Only a blank takes that, as in `km/{per:word}`. Taking the whole word too would break rule 12, since `h/km` wouldn't take it.
+- Should examples be refused if a column has no name at all? For now one such column is accepted, and its cells go nowhere, since `<>` is no placeholder. Rule 14 is read as covering the columns that have names.
 
 ## Rules that must always hold
 1. A sentence that fits two equally specific templates is reported as ambiguous and never run.
@@ -17,6 +18,7 @@
 11. Whichever of a word's spellings I write, that template reads the same values from my sentence.
 12. The order in which I list the spellings never changes which step runs.
 13. A block never runs on past a line that starts with its own mark.
+14. If my feature is accepted, every column that its examples name works as a placeholder.
 
 ## Other rules
 - Undefined or ambiguous wording, or a mismatched table, blocks only the scenarios that hold it, and the others run.

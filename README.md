@@ -122,7 +122,7 @@ The format is the core of Gherkin, plus `Cleanup:`. Outside a block, indentation
 | `Feature:` (optional) | A description, which is skipped. See below for what it can't hold |
 | `Background:` | Sentences that begin every scenario. It goes above the first one |
 | `Scenario:` or `Scenario Outline:` | Sentences, each starting with Given, When, Then, And or But. Any sentence may have a table or a block below it |
-| `Examples:` | A table whose first row names the columns. Each other row is one scenario, with its values in place of `<column>` in the outline's title, steps and cleanup. Write `\|` for a bar in a cell |
+| `Examples:` | A table whose first row names the columns. Each other row is one scenario, with its values in place of `<column>` in the outline's title, steps and cleanup. Write `\|` for a bar in a cell. A column's name can't have `<` or `>` in it, though it can in a table below a sentence |
 | `Cleanup:` | Sentences that all run at the end, whatever failed. **Above the first scenario it's shared by all of them, and below a scenario it's that one's alone.** A scenario's own goes first |
 
 Tags and `Rule:` aren't supported. Outside a description, any line that isn't understood is refused, and never skipped.
@@ -249,4 +249,4 @@ Only tested: which step each call gets over a run of several scenarios (it's pro
 The package isn't proved never to panic. Its indexes and sums are guarded where they aren't proved, and it checks that a chosen template fits, that a table's rows are as wide as its first, and that a step is bound before it's executed.
 
 ## What's only tested
-Besides the parts named above: suggestions, listing each problem once, `scenario_at`, the report's text, dropping each state, and stopping and cleaning up after a cancel or a time limit. Generated runs of several features, some of them stopped, are compared with a model, and so is the choice among generated templates. Generated words with spellings have to bind as the plain word that was said would. Generated features have to lose no mistyped line and leave no column's placeholder unfilled, generated sentences have to fit their suggestions, generated cells have to arrive unchanged from between quote marks, generated tables and blocks have to reach their own steps whole, and tables with generated column names have to suit their suggestions. test/readme.sh runs this page's examples in a project of its own, and reads what their failures print. test/large.stet runs 100,000 example rows against 1,000 templates, which takes about 5 seconds and 200 MB, does so again with spellings in each template, looks up every line of 4,000 scenarios, which takes about 6 seconds, and cancels a run of 100,000 whose steps never wait. It also runs a table and a block of 50,000 lines each, which takes well under a second, even if 100 scenarios share them as their background, and binds a word of 100,000 spellings.
+Besides the parts named above: suggestions, listing each problem once, `scenario_at`, the report's text, dropping each state, and stopping and cleaning up after a cancel or a time limit. Generated runs of several features, some of them stopped, are compared with a model, and so is the choice among generated templates. Generated words with spellings have to bind as the plain word that was said would. Generated features have to lose no mistyped line and leave no column's placeholder unfilled, examples with generated column names have to be filled or refused, generated sentences have to fit their suggestions, generated cells have to arrive unchanged from between quote marks, generated tables and blocks have to reach their own steps whole, and tables with generated column names have to suit their suggestions. test/readme.sh runs this page's examples in a project of its own, and reads what their failures print. test/large.stet runs 100,000 example rows against 1,000 templates, which takes about 5 seconds and 200 MB, does so again with spellings in each template, looks up every line of 4,000 scenarios, which takes about 6 seconds, and cancels a run of 100,000 whose steps never wait. It also runs a table and a block of 50,000 lines each, which takes well under a second, even if 100 scenarios share them as their background, and binds a word of 100,000 spellings.

@@ -20,6 +20,11 @@ pub fn read_table(section: Section) -> List<Example> fails Fault {
   header = section.rows[0]
   syntax.refuse_repeated_names(header)
 
+  // No placeholder could name such a column, so a step would get the placeholder for its value.
+  if header.cells.first_where(name => name.find_in(angle_brackets) is not none) is some(name) {
+    fail Fault { line: header.line, reason: :bracket_in_column(name) }
+  }
+
   var examples = List<Example>()
   for row in section.rows[1..] {
     if row.cells.size != header.cells.size { fail Fault { line: row.line, reason: :uneven_row } }

@@ -56,6 +56,7 @@ pub type SyntaxProblem =
   | unnamed_column
   | four_quote_marks
   | mark_in_block(Int)
+  | bracket_in_column(Text)
 
 SyntaxError is Shown {
   fn text(self) -> Text {
@@ -85,6 +86,8 @@ SyntaxError is Shown {
       :unnamed_column => "a column has no name"
       :four_quote_marks => "a block opens with just three quote marks, or three or more backticks"
       :mark_in_block(opening) => "this starts with the mark of the block from line {opening}, so close it or use another mark"
+      :bracket_in_column(name) =>
+        "the column `{name}` has < or > in its name, which no placeholder can, so rename it"
     }
 
     "{@source}:{@line}: {reason}"
