@@ -71,6 +71,8 @@ table Piece   | written: Str {
   minus       | "-"
   dot         | "."
   slash       | "/"
+  backslash   | `\`
+  escape      | `\/`
   digit       | "7"
   letter      | "é"
   placeholder | "<a>"

@@ -68,3 +68,85 @@ test suggestion {
   `I open a\//b`     => `I open a\\/\/b`
   `I pay \/5\/`      => `I pay \\/{number:int}\\/`
 }
+
+// These are the pieces that mean something in a template's word.
+table Piece | said: Str | written: Str {
+  letter    | "é"       | "é"
+  slash     | "/"       | `\/`
+  backslash | `\`       | `\`
+  left      | `{`       | `{{`
+  right     | `}`       | `}}`
+  ending    | "b:block" | "b:block"
+  mark      | `"`       | `"`
+  quoted    | `="a b"`  | `="a b"`
+}
+
+type Word = List<Piece> where it.size >= 1
+
+fn said(word: [Piece]) -> Text { word.map(piece => piece.said).join("") }
+
+fn written(word: [Piece]) -> Text { word.map(piece => piece.written).join("") }
+
+// Returns the words that a wrong reading of `word` would be likeliest to take.
+fn near_misses(word: [Piece]) -> List<Text> {
+  var found = [written(word), said(word).replace(`\`, ""), said(word).replace(`\/`, "/")].list()
+  for at in 0..word.size { found.append([said(word[..at]), said(word[at + 1..])]) }
+  found
+}
+
+test "any word can be written as a fixed word that takes it, and nothing else" (
+  word: Word,
+  other: Word,
+) {
+  template = "x {written(word)}"
+  expect takes(template, "x {said(word)}")
+  for miss in near_misses(word) + [said(other)] {
+    expect takes(template, "x {miss}") == (miss == said(word))
+  }
+}
+
+test "so can any text" (text: Text) {
+  template = text.replace(`{`, `{{`).replace(`}`, `}}`).replace("/", `\/`)
+  expect takes("x {template}", "x {text}")
+}
+
+fn without_marks(word: [Piece]) -> List<Piece> {
+  word.map(piece => if piece is :mark | :quoted { Piece.slash } else { piece })
+}
+
+test "any text around a blank can be written too" (before: List<Piece>, after: List<Piece>) {
+  (prefix, suffix) = (without_marks(before), without_marks(after))
+  template = "{written(prefix)}\{n:int}{written(suffix)}"
+  expect phrases_of([template]).bind("{said(prefix)}7{said(suffix)}") is :bound(step)
+    and step.int("n") == 7
+}
+
+test "spellings with slashes and backslashes take just themselves, or are refused" (
+  first: Word,
+  middle: List<Word>,
+  last: Word,
+) {
+  // A backslash at the end of an earlier spelling would escape the slash after it.
+  var listed = ([first].list() + middle).map(word => {
+    without_marks(if word.last() is some(:backslash) { word + [:letter] } else { word })
+  })
+
+  listed.push(without_marks(last))
+  ordered = if each(false, true) or last.last() is some(:backslash) {
+    listed
+  } else {
+    listed.reversed()
+  }
+
+  template = ordered.map(word => written(word)).join("/")
+  if last.last() is some(:backslash) {
+    expect phrases_of([template]) fails TemplateError { .. }
+    return
+  }
+
+  spellings = listed.map(word => said(word))
+  phrases = phrases_of([template])
+  for word in spellings + listed.flat_map(word => near_misses(word)) {
+    expect (phrases.bind(word) is :bound(_)) == spellings.has(word)
+  }
+}
