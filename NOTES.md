@@ -1,7 +1,6 @@
 # Notes
 
 ## Open questions
-- Should there be a way to write a slash in a fixed word? For now there's none, so a template with `km/h`, `1/2` or `src/main.c` takes either half, and no longer the whole word. Only a blank takes that, as in `km/{per:word}`. Taking the whole word too would break rule 12, since `h/km` wouldn't take it.
 - Should examples be refused if a column has no name at all? For now one such column is accepted, and its cells go nowhere, since `<>` is no placeholder. Rule 14 is read as covering the columns that have names.
 
 ## Rules that must always hold
@@ -19,6 +18,7 @@
 12. The order in which I list the spellings never changes which step runs.
 13. A block never runs on past a line that starts with its own mark.
 14. If my feature is accepted, every column that its examples name works as a placeholder.
+15. Any word that I can write in a sentence, I can write as a template's fixed word that takes it and nothing else.
 
 ## Other rules
 - Undefined or ambiguous wording, or a mismatched table, blocks only the scenarios that hold it, and the others run.
@@ -28,7 +28,7 @@
 - A template is unused if no sentence is bound to it, even if it fits some and always loses. One that's in a tie, that's chosen for a mismatched sentence, or that's bound in a blocked scenario, counts as used. Unused templates don't fail a run.
 - Registering a template twice is allowed, and makes its sentences ambiguous.
 - A problem is listed once for each source, line and wording, however many scenarios share it. A table's is listed once for each source, line, column and cell's text, however the sentence above it is filled in.
-- In a suggestion, quoted texts, numbers and one-word example values become blanks. So does a word such as `km/h`, which a template would read as spellings, or the suggestion would break rule 7. Two suggestions never differ only in their blanks' names.
+- In a suggestion, quoted texts, numbers and one-word example values become blanks. So does a word that looks like spellings, such as `km/h` or `a\/b`. Fixed text has its slashes escaped only if one of them follows a backslash. Two suggestions never differ only in their blanks' names.
 - A whole number that's too large for an Int doesn't fit `int`, so it may go to a `decimal` or `word` template.
 - A placeholder is `<name>` with no space at either end of the name. It's only filled in a scenario that has examples, where one with no column is refused, unless it's in a block and names no column of any examples. A cell's value is never searched for more placeholders, and a title that isn't filled keeps them as they're written.
 - An empty cell fills in nothing, so `I delete <kind> files` becomes `I delete files`, which may fit another template.

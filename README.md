@@ -100,17 +100,19 @@ A blank is `{name:type}`, so write templates between backticks.
 | `quoted` | `"Ann Lee"`. Write a quote mark inside it twice. If it has a space or a mark in it, it has to start a word, or follow `(`, `[` or `=` | `step.text("name")` |
 
 - A template is matched word by word. Case and punctuation count. The keyword and the amount of space between words don't.
-- A word may have one blank with fixed text around it, as in `${price:decimal},`. A quoted text counts as one word. Write `{{` or `}}` for a brace.
+- A word may have one blank with fixed text around it, as in `${price:decimal},`. A quoted text counts as one word. Write `{{` or `}}` for a brace, and `\/` for a slash that lists no spellings.
 - A word may list two or more spellings, with a slash between each and the next. See Spellings, below.
 - A template may end with a table or a block. See Tables and blocks.
-- If several templates fit, the one with more fixed words wins. With as many, one wins if it's narrower in some word and wider in none. A fixed word is narrowest, then the blank with more fixed text around it, and then `int`, `decimal` and `word`, in that order. `quoted` ranks with `word`. If none beats all the rest, the sentence is ambiguous.
+- If several templates fit, the one with more fixed words wins. With as many, one wins if it's narrower in some word and wider in none. A fixed word is narrowest, then the blank with more fixed text around it, where `\/` counts as one character, and then `int`, `decimal` and `word`, in that order. `quoted` ranks with `word`. If none beats all the rest, the sentence is ambiguous.
 
 ### Spellings
 `there is/are {n:int} fig/figs` takes both `there is 1 fig` and `there are 2 figs`. A sentence's word fits if it's any one of the spellings. Each word is matched by itself, so `there is 3 figs` fits too.
 
 - Case and punctuation belong to the spelling that they're written in, as in `box,/boxes,`. The order of the spellings doesn't matter, and listing one twice does no harm.
-- A word lists no spellings if one of them would be empty (`/home`), or if it has a blank (`{n:int}/kg`) or a quote mark (`"yes/no"`) in it. Nor does a table's column name. There a slash is an ordinary character.
-- **Anywhere else, nothing escapes a slash:** `km/h` takes `km` or `h`, and not `km/h`. To take such a word whole, use a blank, as in `{unit:word}` or `km/{per:word}`. A suggestion has a `word` blank in its place, and never lists spellings.
+- A word lists no spellings if one of them would be empty (`/home`), or if it has a blank (`{n:int}/kg`) or a quote mark (`"yes/no"`) in it. Nor does a table's column name. There a plain slash is an ordinary character.
+- **Anywhere else, a plain slash lists spellings:** `km/h` takes `km` or `h`, and not `km/h`. To take that word whole, write `km\/h`. A suggestion has a `word` blank in its place, and never lists spellings.
+- `\/` is a slash in any of a template's words, as in `km\/h/kph` or `{n:int}\/kg`. Any other backslash stays as it's written, so `a\\/b` takes `a\/b`. To write any word of a sentence as a fixed word, put a backslash before each slash and double each brace. `\/` is no escape in a sentence, or in the name of a blank or a column.
+- A spelling can't end in a backslash, so the template `I open b/a\` is refused. Those spellings couldn't be reordered.
 - When templates are compared, a word with spellings counts as one fixed word, and is exactly as narrow as any other. So if `there are {n:int} figs` is registered too, `there are 2 figs` is ambiguous.
 - The step isn't told which spelling was used. A template is used or unused as a whole, and reports show it as it was registered.
 
@@ -249,4 +251,4 @@ Only tested: which step each call gets over a run of several scenarios (it's pro
 The package isn't proved never to panic. Its indexes and sums are guarded where they aren't proved, and it checks that a chosen template fits, that a table's rows are as wide as its first, and that a step is bound before it's executed.
 
 ## What's only tested
-Besides the parts named above: suggestions, listing each problem once, `scenario_at`, the report's text, dropping each state, and stopping and cleaning up after a cancel or a time limit. Generated runs of several features, some of them stopped, are compared with a model, and so is the choice among generated templates. Generated words with spellings have to bind as the plain word that was said would. Generated features have to lose no mistyped line and leave no column's placeholder unfilled, examples with generated column names have to be filled or refused, generated sentences have to fit their suggestions, generated cells have to arrive unchanged from between quote marks, generated tables and blocks have to reach their own steps whole, and tables with generated column names have to suit their suggestions. test/readme.sh runs this page's examples in a project of its own, and reads what their failures print. test/large.stet runs 100,000 example rows against 1,000 templates, which takes about 5 seconds and 200 MB, does so again with spellings in each template, looks up every line of 4,000 scenarios, which takes about 6 seconds, and cancels a run of 100,000 whose steps never wait. It also runs a table and a block of 50,000 lines each, which takes well under a second, even if 100 scenarios share them as their background, and binds a word of 100,000 spellings.
+Besides the parts named above: suggestions, listing each problem once, `scenario_at`, the report's text, dropping each state, and stopping and cleaning up after a cancel or a time limit. Generated runs of several features, some of them stopped, are compared with a model, and so is the choice among generated templates. Generated words with spellings have to bind as the plain word that was said would, and generated words with slashes and backslashes, once they're escaped, have to take just themselves. Generated features have to lose no mistyped line and leave no column's placeholder unfilled, examples with generated column names have to be filled or refused, generated sentences have to fit their suggestions, generated cells have to arrive unchanged from between quote marks, generated tables and blocks have to reach their own steps whole, and tables with generated column names have to suit their suggestions. test/readme.sh runs this page's examples in a project of its own, and reads what their failures print. test/large.stet runs 100,000 example rows against 1,000 templates, which takes about 5 seconds and 200 MB, does so again with spellings in each template, looks up every line of 4,000 scenarios, which takes about 6 seconds, and cancels a run of 100,000 whose steps never wait. It also runs a table and a block of 50,000 lines each, which takes well under a second, even if 100 scenarios share them as their background, and binds a word of 100,000 spellings.

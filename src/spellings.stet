@@ -1,16 +1,51 @@
-// The spellings that a template's word may list, as in `is/are`.
+// The spellings that a template's word may list, as in `is/are`. In a template's word, `\/` is a
+// slash that lists nothing, and any other backslash stands for itself.
 
 // Returns none if `word` lists no spellings, and so only stands for itself.
 pub fn of(word: Str) -> List<Text>? {
-  spec pieces = word.bytes.parts('/')
+  spec pieces = split(word)
 
   claim (result is not none)
     == (pieces.size >= 2 and not word.has('"') and every piece in pieces { piece.size > 0 })
   claim if result is some(listed) {
-    listed.size == pieces.size and every at, spelling in listed { spelling.bytes == pieces[at] }
+    listed.size == pieces.size and every at, spelling in listed { spelling == unescape(pieces[at]) }
   }
 
   if not word.has('/') or word.has('"') { return none }
-  parts = word.split('/').map(part => Text(part))
-  if parts.any(part => part.is_empty()) { none } else { parts }
+  parts = split(word)
+  if parts.size < 2 or parts.any(part => part.is_empty()) { return none }
+  parts.map(part => unescape(part))
 }
+
+// Cuts a word at each slash that isn't escaped, and nowhere else.
+fn split(word: Str) -> List<Str> {
+  spec cuts = range_list(0, word.size).filter(at => is_cut(word, at))
+
+  claim result.size == cuts.size + 1
+  claim every nth, piece in result {
+    start = if nth == 0 { 0 } else { cuts[nth - 1] + 1 }
+    piece.bytes == word.bytes[start..(cuts.get(nth) else word.size)]
+  }
+
+  claim result.size == 1 or word.has('/')
+
+  var pieces = List<Str>(), start = 0
+  for at, byte in word.bytes {
+    if byte == '/' and word.get(at - 1) != '\\' {
+      pieces.push(word[start..at])
+      start = at + 1
+    }
+  }
+
+  pieces.push(word[start..])
+  pieces
+}
+
+spec fn is_cut(word: Str, at: Int) -> Bool {
+  word.get(at) == '/' and not (at > 0 and word.get(at - 1) == '\\')
+}
+
+// Returns `text` as it's written where a slash could list spellings.
+pub fn escape(text: Str) -> Text { text.replace("/", `\/`) }
+
+pub fn unescape(text: Str) -> Text { text.replace(`\/`, "/") }

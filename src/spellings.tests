@@ -11,4 +11,8 @@ test of {
   "http://shop/fig" => none
   `"yes/no"`        => none
   `5"/6in`          => none
+  `km\/h`           => none
+  `km\/h/kph`       => ["km/h", "kph"]
+  `a\//\/`          => ["a/", "/"]
+  `a\\/b/c\d`       => [`a\/b`, `c\d`]
 }

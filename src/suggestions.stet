@@ -121,9 +121,10 @@ fn find_filled(word: Str, fills: [Fill]) -> (Kind, Span)? {
   (try narrowest([:int, :decimal, :word], value), part)
 }
 
-// As a fixed word, `km/h` would take `km` and `h`, and not the sentence that it came from.
+// Finds a word that looks like spellings, such as `km/h`. In a sentence, a backslash is no escape.
 fn find_spellings(word: Str) -> (Kind, Span)? {
-  if spellings.of(word) is none { none } else { (:word, Span { start: 0, end: word.size }) }
+  if not word.has('/') or spellings.of(word.replace(`\`, "_")) is none { return none }
+  (:word, Span { start: 0, end: word.size })
 }
 
 fn narrowest(kinds: [Kind], text: Str) -> Kind? {

@@ -30,6 +30,7 @@ pub type TemplateProblem =
   | malformed_column(Text)
   | unknown_column_kind(Text)
   | repeated_column(Text)
+  | backslash_ends_spellings(Text)
 
 TemplateError is Shown {
   fn text(self) -> Text {
@@ -46,6 +47,8 @@ TemplateError is Shown {
       :malformed_column(column) => "the column `{column}` needs a name and a type, as in count:int"
       :unknown_column_kind(kind) => "the column type {kind} isn't int, decimal or text"
       :repeated_column(name) => "two columns are named {name}"
+      :backslash_ends_spellings(word) =>
+        "{word} lists spellings, and a spelling can't end in a backslash"
     }
 
     "can't use the template `{@template}`: {reason}"
@@ -82,11 +85,20 @@ fn parse_slot(word: Str) -> Slot fails TemplateProblem {
   if name.is_empty() or name.has('{') { fail :malformed_blank(inside) }
   if kind_name is "table" | "block" { fail :misplaced_ending }
   kind = Kind.from_name(kind_name) else fail :unknown_kind(kind_name)
-  :blank(Blank { name, kind, prefix, suffix })
+  :blank(Blank {
+    name,
+    kind,
+    prefix: spellings.unescape(prefix),
+    suffix: spellings.unescape(suffix),
+  })
 }
 
-fn fixed_slot(take word: Text) -> Slot {
-  if spellings.of(word) is some(listed) { :one_of(listed) } else { :fixed(word) }
+fn fixed_slot(word: Str) -> Slot fails TemplateProblem {
+  listed = spellings.of(word) else return :fixed(spellings.unescape(word))
+
+  // In any other order, that backslash would escape the slash after it.
+  if word.ends_with(`\`) { fail :backslash_ends_spellings(word) }
+  :one_of(listed)
 }
 
 // Returns the fixed text before the first blank, and what follows that blank's opening brace.
@@ -113,18 +125,23 @@ pub inline fn cut_at_brace(text: Str) -> (Text, Char?, Str) {
   (fixed, none, rest)
 }
 
-// Returns the text that `parse` reads as these slots. Nothing escapes a slash, so a `fixed` one
-// mustn't list spellings.
+// Returns the text that `parse` reads as these slots. A `fixed` one mustn't read as spellings.
 pub fn write(slots: [Slot]) -> Text { slots.map(write_slot).join(" ") }
 
 fn write_slot(slot: Slot) -> Text {
   match slot {
-    :fixed(word) => escape(word)
-    :one_of(listed) => escape(listed.join("/"))
+    :fixed(word) => write_fixed(word)
+    :one_of(listed) => escape(listed.map(spelling => spellings.escape(spelling)).join("/"))
     :blank(Blank { name, kind, prefix, suffix }) => {
-      "{escape(prefix)}\{{name}:{kind.name}}{escape(suffix)}"
+      "{write_fixed(prefix)}\{{name}:{kind.name}}{write_fixed(suffix)}"
     }
   }
+}
+
+// A path such as `/home/ann` needs no escapes. Once one slash does, they all get one, or the others
+// could come to list spellings, as in `a\//b`.
+fn write_fixed(text: Str) -> Text {
+  if text.contains(`\/`) { escape(spellings.escape(text)) } else { escape(text) }
 }
 
 pub fn escape(fixed: Str) -> Text { fixed.replace(`{`, `{{`).replace(`}`, `}}`) }

@@ -67,6 +67,7 @@ test refusal {
   `x {t:table a:int | a:text}`  => :repeated_column("a")
   `x {t:table a:word}`          => :unknown_column_kind("word")
   `x {t:table:a:int}`           => :unknown_kind("table:a:int")
+  `b/a\`                        => :backslash_ends_spellings(`b/a\`)
   `x {b:block a:int}`           => :unknown_kind("block a:int")
 }
 
@@ -93,7 +94,7 @@ test "two blanks in a quoted text aren't blamed on a missing space" {
 }
 
 test "slots that are written out read back the same" (kinds: List<Kind?>, around: List<Bool>) {
-  fixed = around.map(is_left => if is_left { `{` } else { `}` }).join("") + "é"
+  fixed = around.map(is_left => if is_left { `{` } else { `}` }).join("") + each("é", `é\//é`)
   var slots: List<Slot> = [:fixed(fixed), :one_of([fixed, "x", fixed])]
   for at, kind in kinds {
     slots.push(
