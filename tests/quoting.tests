@@ -105,3 +105,26 @@ test "a word that's outside its template's quotes arrives as it's written" (piec
 
   expect word_arrival("say {prefix}\{v:word}{suffix}", "say {prefix}{word}{suffix}") == word
 }
+
+fn texts(template: Str, sentence: Str) -> List<Text>? {
+  var phrases = Phrases<Int>.new()
+  phrases.add(template, 0)
+  :bound(step) = phrases.bind(sentence) else return none
+  step.arguments.map(argument => step.text(argument.name))
+}
+
+test texts {
+  `I send token:{t:quoted} as {who:quoted}`, `I send token:"YWJj" as "Ann"`        => ["YWJj", "Ann"]
+  `I send token:{t:quoted} as {who:quoted}`, `I send token:"YQ==" as "Ann"`        => ["YQ==", "Ann"]
+  `I send token:{t:quoted} as {who:quoted}`, `I send token:"a(" as "Ann Lee"`      => ["a(", "Ann Lee"]
+  `I search {q:word} as {who:quoted}`, `I search {"key":"YQ=="} as "Ann"`          => [`{"key":"YQ=="}`, "Ann"]
+  `I set to="Ann",cc={who:quoted}`, `I set to="Ann",cc="Bob Lee"`                  => ["Bob Lee"]
+  `I send token:"YQ==" as "{who:word}" {n:word}`, `I send token:"YQ==" as "Ann" x` => ["Ann", "x"]
+  `I cut 5"={v:quoted}`, `I cut 5"="a""b"`                                         => none
+}
+
+test "a value that ends in a sign leaves the next quote whole" {
+  sentence = `I send token:"<t>" as "<who>"`
+  expect arrival(`I send token:{t:quoted} as {v:quoted}`, sentence, "|t|who|", `|YQ==|O"Neil|`)
+    == `O"Neil`
+}
