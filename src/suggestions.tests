@@ -65,6 +65,7 @@ table Piece   | written: Str {
   space       | " "
   quote       | `"`
   open        | "("
+  equals      | "="
   left        | `{`
   right       | `}`
   colon       | ":"

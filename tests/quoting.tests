@@ -128,3 +128,60 @@ test "a value that ends in a sign leaves the next quote whole" {
   expect arrival(`I send token:{t:quoted} as {v:quoted}`, sentence, "|t|who|", `|YQ==|O"Neil|`)
     == `O"Neil`
 }
+
+table Sign | written: Str {
+  round    | "("
+  square   | "["
+  equals   | "="
+}
+
+test "a quoted text that ends in a sign doesn't change how later words are read" (
+  quotes: List<(Lead, List<Sign>)>,
+) {
+  var template = "say", sentence = "say", expected = List<Text>()
+  for at, (lead, signs) in quotes {
+    value = "é" + signs.map(sign => sign.written).join("")
+    template += " {lead.filled.replace(`{`, `{{`)}\{v{at}:quoted}"
+    sentence += " {lead.filled}\"{value}\""
+    expected.push(value)
+  }
+
+  expect texts("{template} \{last:quoted}", "{sentence} \"Ann Lee\"") == expected + ["Ann Lee"]
+}
+
+// What may come earlier in a quote's word, as it's written in the outline and as it's filled in.
+table Earlier  | written: Str   | filled: Str {
+  letter       | "é"            | "é"
+  mark         | `5"`           | `5"`
+  quote        | `="x y"`       | `="x y"`
+  token        | `:"YQ=="`      | `:"YQ=="`
+  cell_mark    | "<inch>"       | `5"`
+  cell_quote   | "=<pair>"      | `="x y"`
+  across_cells | "=<from> <to>" | `="x y"`
+  half_written | `=<from> y"`   | `="x y"`
+}
+
+test "a mark after a sign opens a quote just if its word has an even number before it" (
+  earlier: List<Earlier>,
+  sign: Sign,
+) {
+  // After an odd number of marks, a token's last mark would open a quote.
+  var written = "", filled = ""
+  for piece in earlier {
+    if piece is :token and filled.count(`"`) % 2 == 1 { continue }
+    written += piece.written
+    filled += piece.filled
+  }
+
+  opens = filled.count(`"`) % 2 == 0
+  before = "say 6\" {filled}{sign.written}"
+  sentence = "say 6\" {written}{sign.written}\"<cell>\""
+  (header, row) = ("| inch | pair | from | to | cell |", `| 5" | "x y" | "x | y" | a""b |`)
+
+  // The sentence, a template with a blank in the quote, and the filling all have to agree.
+  expect texts("{before}\{v:quoted}", "{before}\"Ann Lee\"")
+    == if opens { some([Text("Ann Lee")].list()) } else { none }
+  expect arrival("{before}\{v:quoted}", sentence, header, row)
+    == if opens { some(`a""b`) } else { none }
+  expect arrival("{before}\"\{v:word}\"", sentence, header, row) == `a""b`
+}
