@@ -34,7 +34,7 @@
 - An empty cell fills in nothing, so `I delete <kind> files` becomes `I delete files`, which may fit another template.
 - A cell's value that's put between quote marks arrives unchanged, even if it has quote marks of its own. That holds for a `quoted` blank, for a `word` blank between a template's own marks, as in `"Dear {who:word}"`, and for a title. A `word` blank that takes in a whole quote, such as `to="Ann"`, gets it as a sentence writes it, with the inner marks doubled.
 - `\|` is a cell's only escape. Unlike in Gherkin, `\n` and `\\` stay as they're written.
-- A quote opens only at the start of a word, or after `(`, `[` or `=`, and so not after `:` or `,`. A mark that opens nothing, or is never closed, is an ordinary character. So a `quoted` blank after other text, as in `from:{name:quoted}`, only fits a text with no space or quote mark in it.
+- A quote opens only where README.md says, and so not after `:` or `,`. A mark that opens nothing, or is never closed, is an ordinary character. So a `quoted` blank after other text, as in `from:{name:quoted}`, only fits a text with no space or quote mark in it.
 - A feature with no scenario, a heading with no sentence below it, and an outline or a table of examples with no row of values are refused, since each would pass without checking anything.
 - Headings may be in any case, but a sentence's keyword has to be capitalized. `Example:`, `Scenario Template:` and `Scenarios:` are accepted as in Gherkin, and a plain `Scenario:` may have examples.
 - A description's line that reads as a sentence, such as `When it rains`, is refused as a misplaced sentence, and its message doesn't suggest rewording it.

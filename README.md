@@ -97,10 +97,11 @@ A blank is `{name:type}`, so write templates between backticks.
 | `int` | `7`, `-3`, `+12`, within an Int's range | `step.int("name")` |
 | `decimal` | Those, and `0.25`, at any size | `step.decimal<Usd>("name")`, for your own Decimal type. It fails and never rounds |
 | `word` | Anything that has no spaces and doesn't start with `"` | `step.text("name")` |
-| `quoted` | `"Ann Lee"`. Write a quote mark inside it twice. If it has a space or a mark in it, it has to start a word, or follow `(`, `[` or `=` | `step.text("name")` |
+| `quoted` | `"Ann Lee"`. Write a quote mark inside it twice. If it has a space or a mark in it, it has to be where a quote opens. See below | `step.text("name")` |
 
 - A template is matched word by word. Case and punctuation count. The keyword and the amount of space between words don't.
 - A word may have one blank with fixed text around it, as in `${price:decimal},`. A quoted text counts as one word. Write `{{` or `}}` for a brace, and `\/` for a slash that lists no spellings.
+- A mark opens a quote at the start of a word. After `(`, `[` or `=`, it opens one only if an even number of marks, or none, come before it in its word. So `to="Ann",cc="Bob Lee"` has two quotes, and neither `token:"YQ=="` nor `5"="a b"` has any. That goes for sentences, templates and filling in values alike, and the marks in an example's value count.
 - A word may list two or more spellings, with a slash between each and the next. See Spellings, below.
 - A template may end with a table or a block. See Tables and blocks.
 - If several templates fit, the one with more fixed words wins. With as many, one wins if it's narrower in some word and wider in none. A fixed word is narrowest, then the blank with more fixed text around it, where `\/` counts as one character, and then `int`, `decimal` and `word`, in that order. `quoted` ranks with `word`. If none beats all the rest, the sentence is ambiguous.
@@ -251,4 +252,4 @@ Only tested: which step each call gets over a run of several scenarios (it's pro
 The package isn't proved never to panic. Its indexes and sums are guarded where they aren't proved, and it checks that a chosen template fits, that a table's rows are as wide as its first, and that a step is bound before it's executed.
 
 ## What's only tested
-Besides the parts named above: suggestions, listing each problem once, `scenario_at`, the report's text, dropping each state, and stopping and cleaning up after a cancel or a time limit. Generated runs of several features, some of them stopped, are compared with a model, and so is the choice among generated templates. Generated words with spellings have to bind as the plain word that was said would, and generated words with slashes and backslashes, once they're escaped, have to take just themselves. Generated features have to lose no mistyped line and leave no column's placeholder unfilled, examples with generated column names have to be filled or refused, generated sentences have to fit their suggestions, generated cells have to arrive unchanged from between quote marks, generated tables and blocks have to reach their own steps whole, and tables with generated column names have to suit their suggestions. test/readme.sh runs this page's examples in a project of its own, and reads what their failures print. test/large.stet runs 100,000 example rows against 1,000 templates, which takes about 5 seconds and 200 MB, does so again with spellings in each template, looks up every line of 4,000 scenarios, which takes about 6 seconds, and cancels a run of 100,000 whose steps never wait. It also runs a table and a block of 50,000 lines each, which takes well under a second, even if 100 scenarios share them as their background, and binds a word of 100,000 spellings.
+Besides the parts named above: suggestions, listing each problem once, `scenario_at`, the report's text, dropping each state, and stopping and cleaning up after a cancel or a time limit. Generated runs of several features, some of them stopped, are compared with a model, and so is the choice among generated templates. Generated words with spellings have to bind as the plain word that was said would, and generated words with slashes and backslashes, once they're escaped, have to take just themselves. Generated features have to lose no mistyped line and leave no column's placeholder unfilled, examples with generated column names have to be filled or refused, generated sentences have to fit their suggestions, generated cells have to arrive unchanged from between quote marks, whatever marks come earlier in their word, generated tables and blocks have to reach their own steps whole, and tables with generated column names have to suit their suggestions. test/readme.sh runs this page's examples in a project of its own, and reads what their failures print. test/large.stet runs 100,000 example rows against 1,000 templates, which takes about 5 seconds and 200 MB, does so again with spellings in each template, looks up every line of 4,000 scenarios, which takes about 6 seconds, and cancels a run of 100,000 whose steps never wait. It also runs a table and a block of 50,000 lines each, which takes well under a second, even if 100 scenarios share them as their background, and binds a word of 100,000 spellings.

@@ -36,24 +36,29 @@ pub fn read_table(section: Section) -> List<Example> fails Fault {
   examples
 }
 
-// Between quote marks, a value's own marks are written twice, so that they can't end the quote.
 // `columns` has those of all the examples in the feature.
 pub fn Example.fill(self, sentence: Sentence, columns: Set<Text>) -> Sentence fails Fault {
   claim if succeeds { result.line == sentence.line }
   claim if succeeds { layout.have_same_lines(result.below, sentence.below) }
 
-  // Whether a mark opens a quote can depend on the value before it, so the quotes are found with
-  // the values in place, and without the values' own marks.
-  spans = placeholders(sentence.text)
-  (draft, places) =
-    @fill_text(sentence.text, spans, sentence.line, (_, value) => value.replace(`"`, "'"))
-  quotes = words.quoted_spans(draft)
-  (text, fills) = @fill_text(sentence.text, spans, sentence.line, (nth, value) => {
-    if words.is_inside(quotes, places[nth].start) { words.escape(value) } else { value }
-  })
-
+  (text, fills) = @fill_wording(sentence.text, sentence.line)
   if unicode.trim(text).is_empty() { fail Fault { line: @line, reason: :empty_sentence } }
   Sentence { ..sentence, text, fills, below: @fill_below(sentence.below, columns) }
+}
+
+// Between quote marks, a value's own marks are written twice, so that they can't end the quote.
+fn Example.fill_wording(self, text: Str, line: Int) -> (Text, List<Fill>) fails Fault {
+  spans = placeholders(text)
+  (draft, places) = @fill_text(text, spans, line, (_, value) => value)
+  if not places.any(place => draft[place.start..place.end].has('"')) { return (draft, places) }
+
+  // Whether a mark opens a quote can depend on the values before it, so the quotes are found with
+  // the values in place.
+  (bare, _) = @fill_text(text, spans, line, (_, value) => value.replace(`"`, "'"))
+  quotes = words.own_quotes(draft, bare)
+  @fill_text(text, spans, line, (nth, value) => {
+    if words.is_inside(quotes, places[nth].start) { words.escape(value) } else { value }
+  })
 }
 
 // What has nothing to fill stays shared between the examples.

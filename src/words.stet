@@ -13,23 +13,51 @@ pub fn quoted_spans(text: Str) -> List<Span> {
     span.start < span.end <= text.size and text[span.start] == '"' and text[span.end - 1] == '"'
   }
 
-  var spans = List<Span>(), at = 0
+  own_quotes(text, text)
+}
+
+// Returns the quotes that a sentence's own marks make, once values are filled into it. `bare` is
+// `text` with something else for each mark of those values. Such a mark never closes one of these
+// quotes, but outside them it counts as it does in any sentence.
+pub fn own_quotes(text: Str, bare: Str) -> List<Span> {
+  require bare.size == text.size
+
+  claim every span in result {
+    span.start < span.end <= bare.size and bare[span.start] == '"' and bare[span.end - 1] == '"'
+  }
+
+  // `unpaired` is where the word's latest mark is, if it has had an odd number of them.
+  var spans = List<Span>(), at = 0, unpaired: Size? = none
   while at < text.size {
-    if text[at] == '"' and can_open_after(text[..at]) and quote_end(text, at) is some(end) {
-      spans.push(Span { start: at, end })
-      at = end
-    } else {
+    if text[at] != '"' {
       at += 1
+    } else if unpaired is some(mark) and not text[mark..at].chars.any(char => char.is_space()) {
+      unpaired = none
+      at += 1
+    } else {
+      is_own = bare[at] == '"'
+      if is_start(text[..at]) and quote_end(if is_own { bare } else { text }, at) is some(end) {
+        if is_own { spans.push(Span { start: at, end }) }
+        unpaired = none
+        at = end
+      } else {
+        unpaired = at
+        at += 1
+      }
     }
   }
 
   spans
 }
 
+// Says whether a mark can open a quote, given what's before it in its word. After an odd number of
+// marks it ends something, as the last one of `token:"YQ=="` does.
+pub fn can_open_after(word: Str) -> Bool { is_start(word) and word.count(`"`) % 2 == 0 }
+
 // Only a mark that begins something opens a quote, so the one in `a 5" nail` doesn't.
-pub fn can_open_after(text: Str) -> Bool {
-  var before = text
-  previous = before.next_back() else return true
+fn is_start(text_before: Str) -> Bool {
+  var rest = text_before
+  previous = rest.next_back() else return true
   previous.is_space() or previous is '(' | '[' | '='
 }
 

@@ -8,6 +8,8 @@ test split {
   `("a b") name="c d"`       => [`("a b")`, `name="c d"`]
   `["a b"] x:"c d"`          => [`["a b"]`, `x:"c`, `d"`]
   `a 5" nail and a 3" screw` => ["a", `5"`, "nail", "and", "a", `3"`, "screw"]
+  `x:"a=" 5"=" b"`           => [`x:"a="`, `5"="`, `b"`]
+  `5" x="a b"="c d"`         => [`5"`, `x="a b"="c d"`]
   `an "open quote`           => ["an", `"open`, "quote"]
 }
 

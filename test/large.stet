@@ -159,6 +159,7 @@ fn main() {
     `<a>`,
     `("`,
     `5" `,
+    `x:"=`,
     `x"<a>"`,
     `"`,
     `<`,
