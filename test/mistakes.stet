@@ -1,0 +1,65 @@
+// Times large suites that share a large table, with a mistake and without it, through built code.
+import sentences { Phrases, Report }
+
+// The faults that this looks for take a hundred times as long, and a busy machine blurs the times.
+const max_slowdown = 8
+
+data TooSlow { name: Text, took: Duration, usual: Duration }
+
+TooSlow is Shown {
+  fn text(self) -> Text { "{@name} took {@took}, against {@usual}" }
+}
+
+fn price_table(price: Str, row_count: Int) -> Text {
+  "| item | price |\n" + List.filled_by(row_count, row => "| fig {row} | {price} |\n").join("")
+}
+
+fn examples(count: Int) -> Text {
+  "Examples:\n| n |\n" + List.filled_by(count, n => "| {n} |\n").join("")
+}
+
+// Reads, plans and runs some features. The time is the best of three tries.
+fn run(texts: [Text]) -> (Report, Duration) {
+  var phrases = Phrases<Int>.new(), best = forever, tries = 0
+  phrases.add(`the prices are {r:table item:text | price:decimal}`, 0)
+  phrases.add(`I sell {n:int}`, 1)
+  loop {
+    start = Clock.monotonic()
+    plan = sentences.plan(phrases, texts.map(text => sentences.parse("f", text)))
+    report = plan.run(() => 0, (edit _, _) => {})
+    best = min(best, Clock.monotonic() - start)
+    tries += 1
+    if tries == 3 or best > 5s { return (report, best) }
+  }
+}
+
+fn expect_about_as_long(name: Str, took: Duration, usual: Duration) {
+  Console.print("{name}: {took}, against {usual}")
+  if took > usual * max_slowdown { fail TooSlow { name, took, usual } }
+}
+
+fn count_blocked(report: Report) -> Int { report.scenarios.count(each => each.status is :blocked) }
+
+fn background_table(row_count: Int, example_count: Int) {
+  text = "Background:\nGiven the prices are\n{price_table("0.25", row_count)}"
+    + "Scenario Outline:\nWhen I sell <n>\n{examples(example_count)}"
+  (correct, usual) = run([text])
+  correct.verify()
+  sentences.check_equal(correct.scenarios.size, example_count)
+
+  (mismatched, with_commas) = run([text.replace("0.25", "0,25")])
+  sentences.check_equal(count_blocked(mismatched), example_count)
+  sentences.check_equal(mismatched.problems.size, row_count)
+
+  (undefined, with_typo) = run([text.replace("prices", "prizes")])
+  sentences.check_equal(count_blocked(undefined), example_count)
+  sentences.check_equal(undefined.problems.size, 1)
+  sentences.check_equal(undefined.suggestions, [
+    `the prizes are {rows:table item:text | price:decimal}`,
+  ])
+
+  expect_about_as_long("a bad cell in each row", with_commas, usual)
+  expect_about_as_long("a mistyped sentence", with_typo, usual)
+}
+
+fn main() { background_table(10_000, 100_000) }
