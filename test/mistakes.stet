@@ -23,6 +23,7 @@ fn run(texts: [Text]) -> (Report, Duration) {
   var phrases = Phrases<Int>.new(), best = forever, tries = 0
   phrases.add(`the prices are {r:table item:text | price:decimal}`, 0)
   phrases.add(`I sell {n:int}`, 1)
+  phrases.add(`the mail reads {b:block}`, 2)
   loop {
     start = Clock.monotonic()
     plan = sentences.plan(phrases, texts.map(text => sentences.parse("f", text)))
@@ -62,4 +63,42 @@ fn background_table(row_count: Int, example_count: Int) {
   expect_about_as_long("a mistyped sentence", with_typo, usual)
 }
 
-fn main() { background_table(10_000, 100_000) }
+// Where a sentence can stand, so that all the examples of an outline share what's below it.
+table Place      | before: Str                              | after: Str {
+  background     | "Background:\n"                          | "Scenario:\nWhen I sell <n>\n"
+  shared_cleanup | "Cleanup:\n"                             | "Scenario:\nWhen I sell <n>\n"
+  outline        | "Scenario:\n"                            | "When I sell <n>\n"
+  own_cleanup    | "Scenario:\nWhen I sell <n>\nCleanup:\n" | ""
+}
+
+// Each is made by replacing some text.
+table Mistake     | right: Str  | wrong: Str {
+  nothing         | ""          | ""
+  bad_cells       | "0.25"      | "0,25"
+  wrong_column    | "| price |" | "| cost |"
+  undefined       | "prices"    | "prizes"
+  undefined_block | "mail"      | "post"
+}
+
+// Wherever it is and whatever is wrong with it, what scenarios share is worked on once, and not
+// once for each. There are two of each thing, in case only the latest or the first is remembered.
+fn shared_anywhere(row_count: Int, example_count: Int) {
+  shared = "Given the prices are\n{price_table("0.25", row_count)}"
+    + "And the mail reads\n```\n{"Dear Ann\n".repeat(row_count)}```\n"
+  var usual: Duration? = none
+  for place in Place.all {
+    for mistake in Mistake.all {
+      text = "{place.before}{shared.replace(mistake.right, mistake.wrong).repeat(2)}{place.after}"
+        + examples(example_count)
+      (report, took) = run([text, text])
+      sentences.check_equal(report.has_passed(), mistake is :nothing)
+      expect_about_as_long("{place.name}, {mistake.name}", took, usual else took)
+      usual = usual else took
+    }
+  }
+}
+
+fn main() {
+  shared_anywhere(5_000, 5_000)
+  background_table(10_000, 100_000)
+}
