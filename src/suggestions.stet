@@ -1,6 +1,6 @@
 // Suggests templates for sentences that fit none.
 import unicode
-import ./attachments { Form, Table }
+import ./attachments { Attachment, Form, Table }
 import ./blanks { CellKind, Kind }
 import ./endings { Ending, Takes }
 import ./spellings
@@ -13,7 +13,13 @@ import ./words { Span }
 pub type Suggestions { by_shape: Map<(List<Slot>, Form), Suggestion> = Map() }
 
 // `columns` has the first table's names, each with a type once some table has a cell under it.
-type Suggestion { words: Text = "", ending_name: Text = "", columns: Map<Text, CellKind?> = Map() }
+// `latest` has the last table on each line, so that one which scenarios share is only read once.
+type Suggestion {
+  words: Text = "",
+  ending_name: Text = "",
+  columns: Map<Text, CellKind?> = Map(),
+  latest: Map<Int, Frozen<Attachment>?> = Map(),
+}
 
 pub fn Suggestions.new() -> Suggestions { Suggestions {} }
 
@@ -27,7 +33,13 @@ pub fn Suggestions.add(edit self, sentence: Sentence) {
     suggestion.ending_name = ending_name(form, named)
   }
 
-  if sentence.below is some(:table(written)) { suggestion.add_table(written) }
+  if sentence.below is some(:table(written)) {
+    is_added = suggestion.latest.get(sentence.line) is some(earlier) and earlier == sentence.below
+    if not is_added { suggestion.add_table(written) }
+
+    // An equal table is replaced too, since only the very same one is quick to compare.
+    suggestion.latest[sentence.line] = sentence.below
+  }
 }
 
 pub fn Suggestions.templates(self) -> List<Text> {

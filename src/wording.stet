@@ -10,20 +10,45 @@ import ./syntax { Sentence }
 pub fn find_problems<Tag: Owned>(scenarios: [BoundScenario<Tag>]) -> List<Problem> {
   claim are_the_problems(scenarios, result)
 
-  var problems = Set<Problem>()
+  var problems = Set<Problem>(), latest = LatestFlaws()
   for done, scenario in scenarios {
+    invariant are_listed(latest, problems)
     invariant every problem: Problem {
       problems.has(problem) == has_problem(scenarios[..done], problem)
     }
 
-    add_problems(edit problems, scenario.source, scenario.steps)
-    add_problems(edit problems, scenario.source, scenario.cleanup)
+    add_problems(edit problems, edit latest, scenario.source, scenario.steps)
+    add_problems(edit problems, edit latest, scenario.source, scenario.cleanup)
   }
 
   problems.keys()
 }
 
-fn add_problems<Tag: Owned>(edit problems: Set<Problem>, source: Str, all: [BoundSentence<Tag>]) {
+// The latest flaws of the table below the sentence on each line. Scenarios that share a table share
+// its flaws. `==` doesn't go through a Frozen that two records share, as it does through a bare
+// one.
+type LatestFlaws = Map<Int, TableFlaws>
+data TableFlaws { source: Text, flaws: Frozen<List<Flaw>> }
+
+spec fn are_listed(latest: LatestFlaws, problems: Set<Problem>) -> Bool {
+  every _, each in latest {
+    every problem: Problem {
+      if problem.source == each.source and names_a_flaw(problem, each.flaws.value) {
+        problems.has(problem)
+      }
+    }
+  }
+}
+
+fn add_problems<Tag: Owned>(
+  edit problems: Set<Problem>,
+  edit latest: LatestFlaws,
+  source: Str,
+  all: [BoundSentence<Tag>],
+) {
+  proved require are_listed(latest, problems)
+
+  claim are_listed(latest, problems)
   claim every problem: Problem {
     problems.has(problem) == ((old problems).has(problem) or tells_of_one(problem, source, all))
   }
@@ -32,7 +57,12 @@ fn add_problems<Tag: Owned>(edit problems: Set<Problem>, source: Str, all: [Boun
     rivals: List<Text> = match bound.binding {
       :bound(_) => continue
       :mismatched(_, flaws) => {
-        add_flaws(edit problems, source, flaws.value)
+        found = TableFlaws { source, flaws }
+        is_listed = latest.get(bound.sentence.line) is some(earlier) and earlier == found
+        if not is_listed { add_flaws(edit problems, source, flaws.value) }
+
+        // Equal flaws are replaced too, or another feature's copy would be gone through each time.
+        latest[bound.sentence.line] = found
         continue
       }
       :undefined => []

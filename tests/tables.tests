@@ -230,6 +230,23 @@ test "scenarios that share a table don't each need memory for it" {
   expect count == 100
 }
 
+test "tables on the same line of several features each add their problems and their types" {
+  var phrases = Phrases<Int>.new()
+  phrases.add(`x {t:table n:int}`, 0)
+  features = [("f", "0.5"), ("g", "0.5"), ("g", "one"), ("g", "0.5")].list()
+    .map(((source, cell)) => {
+      sentences.parse(source, "Scenario:\nGiven x\n| n |\n| {cell} |")
+    })
+
+  expect problems_of(sentences.plan(phrases, features)) == [
+    "f:4: mismatched: the column `n` needs an int, but has `0.5`",
+    "g:4: mismatched: the column `n` needs an int, but has `0.5`",
+    "g:4: mismatched: the column `n` needs a number, but has `one`",
+  ]
+
+  expect sentences.plan(Phrases<Int>.new(), features).suggestions == [`x {rows:table n:text}`]
+}
+
 test "features that have a table on the same line each keep their own" {
   var phrases = Phrases<Int>.new(), got = List<Text>()
   phrases.add(price_list, 0)
