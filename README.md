@@ -206,6 +206,8 @@ A template only fits if it takes what's below the sentence: a table, a block or 
 
 **An example's values** go into cells and blocks exactly as they are, wherever they go into the sentence, but never into a column's name. Types are checked afterward. A cell's placeholders are refused as a sentence's are. A block often holds HTML, so there one that can't be filled is only refused if it names a column of any examples in the feature.
 
+**A large table or block** is read once, however many scenarios share it, and whether or not it has a mistake. In an outline, though, it costs time and memory again for each example if it, or the sentence above it, has a placeholder.
+
 **A suggestion** includes the sentence's block or table. Each column gets the first of `int`, `decimal` and `text` that all of its cells suit, or `text` if it has none. Suggestions that would differ only in their columns become one, with the first table's columns, typed by all the tables' cells.
 
 ## What's proved
@@ -252,4 +254,4 @@ Only tested: which step each call gets over a run of several scenarios (it's pro
 The package isn't proved never to panic. Its indexes and sums are guarded where they aren't proved, and it checks that a chosen template fits, that a table's rows are as wide as its first, and that a step is bound before it's executed.
 
 ## What's only tested
-Besides the parts named above: suggestions, listing each problem once, `scenario_at`, the report's text, dropping each state, and stopping and cleaning up after a cancel or a time limit. Generated runs of several features, some of them stopped, are compared with a model, and so is the choice among generated templates. Generated words with spellings have to bind as the plain word that was said would, and generated words with slashes and backslashes, once they're escaped, have to take just themselves. Generated features have to lose no mistyped line and leave no column's placeholder unfilled, examples with generated column names have to be filled or refused, generated sentences have to fit their suggestions, generated cells have to arrive unchanged from between quote marks, whatever marks come earlier in their word, generated tables and blocks have to reach their own steps whole, and tables with generated column names have to suit their suggestions. test/readme.sh runs this page's examples in a project of its own, and reads what their failures print. test/large.stet runs 100,000 example rows against 1,000 templates, which takes about 5 seconds and 200 MB, does so again with spellings in each template, looks up every line of 4,000 scenarios, which takes about 6 seconds, and cancels a run of 100,000 whose steps never wait. It also runs a table and a block of 50,000 lines each, which takes well under a second, even if 100 scenarios share them as their background, and binds a word of 100,000 spellings.
+Besides the parts named above: suggestions, listing each problem once, `scenario_at`, the report's text, dropping each state, and stopping and cleaning up after a cancel or a time limit. Generated runs of several features, some of them stopped, are compared with a model, and so is the choice among generated templates. Generated words with spellings have to bind as the plain word that was said would, and generated words with slashes and backslashes, once they're escaped, have to take just themselves. Generated features have to lose no mistyped line and leave no column's placeholder unfilled, examples with generated column names have to be filled or refused, generated sentences have to fit their suggestions, generated cells have to arrive unchanged from between quote marks, whatever marks come earlier in their word, generated tables and blocks have to reach their own steps whole, and tables with generated column names have to suit their suggestions. test/readme.sh runs this page's examples in a project of its own, and reads what their failures print. test/large.stet runs 100,000 example rows against 1,000 templates, which takes about 5 seconds and 200 MB, does so again with spellings in each template, looks up every line of 4,000 scenarios, which takes about 6 seconds, and cancels a run of 100,000 whose steps never wait. It also runs a table and a block of 50,000 lines each, which takes well under a second, even if 100 scenarios share them as their background, and binds a word of 100,000 spellings. test/mistakes.stet has 100,000 examples share a table of 10,000 rows, which takes about 0.3 seconds, and about as long with a bad cell in each row or a mistyped sentence. It times smaller suites with such mistakes in an outline or a cleanup too.

@@ -36,13 +36,16 @@ pub fn read_table(section: Section) -> List<Example> fails Fault {
   examples
 }
 
-// `columns` has those of all the examples in the feature.
-pub fn Example.fill(self, sentence: Sentence, columns: Set<Text>) -> Sentence fails Fault {
+// `columns` has those of all the examples in the feature, and `varying` is from `find_varying`.
+// What has nothing to fill stays shared between the examples.
+pub fn Example.fill(self, sentence: Sentence, columns: Set<Text>, varying: Set<Int>) -> Sentence
+    fails Fault {
   claim if succeeds { result.line == sentence.line }
   claim if succeeds { layout.have_same_lines(result.below, sentence.below) }
 
   (text, fills) = @fill_wording(sentence.text, sentence.line)
   if unicode.trim(text).is_empty() { fail Fault { line: @line, reason: :empty_sentence } }
+  if not varying.has(sentence.line) { return Sentence { ..sentence, text, fills } }
   Sentence { ..sentence, text, fills, below: @fill_below(sentence.below, columns) }
 }
 
@@ -61,18 +64,31 @@ fn Example.fill_wording(self, text: Str, line: Int) -> (Text, List<Fill>) fails 
   })
 }
 
-// What has nothing to fill stays shared between the examples.
 fn Example.fill_below(self, below: Frozen<Attachment>?, columns: Set<Text>) -> Frozen<Attachment>?
     fails Fault {
   claim if succeeds { layout.have_same_lines(result, below) }
 
   match try below {
-    :table(written) if written.rows.any(row => row.cells.any(cell => cell.has('<'))) => Frozen.of(
-      Attachment.table(Table { ..written, rows: written.rows.map(row => @fill_row(row)) })
-    )
-    :block(block) if block.lines.any(text => text.has('<')) =>
-      Frozen.of(Attachment.block(@fill_block(block, columns)))
-    else => below
+    :table(written) => Frozen.of(Attachment.table(Table {
+      ..written,
+      rows: written.rows.map(row => @fill_row(row)),
+    }))
+    :block(block) => Frozen.of(Attachment.block(@fill_block(block, columns)))
+  }
+}
+
+// Returns the lines of the sentences that have something to fill below them. It's worked out once
+// for an outline, since a large table may have as many examples.
+pub fn find_varying(all: [Sentence], columns: Set<Text>) -> Set<Int> {
+  Set.of(all.filter(sentence => varies(sentence.below, columns)).map(sentence => sentence.line))
+}
+
+fn varies(below: Frozen<Attachment>?, columns: Set<Text>) -> Bool {
+  match below {
+    none => false
+    some(:table(written)) =>
+      written.rows.any(row => row.cells.any(cell => not placeholders(cell).is_empty()))
+    some(:block(block)) => block.lines.any(text => not block_placeholders(text, columns).is_empty())
   }
 }
 
@@ -84,7 +100,6 @@ fn Example.fill_row(self, row: Row) -> Row fails Fault {
   Row { line: row.line, cells: row.cells.map(cell => @fill_plain(cell, row.line)) }
 }
 
-// A block often holds HTML, so only the name of some column makes a placeholder there.
 fn Example.fill_block(self, block: Block, columns: Set<Text>) -> Block fails Fault {
   claim if succeeds {
     result.line == block.line and result.lines.size == block.lines.size
@@ -92,7 +107,7 @@ fn Example.fill_block(self, block: Block, columns: Set<Text>) -> Block fails Fau
 
   var lines = List<Text>()
   for nth, text in block.lines {
-    spans = placeholders(text).filter(span => columns.has(name_at(text, span)))
+    spans = block_placeholders(text, columns)
     lines.push(@fill_text(text, spans, block.line_of(nth), (_, value) => value).0)
   }
 
@@ -152,6 +167,11 @@ fn refuse_columns_in(text: Str, line: Int, columns: Set<Text>) fails Fault {
 
 fn name_at(text: Str, placeholder: words.Span) -> Str {
   text[placeholder.start + 1..placeholder.end - 1]
+}
+
+// A block often holds HTML, so only the name of some column makes a placeholder there.
+fn block_placeholders(text: Str, columns: Set<Text>) -> List<words.Span> {
+  placeholders(text).filter(span => columns.has(name_at(text, span)))
 }
 
 // A name has no space at either end, so "a < b and c > d" has no placeholder.

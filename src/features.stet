@@ -225,9 +225,11 @@ fn expand_draft(document: Document, draft: Draft) -> List<Scenario> fails Fault 
     return [document.with_shared_parts(draft.scenario)]
   }
 
+  varying = examples.find_varying(draft.scenario.steps + draft.scenario.cleanup, document.columns)
   var scenarios = List<Scenario>()
   for example in draft.examples {
-    scenarios.push(document.with_shared_parts(fill(draft.scenario, example, document.columns)))
+    filled = fill(draft.scenario, example, document.columns, varying)
+    scenarios.push(document.with_shared_parts(filled))
   }
 
   scenarios
@@ -241,7 +243,8 @@ spec fn is_made_from(document: Document, written: Scenario, made: Scenario) -> B
 
 spec fn lines_of(all: [Sentence]) -> [Int] { all.map(each => each.line) }
 
-fn fill(scenario: Scenario, example: Example, columns: Set<Text>) -> Scenario fails Fault {
+fn fill(scenario: Scenario, example: Example, columns: Set<Text>, varying: Set<Int>) -> Scenario
+    fails Fault {
   claim if succeeds { result.line == example.line }
   claim if succeeds { lines_of(result.steps) == lines_of(scenario.steps) }
   claim if succeeds { lines_of(result.cleanup) == lines_of(scenario.cleanup) }
@@ -254,8 +257,8 @@ fn fill(scenario: Scenario, example: Example, columns: Set<Text>) -> Scenario fa
   Scenario {
     title: example.fill_plain(scenario.title, scenario.line),
     line: example.line,
-    steps: scenario.steps.map(sentence => example.fill(sentence, columns)),
-    cleanup: scenario.cleanup.map(sentence => example.fill(sentence, columns)),
+    steps: scenario.steps.map(sentence => example.fill(sentence, columns, varying)),
+    cleanup: scenario.cleanup.map(sentence => example.fill(sentence, columns, varying)),
   }
 }
 

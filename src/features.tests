@@ -155,7 +155,8 @@ test "each cell goes to its own column's placeholder" (cells: List<List<CellPiec
 
 test "a quoted placeholder gives back exactly its cell" (value: Text) {
   example = Example { line: 1, values: Map.of_pairs([("a", value)]) }
-  sentence = example.fill(Sentence { line: 1, keyword: "Given", text: `say "<a>" "twice"` }, Set())
+  sentence =
+    example.fill(Sentence { line: 1, keyword: "Given", text: `say "<a>" "twice"` }, Set(), Set())
   expect words.split(sentence.text).map(words.unquote) == [none, some(value), some("twice")]
 }
 

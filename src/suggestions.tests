@@ -11,7 +11,11 @@ fn suggested(sentences: [Sentence]) -> List<Text> {
 fn plain(text: Str) -> Sentence { Sentence { line: 1, keyword: "Given", text } }
 
 fn filled(text: Str, a: Str, b: Str) -> Sentence {
-  Example { line: 2, values: Map.of_pairs([("a", a), ("unit: price", b)]) }.fill(plain(text), Set())
+  Example { line: 2, values: Map.of_pairs([("a", a), ("unit: price", b)]) }.fill(
+    plain(text),
+    Set(),
+    Set(),
+  )
 }
 
 fn suggestion(text: Str) -> Text { suggested([plain(text)])[0] }
@@ -45,7 +49,7 @@ test "a value with a quote mark in it stays as it's written" {
 
 test "a blank's name is never one that a column has taken" {
   example = Example { line: 2, values: Map.of_pairs([("number2", "1")]) }
-  expect suggested([example.fill(plain("<number2> 2 3"), Set())])
+  expect suggested([example.fill(plain("<number2> 2 3"), Set(), Set())])
     == [`{number2:int} {number:int} {number3:int}`]
 }
 

@@ -84,7 +84,7 @@ table Mistake     | right: Str  | wrong: Str {
 // once for each. There are two of each thing, in case only the latest or the first is remembered.
 fn shared_anywhere(row_count: Int, example_count: Int) {
   shared = "Given the prices are\n{price_table("0.25", row_count)}"
-    + "And the mail reads\n```\n{"Dear Ann\n".repeat(row_count)}```\n"
+    + "And the mail reads\n```\n{"<b>Dear Ann</b>\n".repeat(row_count)}```\n"
   var usual: Duration? = none
   for place in Place.all {
     for mistake in Mistake.all {
