@@ -48,4 +48,9 @@ spec fn is_cut(word: Str, at: Int) -> Bool {
 // Returns `text` as it's written where a slash could list spellings.
 pub fn escape(text: Str) -> Text { text.replace("/", `\/`) }
 
-pub fn unescape(text: Str) -> Text { text.replace(`\/`, "/") }
+pub fn has_escape(text: Str) -> Bool { text.has('\\') and text.contains(`\/`) }
+
+// Most words have no escape, and aren't copied.
+pub fn unescape(take text: Text) -> Text {
+  if has_escape(text) { text.replace(`\/`, "/") } else { text }
+}

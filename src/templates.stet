@@ -93,7 +93,7 @@ fn parse_slot(word: Str) -> Slot fails TemplateProblem {
   })
 }
 
-fn fixed_slot(word: Str) -> Slot fails TemplateProblem {
+fn fixed_slot(take word: Text) -> Slot fails TemplateProblem {
   listed = spellings.of(word) else return :fixed(spellings.unescape(word))
 
   // In any other order, that backslash would escape the slash after it.
@@ -141,7 +141,7 @@ fn write_slot(slot: Slot) -> Text {
 // A path such as `/home/ann` needs no escapes. Once one slash does, they all get one, or the others
 // could come to list spellings, as in `a\//b`.
 fn write_fixed(text: Str) -> Text {
-  if text.contains(`\/`) { escape(spellings.escape(text)) } else { escape(text) }
+  if spellings.has_escape(text) { escape(spellings.escape(text)) } else { escape(text) }
 }
 
 pub fn escape(fixed: Str) -> Text { fixed.replace(`{`, `{{`).replace(`}`, `}}`) }
