@@ -33,6 +33,7 @@
 - A placeholder is `<name>` with no space at either end of the name. It's only filled in a scenario that has examples, where one with no column is refused, unless it's in a block and names no column of any examples. A cell's value is never searched for more placeholders, and a title that isn't filled keeps them as they're written.
 - An empty cell fills in nothing, so `I delete <kind> files` becomes `I delete files`, which may fit another template.
 - A cell's value that's put between quote marks arrives unchanged, even if it has quote marks of its own. That holds for a `quoted` blank, for a `word` blank between a template's own marks, as in `"Dear {who:word}"`, and for a title. A `word` blank that takes in a whole quote, such as `to="Ann"`, gets it as a sentence writes it, with the inner marks doubled.
+- A value's mark that stands outside the outline's quotes is read as any other mark is, so it can open a quote. If the outline's next mark closes that, it opens nothing, and the value after it goes in as it is.
 - `\|` is a cell's only escape. Unlike in Gherkin, `\n` and `\\` stay as they're written.
 - A quote opens only where README.md says, and so not after `:` or `,`. A mark that opens nothing, or is never closed, is an ordinary character. So a `quoted` blank after other text, as in `from:{name:quoted}`, only fits a text with no space or quote mark in it.
 - A feature with no scenario, a heading with no sentence below it, and an outline or a table of examples with no row of values are refused, since each would pass without checking anything.

@@ -214,7 +214,7 @@ A template only fits if it takes what's below the sentence: a table, a block or 
 **Reading a feature** (`sentences.parse`)
 - If a text is accepted, each line outside a block that reads as a sentence is in at least one scenario, and no other line is.
 - Each row of values in a table of examples makes exactly one scenario. No other row makes one.
-- In every scenario, a sentence has a table or a block exactly when one is the next thing below it. A table has each row up to the next line that's no row, blank line or comment, in order, and no other. A block ends at the first line that starts with its mark, which has nothing else on it, and has as many lines as there are between the two.
+- In every scenario, a sentence has a table or a block exactly when one is the next thing below it. A table has each row up to the next line that's no row, blank line or comment, in order, and no other. A block has as many lines as there are between its opening line and the next that starts with its mark, and that line has nothing else on it.
 - A scenario's steps are the background and then its own, and its cleanup is its own and then the shared one. Only putting those parts together is proved. It's only tested that each part has the sentences under its heading, once each and in the order that you wrote them.
 
 These claims follow sentences and rows by their line numbers, as the parser reads them. So they don't protect a sentence that it takes for a description or a title, or for the text of a block that wasn't closed where you meant. Only tested: telling headings, sentences and rows apart, which texts are refused, which outline a table of examples belongs to, the order of the scenarios, the text of a sentence, a cell or a block's line, and filling in values.
