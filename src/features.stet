@@ -249,6 +249,10 @@ fn fill(scenario: Scenario, example: Example, columns: Set<Text>, varying: Set<I
   claim if succeeds { lines_of(result.steps) == lines_of(scenario.steps) }
   claim if succeeds { lines_of(result.cleanup) == lines_of(scenario.cleanup) }
   claim if succeeds {
+    every line: Int { result.has(line) == scenario.has(line) }
+  }
+
+  claim if succeeds {
     every text: Str {
       if scenario.keeps_what_is_below(text) { result.keeps_what_is_below(text) }
     }
