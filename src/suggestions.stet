@@ -14,6 +14,7 @@ pub type Suggestions { by_shape: Map<(List<Slot>, Form), Suggestion> = Map() }
 
 // `columns` has the first table's names, each with a type once some table has a cell under it.
 // `latest` has the last table on each line, so that one which scenarios share is only read once.
+// Each is kept as an optional, since `==` would go through all of a bare Frozen.
 type Suggestion {
   words: Text = "",
   ending_name: Text = "",

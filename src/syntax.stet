@@ -85,7 +85,8 @@ SyntaxError is Shown {
       :second_attachment => "a sentence can only have one table or one block below it"
       :unnamed_column => "a column has no name"
       :four_quote_marks => "a block opens with just three quote marks, or three or more backticks"
-      :mark_in_block(opening) => "this starts with the mark of the block from line {opening}, so close it or use another mark"
+      :mark_in_block(opening) =>
+        "this has the mark of the block opened on line {opening}, so close it or use another mark"
       :bracket_in_column(name) =>
         "the column `{name}` has < or > in its name, which no placeholder can, so rename it"
     }

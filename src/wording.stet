@@ -25,8 +25,7 @@ pub fn find_problems<Tag: Owned>(scenarios: [BoundScenario<Tag>]) -> List<Proble
 }
 
 // The latest flaws of the table below the sentence on each line. Scenarios that share a table share
-// its flaws. `==` doesn't go through a Frozen that two records share, as it does through a bare
-// one.
+// its flaws. They're kept in a record, since `==` would go through all of a bare Frozen.
 type LatestFlaws = Map<Int, TableFlaws>
 data TableFlaws { source: Text, flaws: Frozen<List<Flaw>> }
 
