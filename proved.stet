@@ -223,8 +223,10 @@ pub proof fn order_of_spellings_is_ignored(
     best_stays_best(reordered, known, sentence, below, at)
   }
 
-  // In either list, the best template is the one that's chosen.
+  // The best template is the one that's chosen.
   best_is_chosen(known, sentence, below, at)
+
+  // So it is in the other list.
   best_is_chosen(reordered, sentence, below, at)
   reordering_reads_alike(known[at], reordered[at], sentence)
 }
