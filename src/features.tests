@@ -1,3 +1,4 @@
+import /tests/helpers { refusal }
 import ./syntax { SyntaxProblem }
 import ./words
 
@@ -46,11 +47,6 @@ test "Gherkin's other headings are accepted, and a scenario's title may read lik
   [only] = feature.scenarios else panic("expected one scenario")
   expect only.title == "When 1" and listed(only.steps) == "2 Given 1"
   expect refusal("Scenario Template:\nGiven a") == (1, :no_examples)
-}
-
-fn refusal(text: Str) -> (Int, SyntaxProblem)? {
-  _ = parse("f", text) catch error { return (error.line, error.reason) }
-  none
 }
 
 test refusal {

@@ -1,6 +1,6 @@
 // Writes tables and blocks below any sentences of a feature, and compares what the steps get with
 // what was written.
-import sentences { Phrases }
+import ./helpers { plan_of }
 
 // These lines would mean something outside a block. `filled` is how an outline's step gets them.
 table BlockLine | written: Str      | filled: Str {
@@ -93,12 +93,9 @@ test "each step gets all that's below its sentence, in order, and nothing else" 
   last: Section = if plain.is_empty() { [(:nothing, :nothing)] } else { plain }
   expected += before + write(edit text, "Scenario:", last, false) + after
 
-  var phrases = Phrases<Int>.new(), got = List<Text>()
-  phrases.add(`step {line:int}`, 0)
-  phrases.add(`step {line:int} {t:table a:text}`, 1)
-  phrases.add(`step {line:int} {b:block}`, 2)
-  feature = sentences.parse("f", text.replace("\n", each("\n", "\r\n")))
-  report = sentences.plan(phrases, [feature]).run(
+  known = [`step {line:int}`, `step {line:int} {t:table a:text}`, `step {line:int} {b:block}`]
+  var got = List<Text>()
+  report = plan_of(known, text.replace("\n", each("\n", "\r\n"))).run(
     () => 0,
     (edit _, step) => {
       content: Text = match step.tag {

@@ -1,33 +1,14 @@
 // Follows a block of text from below its sentence to the step.
-import sentences { Phrases, Plan, SyntaxProblem }
+import sentences { SyntaxProblem }
 import unicode
+import ./helpers { feature_of, passed_steps, plan_of, refusal }
 
 const mark = `"""`
-
-fn plan_of(text: Str) -> Plan<Int> {
-  var phrases = Phrases<Int>.new()
-  phrases.add("a shop", 0)
-  phrases.add(`the mail reads {body:block}`, 1)
-  sentences.plan(phrases, [sentences.parse("f", text)])
-}
+const mailing = ["a shop", `the mail reads {body:block}`]
 
 // Runs a feature, and returns the block that each step got, or "-" for a step that takes none.
 fn bodies(text: Str) -> List<Text> {
-  var got = List<Text>()
-  report = plan_of(text).run(
-    () => 0,
-    (edit _, step) => {
-      got.push(if step.tag == 1 { step.text("body") } else { "-" })
-    },
-  )
-
-  sentences.expect_passed(report)
-  got
-}
-
-fn refusal(text: Str) -> (Int, SyntaxProblem)? {
-  _ = sentences.parse("f", text) catch error { return (error.line, error.reason) }
-  none
+  passed_steps(mailing, text).map(step => if step.tag == 1 { step.text("body") } else { "-" })
 }
 
 fn mail_lines(opening: Str, closing: Str) -> List<Text> {
@@ -48,7 +29,7 @@ fn mail_lines(opening: Str, closing: Str) -> List<Text> {
 test "every line of a block is text, without the opening line's indentation" {
   either = each(mark, "```")
   text = mail_lines(either, either).join(each("\n", "\r\n"))
-  expect plan_of(text).scenarios.size == 1
+  expect plan_of(mailing, text).scenarios.size == 1
   expect bodies(text) == ["Dear \"Ann\",\n\n  # 1\nScenario: none\n| a |", "-"]
 }
 
@@ -58,9 +39,7 @@ test "a block that isn't closed by its own mark is refused at its opening line" 
   expect refusal(lines.join("\n")) == (3, :unclosed_block)
 }
 
-fn body(below: Str) -> Text {
-  bodies("Scenario:\nThen the mail reads\n{below.replace("'''", mark)}")[0]
-}
+fn body(below: Str) -> Text { bodies("Scenario:\nThen the mail reads\n{below}")[0] }
 
 test body {
   "'''\n'''"                               => ""
@@ -73,7 +52,7 @@ test body {
 }
 
 fn refusal_below(below: Str) -> (Int, SyntaxProblem)? {
-  refusal("Scenario: A\nGiven a shop\n{below.replace("'''", mark)}")
+  refusal("Scenario: A\nGiven a shop\n{below}")
 }
 
 test refusal_below {
@@ -94,7 +73,7 @@ test "a mark in a description is prose, and opens nothing" {
 }
 
 test "a template only fits if it takes what's below the sentence" {
-  plan = plan_of("Scenario:\nThen the mail reads\nAnd a shop\n{mark}\n{mark}")
+  plan = plan_of(mailing, "Scenario:\nThen the mail reads\nAnd a shop\n{mark}\n{mark}")
   expect plan.problems.map(problem => "{problem}")
     == ["f:2: undefined: the mail reads", "f:3: undefined: a shop"]
 }
@@ -110,18 +89,15 @@ data Boom {}
 test "a block ends at its own mark, and the later sentences and scenarios run" {
   (opening, inside, closing) =
     each(("````md", "Hello", "````"), ("````md", "```", "````"), (mark, "```js", mark))
-  var phrases = Phrases<Int>.new(), got = List<Text>()
-  phrases.add(`a page {b:block}`, 0)
-  phrases.add(`the reply is {b:block}`, 0)
-  phrases.add("boom", 1)
-  report = sentences.plan(phrases, [sentences.parse("f", two_blocks(opening, inside, closing))])
-    .run(
-      () => 0,
-      (edit _, step) => {
-        if step.tag == 1 { fail Boom {} }
-        got.push(step.text("b"))
-      },
-    )
+  known = [`a page {b:block}`, "boom", `the reply is {b:block}`]
+  var got = List<Text>()
+  report = plan_of(known, two_blocks(opening, inside, closing)).run(
+    () => 0,
+    (edit _, step) => {
+      if step.tag == 1 { fail Boom {} }
+      got.push(step.text("b"))
+    },
+  )
 
   expect got == [Text(inside), `{}`]
   expect report.scenarios.map(scenario => scenario.status) == [:failed, :passed]
@@ -130,7 +106,7 @@ test "a block ends at its own mark, and the later sentences and scenarios run" {
 test "a line that only starts with its block's mark is refused, and names the opening line" {
   (closing, line) = each(("````", 5), ("", 9))
   text = two_blocks("```md", "Hello", closing)
-  expect sentences.parse("f", text) fails sentences.SyntaxError(error)
+  expect feature_of(text) fails sentences.SyntaxError(error)
     and error.line == line
     and "{error}".contains("line 3")
     and "{error}".contains("close it or use another mark")

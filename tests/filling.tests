@@ -1,7 +1,12 @@
 // Follows an example's values into the tables and blocks below its sentences.
-import sentences { Phrases, Plan, Sentence, SyntaxProblem }
+import sentences { Sentence }
+import ./helpers { feature_of, plan_of, refusal }
 
-// Its marks are written ''', which can't end the literal.
+const shop = [
+  `the prices are {prices:table item:text | unit price:decimal}`,
+  `the mail reads {body:block}`,
+]
+
 const outline = """
   Scenario Outline: O
   Given the prices are
@@ -17,19 +22,10 @@ const outline = """
   | figs | free |
   """
 
-fn parse(text: Str) -> sentences.Feature { sentences.parse("f", text.replace("'''", `"""`)) }
-
-fn plan_of(text: Str) -> Plan<Int> {
-  var phrases = Phrases<Int>.new()
-  phrases.add(`the prices are {prices:table item:text | unit price:decimal}`, 0)
-  phrases.add(`the mail reads {body:block}`, 1)
-  sentences.plan(phrases, [parse(text)])
-}
-
 // Runs a feature, and returns each row and each block that a step got.
 fn arrivals(text: Str) -> List<Text> {
   var got = List<Text>()
-  _ = plan_of(text).run(
+  _ = plan_of(shop, text).run(
     () => 0,
     (edit _, step) => {
       if step.tag == 1 {
@@ -48,15 +44,10 @@ fn arrivals(text: Str) -> List<Text> {
 
 type Whole = Decimal(0)
 
-fn refusal(text: Str) -> (Int, SyntaxProblem)? {
-  _ = parse(text) catch error { return (error.line, error.reason) }
-  none
-}
-
 test "a value goes into a cell and a block as it is, and its type is checked afterward" {
   expect arrivals(outline) == [`"5" | x" at 2`, `<b>5" | x</b>`]
 
-  report = plan_of(outline).run(() => 0, (edit _, _) => {})
+  report = plan_of(shop, outline).run(() => 0, (edit _, _) => {})
   expect report.scenarios.map(scenario => scenario.status) == [:passed, :blocked]
   expect report.problems.map(problem => "{problem}")
     == ["f:4: mismatched: the column `unit price` needs a number, but has `free`"]
@@ -69,7 +60,7 @@ test "a cell's placeholder with no column is refused at its row" {
 
 test "a block that's never filled can't name a column of the examples, but can name a table's" {
   background = "Background:\nThen the mail reads\n'''\n<item> and <what>\n'''\n"
-  expect parse(background + outline) fails sentences.SyntaxError(error)
+  expect feature_of(background + outline) fails sentences.SyntaxError(error)
     and error.line == 4
     and "{error}".contains("what")
   expect arrivals(background.replace(" and <what>", "") + outline)[0] == "<item>"
@@ -97,7 +88,7 @@ fn cells_of(sentence: Sentence) -> List<List<Text>> {
 
 test "a column's name is never filled or refused, and a cleanup is filled as a step is" {
   table_text = "| <a> | <c> |\n| <a><b> | <e> <b> |"
-  feature = parse(
+  feature = feature_of(
     "Background:\nGiven x\n| <a> |\nScenario:\nGiven x\n{table_text}\nCleanup:\nThen x\n{table_text}\nExamples:\n| a | b | e |\n| <b> | 2 | |"
   )
   [only] = feature.scenarios else panic("expected one scenario")

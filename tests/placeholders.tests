@@ -1,6 +1,7 @@
 // Puts placeholders in every kind of section, and sees which of them are left for a step to get.
 import sentences { SyntaxError }
 import unicode
+import ./helpers { feature_of, passed_steps }
 
 table Name | written: Str {
   lower    | "name"
@@ -58,13 +59,13 @@ test "no column's placeholder is left unfilled, and other text in brackets stays
 
   text = draft.lines.join("\n")
   if draft.never_filled.first_where(((_, name)) => draft.columns.has(name)) is some((line, name)) {
-    expect sentences.parse("f", text) fails SyntaxError(error)
+    expect feature_of(text) fails SyntaxError(error)
       and error.line == line
       and "{error}".contains("<{name.written}>")
     return
   }
 
-  for scenario in sentences.parse("f", text).scenarios {
+  for scenario in feature_of(text).scenarios {
     for sentence in scenario.steps + scenario.cleanup {
       written = draft.lines[sentence.line - 1]
       expect "{sentence.keyword} {sentence.text}" == written.replace("<own>", "1")
@@ -78,32 +79,24 @@ fn adult_outline(name: Str) -> Text {
 
 test "a column of examples can't have an angle bracket in its name" {
   name = each("age >= 18", "age < 18", "from->to")
-  expect sentences.parse("f", adult_outline(name)) fails SyntaxError(error)
+  expect feature_of(adult_outline(name)) fails SyntaxError(error)
     and error.line == 4
     and "{error}".contains(name)
 }
 
 test "a column isn't taken for another whose name it starts with" {
   text = "Scenario:\nGiven a \"<age>=18>\"\nExamples:\n| age | age>=18 |\n| 20 | yes |"
-  expect sentences.parse("f", text) fails SyntaxError(error) and error.line == 4
-}
-
-fn steps_of(template: Str, text: Str) -> List<sentences.Step<Int>> {
-  var phrases = sentences.Phrases<Int>.new(), got = List<sentences.Step<Int>>()
-  phrases.add(template, 0)
-  plan = sentences.plan(phrases, [sentences.parse("f", text)])
-  sentences.expect_passed(plan.run(() => 0, (edit _, step) => got.push(step)))
-  got
+  expect feature_of(text) fails SyntaxError(error) and error.line == 4
 }
 
 test "a column of examples may have other signs in its name" {
-  steps = steps_of(`the adult flag is {f:quoted}`, adult_outline("age ≥ 18"))
+  steps = passed_steps([`the adult flag is {f:quoted}`], adult_outline("age ≥ 18"))
   expect steps.map(step => step.text("f")) == ["yes", "no"]
 }
 
 test "a table below a sentence may have an angle bracket in a column's name" {
   text = "Scenario:\nGiven the flags are\n| age >= 18 |\n| yes |"
-  steps = steps_of(`the flags are {t:table age >= 18:text}`, text)
+  steps = passed_steps([`the flags are {t:table age >= 18:text}`], text)
   expect steps[0].rows("t")[0].text("age >= 18") == "yes"
 }
 
@@ -138,7 +131,7 @@ fn expect_a_placeholder_or_a_refusal(name: Str) {
     | yes |
     """
 
-  feature = sentences.parse("f", text) catch error {
+  feature = feature_of(text) catch error {
     expect name.has('<') or name.has('>')
     expect error.line == 11 and "{error}".contains(name)
     return

@@ -1,54 +1,48 @@
-import sentences { Phrases, Plan }
+import sentences { Plan }
+import ./helpers { phrases_of, plan_of, problems_of }
 
-fn plan_of(templates: [Str], texts: [Str]) -> Plan<Int> {
-  var phrases = Phrases<Int>.new(), features = List<sentences.Feature>()
-  for at, template in templates { phrases.add(template, at) }
-  for at, text in texts { features.push(sentences.parse("f{at}", text)) }
-  sentences.plan(phrases, features)
+fn plan_of_two(templates: [Str], first: Str, second: Str) -> Plan<Int> {
+  features = [sentences.parse("f0", first), sentences.parse("f1", second)]
+  sentences.plan(phrases_of(templates), features)
 }
 
 test "each wording problem is listed once, with its line" {
-  plan = plan_of(
-    [`I pay {a:int}`, `I {verb:word} 5`],
-    [
-      """
-        Background:
-          Given a till
-        Scenario:
-          When I pay <sum>
-          Cleanup:
-            Then I leave
-          Examples:
-            | sum  |
-            | 4    |
-            | 5    |
-            | 5    |
-            | nine |
-        """,
-    ],
-  )
+  plan = plan_of([`I pay {a:int}`, `I {verb:word} 5`], """
+    Background:
+      Given a till
+    Scenario:
+      When I pay <sum>
+      Cleanup:
+        Then I leave
+      Examples:
+        | sum  |
+        | 4    |
+        | 5    |
+        | 5    |
+        | nine |
+    """)
 
-  expect plan.problems.map(problem => "{problem}") == [
-    "f0:2: undefined: a till",
-    "f0:6: undefined: I leave",
-    "f0:4: ambiguous: I pay 5 (fits `I pay \{a:int}` and `I \{verb:word} 5`)",
-    "f0:4: undefined: I pay nine",
+  expect problems_of(plan) == [
+    "f:2: undefined: a till",
+    "f:6: undefined: I leave",
+    "f:4: ambiguous: I pay 5 (fits `I pay \{a:int}` and `I \{verb:word} 5`)",
+    "f:4: undefined: I pay nine",
   ]
 }
 
 test "a template is unused only if no feature uses it" {
   plan =
-    plan_of(["a", "b", "c", "d"], ["Scenario:\nGiven a", "Scenario:\nGiven x\nCleanup:\nThen c"])
+    plan_of_two(["a", "b", "c", "d"], "Scenario:\nGiven a", "Scenario:\nGiven x\nCleanup:\nThen c")
   expect plan.unused == ["b", "d"]
 }
 
 test "a template that always loses is unused, but one in a tie isn't" {
-  plan = plan_of([`{a:word}`, `{a:int}`, `{b:int}`], ["Scenario:\nGiven 1"])
+  plan = plan_of([`{a:word}`, `{a:int}`, `{b:int}`], "Scenario:\nGiven 1")
   expect plan.unused == [`{a:word}`]
 }
 
 test "a template that's registered twice makes its sentences ambiguous" {
-  expect plan_of(["a", "a"], ["Scenario:\nGiven a"]).problems[0].rivals == ["a", "a"]
+  expect plan_of(["a", "a"], "Scenario:\nGiven a").problems[0].rivals == ["a", "a"]
 }
 
 test "registering the suggestions binds every sentence" {
@@ -62,22 +56,22 @@ test "registering the suggestions binds every sentence" {
         | 2     | pears | 1.25  |
     """
 
-  suggestions = plan_of([], [text]).suggestions
+  suggestions = plan_of([], text).suggestions
   expect suggestions
     == [`a shop called {text:quoted}`, `I sell {count:int} {fruit:word} for ${price:decimal}`]
 
-  plan = plan_of(suggestions.map(each => each[..]), [text])
+  plan = plan_of(suggestions.map(each => each[..]), text)
   expect plan.problems.is_empty() and plan.suggestions.is_empty() and plan.unused.is_empty()
 }
 
 test "an ambiguous sentence gets no suggestion" {
-  expect plan_of(["a", "a"], ["Scenario:\nGiven a"]).suggestions.is_empty()
+  expect plan_of(["a", "a"], "Scenario:\nGiven a").suggestions.is_empty()
 }
 
 test "bad wording is found in every feature, and in a cleanup as in a step" {
   text = "Scenario:\nGiven a\nCleanup:\nThen b"
-  plan = plan_of([], [text, text])
-  expect plan.problems.map(problem => "{problem}")
+  plan = plan_of_two([], text, text)
+  expect problems_of(plan)
     == ["f0:2: undefined: a", "f0:4: undefined: b", "f1:2: undefined: a", "f1:4: undefined: b"]
 
   expect plan.suggestions == ["a", "b"]
@@ -109,7 +103,7 @@ test "no sentence is undefined once the suggestions are registered" (
 
   text += "Examples:\n| a |\n| 7 |\n| fig |\n| red figs |\n| 5\" |"
 
-  suggestions = plan_of([], [text]).suggestions
-  plan = plan_of(suggestions.map(each => each[..]), [text])
+  suggestions = plan_of([], text).suggestions
+  plan = plan_of(suggestions.map(each => each[..]), text)
   expect plan.suggestions.is_empty() and plan.problems.all(problem => problem.rivals.size >= 2)
 }

@@ -1,12 +1,10 @@
 // Follows an example's value from its cell, through the quote marks around it, to the step.
-import sentences { Phrases }
+import ./helpers { feature_of, given, phrases_of, plan_of }
 
 // Returns what the blank `v` gets from an outline's one sentence, or none if that isn't bound.
 fn arrival(template: Str, sentence: Str, header: Str, row: Str) -> Text? {
-  var phrases = Phrases<Int>.new()
-  phrases.add(template, 0)
-  feature = sentences.parse("f", "Scenario:\nGiven {sentence}\nExamples:\n{header}\n{row}")
-  :bound(step) = sentences.plan(phrases, [feature]).scenarios[0].steps[0].binding else return none
+  plan = plan_of([template], given("{sentence}\nExamples:\n{header}\n{row}"))
+  :bound(step) = plan.scenarios[0].steps[0].binding else return none
   step.text("v")
 }
 
@@ -22,7 +20,7 @@ test arrival {
 }
 
 test "a title has its cell as it's written" {
-  feature = sentences.parse("f", "Scenario: A \"<a>\"\nGiven b\nExamples:\n|a|\n|5\" nail|")
+  feature = feature_of("Scenario: A \"<a>\"\nGiven b\nExamples:\n|a|\n|5\" nail|")
   expect feature.scenarios[0].title == `A "5" nail"`
 }
 
@@ -67,28 +65,23 @@ test "a cell between any two marks arrives unchanged" (lead: Lead, pieces: List<
       == if is_word { some(cell) } else { none }
   }
 
-  feature = sentences.parse("f", "Scenario: {sentence}\nGiven a\nExamples:\n{header}\n{row}")
+  feature = feature_of("Scenario: {sentence}\nGiven a\nExamples:\n{header}\n{row}")
   expect feature.scenarios[0].title == "say {lead.filled}\"{value}\","
 }
 
 test "text in angle brackets that names no column arrives as it's written" {
   written = each("<b>", "<Name>")
-  var phrases = Phrases<Int>.new()
-  phrases.add(`a customer {who:quoted}`, 0)
-  feature = sentences.parse(
-    "f",
-    """
-      Background:
-        Given a customer "{written}"
-      Scenario Outline: Greeting
-        When I greet "<name>"
-        Examples:
-          | name |
-          | Ann  |
-      """,
-  )
+  plan = plan_of([`a customer {who:quoted}`], """
+    Background:
+      Given a customer "{written}"
+    Scenario Outline: Greeting
+      When I greet "<name>"
+      Examples:
+        | name |
+        | Ann  |
+    """)
 
-  binding = sentences.plan(phrases, [feature]).scenarios[0].steps[0].binding
+  binding = plan.scenarios[0].steps[0].binding
   expect binding is :bound(step) and step.text("who") == written
 }
 
@@ -107,9 +100,7 @@ test "a word that's outside its template's quotes arrives as it's written" (piec
 }
 
 fn texts(template: Str, sentence: Str) -> List<Text>? {
-  var phrases = Phrases<Int>.new()
-  phrases.add(template, 0)
-  :bound(step) = phrases.bind(sentence) else return none
+  :bound(step) = phrases_of([template]).bind(sentence) else return none
   step.arguments.map(argument => step.text(argument.name))
 }
 

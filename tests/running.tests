@@ -1,17 +1,18 @@
-import sentences { Outcome, Phrases, Plan, Report, ScenarioResult, Status, Step }
+import sentences { Outcome, Phrases, Report, ScenarioResult, Status, Step }
 import tasks
+import ./helpers { plan_with }
 
 type Tag = work | crash | wait
 data Broken { number: Int }
 
-fn plan_of(text: Str) -> Plan<Tag> {
+fn work_phrases() -> Phrases<Tag> {
   var phrases = Phrases<Tag>.new()
   phrases.add(`work {n:int}`, :work)
   phrases.add(`crash {n:int}`, :crash)
   phrases.add(`wait {n:int}`, :wait)
   phrases.add(`tie {n:int}`, :work)
   phrases.add(`tie {m:int}`, :work)
-  sentences.plan(phrases, [sentences.parse("f", text)])
+  phrases
 }
 
 fn execute(edit seen: List<Int>, step: Step<Tag>) {
@@ -23,7 +24,7 @@ fn execute(edit seen: List<Int>, step: Step<Tag>) {
 // Returns the report, and a copy of the state after each step that was executed.
 fn traced_run(text: Str) -> (Report, List<List<Int>>) {
   var states = List<List<Int>>()
-  report = plan_of(text).run(
+  report = plan_with(work_phrases(), text).run(
     () => List<Int>(),
     (edit seen, step) => {
       execute(edit seen, step) catch failure {
@@ -88,7 +89,7 @@ unique type OpenSandbox {} cleanup Sandbox.close()
 
 test "a state with a cleanup of its own is dropped before the next scenario" {
   var closed_before = List<Int>()
-  _ = plan_of("Scenario:\nGiven crash 1\nScenario:\nGiven work 2").run(
+  _ = plan_with(work_phrases(), "Scenario:\nGiven crash 1\nScenario:\nGiven work 2").run(
     () => OpenSandbox {},
     (edit _, step) => {
       closed_before.push(Sandbox.close.calls.size)
@@ -100,7 +101,7 @@ test "a state with a cleanup of its own is dropped before the next scenario" {
 }
 
 test "a cleanup can wait after the run's deadline" {
-  plan = plan_of("Scenario:\nGiven wait 60\nCleanup:\nThen wait 1")
+  plan = plan_with(work_phrases(), "Scenario:\nGiven wait 60\nCleanup:\nThen wait 1")
   report = tasks.limit_waits(
     2s,
     () => plan.run(

@@ -1,16 +1,6 @@
 // Follows a slash that lists no spellings, from a template or a suggestion to its sentence.
-import sentences { Phrases, Plan, TemplateError }
-
-// Each template's tag is its position.
-fn phrases_of(templates: [Str]) -> Phrases<Int> {
-  var phrases = Phrases<Int>.new()
-  for at, template in templates { phrases.add(template, at) }
-  phrases
-}
-
-fn plan_of(templates: [Str], sentence: Str) -> Plan<Int> {
-  sentences.plan(phrases_of(templates), [sentences.parse("f", "Scenario:\nGiven {sentence}")])
-}
+import sentences { TemplateError }
+import ./helpers { given, phrases_of, plan_of }
 
 fn takes(template: Str, sentence: Str) -> Bool {
   phrases_of([template]).bind(sentence) is :bound(_)
@@ -20,7 +10,7 @@ test "a word with an escaped slash takes itself, and leaves its halves to other 
   known = [`I pour 1\/2 cup`, `I pour {n:int} cup`]
   expect phrases_of(known).bind("I pour 1/2 cup") is :bound(half) and half.tag == 0
   expect phrases_of(known).bind("I pour 2 cup") is :bound(two) and two.tag == 1
-  expect plan_of(known, "I pour 2 cup").unused == [`I pour 1\/2 cup`]
+  expect plan_of(known, given("I pour 2 cup")).unused == [`I pour 1\/2 cup`]
 }
 
 test takes {
@@ -50,12 +40,12 @@ test "an escaped slash counts as one character when templates are compared" {
 }
 
 test "a column's name has no escape for a slash" {
-  expect plan_of([`x {t:table a\/b:int}`], "x\n| a\\/b |\n| 1 |").problems.is_empty()
+  expect plan_of([`x {t:table a\/b:int}`], given("x\n| a\\/b |\n| 1 |")).problems.is_empty()
 }
 
 // Returns a sentence's suggestion, having checked that it takes the sentence.
 fn suggestion(sentence: Str) -> Text {
-  [only] = plan_of([], sentence).suggestions else panic("expected one suggestion")
+  [only] = plan_of([], given(sentence)).suggestions else panic("expected one suggestion")
   expect takes(only, sentence)
   only
 }

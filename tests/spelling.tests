@@ -1,28 +1,19 @@
 // Follows a template whose words list spellings, from its sentences to the report.
 import random
-import sentences { Phrases, Plan, Report }
+import sentences { Report }
+import ./helpers { given, phrases_of, plan_of }
 
 const figs = `there is/are {n:int} fig/figs`
 
-// Each template's tag is its position.
-fn phrases_of(templates: [Str]) -> Phrases<Int> {
-  var phrases = Phrases<Int>.new()
-  for at, template in templates { phrases.add(template, at) }
-  phrases
-}
-
-fn plan_of(templates: [Str], text: Str) -> Plan<Int> {
-  sentences.plan(phrases_of(templates), [sentences.parse("f", "Scenario:\nGiven {text}")])
-}
-
 fn report_of(templates: [Str], text: Str) -> Report {
-  plan_of(templates, text).run(() => 0, (edit _, _) => {})
+  plan_of(templates, given(text)).run(() => 0, (edit _, _) => {})
 }
 
 // Runs a sentence as a scenario of its own, and says which template took it, or why none did.
 fn taker(templates: [Str], sentence: Str) -> Text {
   var ran = List<Text>()
-  report = plan_of(templates, sentence).run(() => 0, (edit _, step) => ran.push(step.template))
+  report =
+    plan_of(templates, given(sentence)).run(() => 0, (edit _, step) => ran.push(step.template))
   if report.has_passed() { ran.join(" and ") } else { "{report.scenarios[0].steps[0].outcome}" }
 }
 
@@ -39,8 +30,8 @@ test "a word fits nothing but its spellings" {
 }
 
 test "a template is used or unused as a whole, and is shown as it was registered" {
-  expect plan_of([figs], "there is 1 fig").unused.is_empty()
-  expect plan_of([figs], "there were 2 figs").unused == [figs]
+  expect plan_of([figs], given("there is 1 fig")).unused.is_empty()
+  expect plan_of([figs], given("there were 2 figs")).unused == [figs]
   expect "{report_of([figs], "there were 2 figs")}".contains(figs)
 }
 
@@ -79,7 +70,7 @@ test "a word with spellings is exactly as narrow as any other fixed word" {
   plain = `there are {n:int} figs`
   both = if each(false, true) { [listing, plain] } else { [plain, listing] }
   expect taker(both, "there are 2 figs") == "ambiguous"
-  expect plan_of(both, "there are 2 figs").problems[0].rivals == both.map(text => Text(text))
+  expect plan_of(both, given("there are 2 figs")).problems[0].rivals == both.map(text => Text(text))
   expect taker(both, "there is 1 fig") == listing
 }
 
@@ -104,14 +95,15 @@ type Usd = Decimal(2)
 test "a column's name lists no spellings" {
   text = "the prices are\n| item | price/kg |\n| figs | 2 |"
   expect taker([prices], text) == prices
-  :bound(step) = plan_of([prices], text).scenarios[0].steps[0].binding else panic("it has run")
+  :bound(step) =
+    plan_of([prices], given(text)).scenarios[0].steps[0].binding else panic("it has run")
   expect step.rows("t").map(row => row.decimal<Usd>("price/kg")) == [2]
 }
 
 test "half of a column's name isn't that column" {
   text = "the prices are\n| item | price |\n| figs | 2 |"
   expect taker([prices], text) == "mismatched"
-  expect plan_of([prices], text).problems.map(problem => problem.text)
+  expect plan_of([prices], given(text)).problems.map(problem => problem.text)
     == ["the column `price/kg` is missing", "the column `price` is unexpected"]
 }
 
@@ -125,13 +117,13 @@ test "a word with an empty spelling, a blank or a quote mark lists none" {
 }
 
 test "nothing guesses which words go together" {
-  expect plan_of([], "there is 1 fig\nAnd there are 2 figs").suggestions
+  expect plan_of([], given("there is 1 fig\nAnd there are 2 figs")).suggestions
     == [`there is {number:int} fig`, `there are {number:int} figs`]
 }
 
 test "a sentence with a slash in it fits its suggestion" {
   sentence = each("I drive 50 km/h", "I add 1/2 cup", "I open src/main.c", `I see {a}/{b}`)
-  [suggestion] = plan_of([], sentence).suggestions else panic("expected one suggestion")
+  [suggestion] = plan_of([], given(sentence)).suggestions else panic("expected one suggestion")
   expect taker([suggestion], sentence) == suggestion
 }
 

@@ -1,15 +1,16 @@
-import sentences { NotPassed, Phrases, Plan, Report, Step }
+import sentences { NotPassed, Phrases, Report, Step }
 import tasks
+import ./helpers { plan_with }
 
 type Tag = open | wait | close
 data CutShort {}
 
-fn plan_of(text: Str) -> Plan<Tag> {
+fn account_phrases() -> Phrases<Tag> {
   var phrases = Phrases<Tag>.new()
   phrases.add("an account", :open)
   phrases.add("I wait", :wait)
   phrases.add("the account is closed", :close)
-  sentences.plan(phrases, [sentences.parse("f", text)])
+  phrases
 }
 
 fn wait(time: Duration) {
@@ -42,7 +43,7 @@ const four_accounts = """
   """
 
 test "a run that's out of time leaves no account open" {
-  plan = plan_of(four_accounts)
+  plan = plan_with(account_phrases(), four_accounts)
   var states = 0, open_accounts = 0
   report = tasks.limit_waits(
     100ms,
@@ -60,7 +61,7 @@ test "a run that's out of time leaves no account open" {
 }
 
 test "another task's cancel stops a run, and the scenario under way gets its cleanup" {
-  plan = plan_of(four_accounts)
+  plan = plan_with(account_phrases(), four_accounts)
 
   // Each scenario takes three seconds.
   (cancel_after, started) = each((500ms, 1), (2s, 1), (3500ms, 2), (8s, 3), (11s, 4))
@@ -83,7 +84,7 @@ const opening = "Scenario:\nGiven an account\n"
 // The caller says to stop just once, when it's asked for the second time.
 fn stopped_before_second(text: Str) -> Report {
   var asked = 0
-  plan_of(text).run_until(
+  plan_with(account_phrases(), text).run_until(
     () => {
       asked += 1
       asked == 2
@@ -120,7 +121,7 @@ port Desk {
 }
 
 test "a wish to stop that comes during the last scenario changes nothing" {
-  report = plan_of(opening.repeat(2))
+  report = plan_with(account_phrases(), opening.repeat(2))
     .run_until(() => Desk.serve.calls.size >= 2, () => 0, (edit _, _) => Desk.serve())
 
   expect report.verify() succeeds

@@ -1,32 +1,23 @@
 // Follows a table from below its sentence to the step.
-import sentences { BlankError, CellError, Phrases, Plan, Step, SyntaxProblem }
+import sentences { BlankError, CellError, Plan, Step, SyntaxProblem }
 import tasks
+import ./helpers { feature_of, passed_steps, phrases_of, plan_of, problems_of, refusal }
 
 type Usd = Decimal(2)
 
 const price_list = `the prices are {prices:table item:text | unit price:decimal}`
-
-// Each template's tag is its position.
-fn plan_of(text: Str, templates: [Str] = [price_list, "a shop"]) -> Plan<Int> {
-  var phrases = Phrases<Int>.new()
-  for at, template in templates { phrases.add(template, at) }
-  sentences.plan(phrases, [sentences.parse("f", text)])
-}
+const shop = [price_list, "a shop"]
 
 // Runs a feature, and returns the rows that its steps got.
 fn rows_of(text: Str) -> List<Text> {
   var got = List<Text>()
-  report = plan_of(text).run(
-    () => 0,
-    (edit _, step) => {
-      if step.tag != 0 { return }
-      for row in step.rows("prices") {
-        got.push("{row.line}: {row.text("item")} at {row.decimal<Usd>("unit price")}")
-      }
-    },
-  )
+  for step in passed_steps(shop, text) {
+    if step.tag != 0 { continue }
+    for row in step.rows("prices") {
+      got.push("{row.line}: {row.text("item")} at {row.decimal<Usd>("unit price")}")
+    }
+  }
 
-  sentences.expect_passed(report)
   got
 }
 
@@ -40,7 +31,7 @@ const prices = """
   """
 
 test "a table is part of its sentence, and makes no scenarios" {
-  [only] = sentences.parse("f", prices).scenarios else panic("expected one scenario")
+  [only] = feature_of(prices).scenarios else panic("expected one scenario")
   [sentence] = only.steps else panic("expected one step")
   some(:table(written)) = sentence.below else panic("expected a table")
   expect written.header.line == 3 and written.header.cells == ["unit price", "item"]
@@ -48,13 +39,9 @@ test "a table is part of its sentence, and makes no scenarios" {
     == ["4: 0.25; red figs", `6: 3; a|b "c"`]
 }
 
-fn refusal(below: Str) -> (Int, SyntaxProblem)? {
-  text = "Scenario: A\n{below.replace("'''", `"""`)}"
-  _ = sentences.parse("f", text) catch error { return (error.line, error.reason) }
-  none
-}
+fn table_refusal(below: Str) -> (Int, SyntaxProblem)? { refusal("Scenario: A\n{below}") }
 
-test refusal {
+test table_refusal {
   "| a |"                             => (2, :misplaced_row)
   "Given a shop\n| a |"               => none
   "Given a shop\n| a | a |"           => (3, :repeated_column("a"))
@@ -80,9 +67,12 @@ fn first_step(plan: Plan<Int>) -> Step<Int> {
 }
 
 test "asking for the wrong table or cell is a failure" {
-  step = first_step(plan_of("Scenario:\nGiven 7\n| a | b |\n| -1 | 0.125 |", [
-    `{n:int} {t:table b:decimal | a:int}`,
-  ]))
+  step = first_step(
+    plan_of(
+      [`{n:int} {t:table b:decimal | a:int}`],
+      "Scenario:\nGiven 7\n| a | b |\n| -1 | 0.125 |",
+    )
+  )
   expect step.rows("n") fails BlankError { reason: :not_a_table, .. }
   expect step.rows("u") fails BlankError { reason: :missing, .. }
   expect step.text("t") fails BlankError { reason: :is_a_table, .. }
@@ -97,7 +87,7 @@ test "asking for the wrong table or cell is a failure" {
 }
 
 fn suits(kind: Str, cell: Str) -> Bool {
-  plan_of("Scenario:\nGiven x\n| a |\n| {cell} |", ["x \{t:table a:{kind}}"]).scenarios[0]
+  plan_of(["x \{t:table a:{kind}}"], "Scenario:\nGiven x\n| a |\n| {cell} |").scenarios[0]
     .is_bound()
 }
 
@@ -126,7 +116,7 @@ const bad_prices = """
   """
 
 test "a table that doesn't suit its template blocks every scenario that has it" {
-  plan = plan_of(bad_prices.replace("unit price", each("unit price", "cost")))
+  plan = plan_of(shop, bad_prices.replace("unit price", each("unit price", "cost")))
   expect plan.suggestions.is_empty() and plan.unused.is_empty()
   var states = 0, steps = 0
   report = plan.run(() => { states += 1 }, (edit _, _) => { steps += 1 })
@@ -137,21 +127,19 @@ test "a table that doesn't suit its template blocks every scenario that has it" 
 
 test "what's below a sentence decides which templates fit, and its columns don't" {
   both = [price_list, "the prices are"]
-  expect first_step(plan_of(prices, both)).tag == 0
-  expect first_step(plan_of("Scenario:\nGiven the prices are", both)).tag == 1
+  expect first_step(plan_of(both, prices)).tag == 0
+  expect first_step(plan_of(both, "Scenario:\nGiven the prices are")).tag == 1
 
   other = each("the prices are", `the prices are {b:block}`)
-  expect plan_of(prices, [other]).scenarios[0].steps[0].binding is :undefined
+  expect plan_of([other], prices).scenarios[0].steps[0].binding is :undefined
 
   rival = `the prices are {p:table code:int}`
-  expect plan_of(prices, [price_list, rival]).problems[0].rivals == [price_list, rival]
+  expect plan_of([price_list, rival], prices).problems[0].rivals == [price_list, rival]
 }
-
-fn problems_of(plan: Plan<Int>) -> List<Text> { plan.problems.map(problem => "{problem}") }
 
 test "each bad cell is listed once at its row, even if a wider template would take it" {
   wider = `the {what:word} are {p:table item:text | unit price:text}`
-  plan = plan_of(bad_prices, [price_list, "a shop", each("other", wider)])
+  plan = plan_of([price_list, "a shop", each("other", wider)], bad_prices)
   expect problems_of(plan) == [
     "f:4: mismatched: the column `unit price` needs a number, but has `n/a`",
     "f:5: mismatched: the column `unit price` needs a number, but its cell is empty",
@@ -162,7 +150,7 @@ test "each bad cell is listed once at its row, even if a wider template would ta
 }
 
 test "a report lists missing and unexpected columns at the table's first line" {
-  report = plan_of(bad_prices.replace("unit price", "cost")).run(() => 0, (edit _, _) => {})
+  report = plan_of(shop, bad_prices.replace("unit price", "cost")).run(() => 0, (edit _, _) => {})
   expect "{report}" == """
     blocked f:6 A
       mismatched line 2: Given the prices are
@@ -181,8 +169,8 @@ test "a report lists missing and unexpected columns at the table's first line" {
 
 test "a table's problems are listed once, however its sentence is filled in and bound" {
   plan = plan_of(
-    "Scenario:\nGiven <a>\n| n | x |\n| one | |\n| 0.5 | |\nExamples:\n| a |\n| 1 |\n| 2 |\n| b |",
     [`{a:int} {t:table n:int}`, `b {t:table n:decimal}`],
+    "Scenario:\nGiven <a>\n| n | x |\n| one | |\n| 0.5 | |\nExamples:\n| a |\n| 1 |\n| 2 |\n| b |",
   )
 
   expect problems_of(plan) == [
@@ -203,11 +191,11 @@ test "tables below one wording share a suggestion, which passes as it stands" {
     | | 4 | 0.5 |
     """
 
-  [only] = plan_of(text).suggestions else panic("expected one suggestion")
+  [only] = plan_of(shop, text).suggestions else panic("expected one suggestion")
   expect only == `the stock is {rows:table n:int | cost: {{USD}}:decimal | note:text}`
 
   var total: Usd = 0
-  report = plan_of(text, [only]).run(
+  report = plan_of([only], text).run(
     () => 0,
     (edit _, step) => {
       for row in step.rows("rows") { total += row.decimal<Usd>(`cost: {USD}`) * row.int("n") }
@@ -224,15 +212,14 @@ test "scenarios that share a table don't each need memory for it" {
     + "Scenario:\nGiven a shop\n".repeat(100)
   count = tasks.isolated(
     limits: tasks.Limits { memory: 1 << 21 },
-    () => plan_of(text).run(() => 0, (edit _, _) => {}).scenarios.size,
+    () => plan_of(shop, text).run(() => 0, (edit _, _) => {}).scenarios.size,
   )
 
   expect count == 100
 }
 
 test "tables on the same line of several features each add their problems and their types" {
-  var phrases = Phrases<Int>.new()
-  phrases.add(`x {t:table n:int}`, 0)
+  phrases = phrases_of([`x {t:table n:int}`])
   features = [("f", "0.5"), ("g", "0.5"), ("g", "one"), ("g", "0.5")].list()
     .map(((source, cell)) => {
       sentences.parse(source, "Scenario:\nGiven x\n| n |\n| {cell} |")
@@ -244,14 +231,13 @@ test "tables on the same line of several features each add their problems and th
     "g:4: mismatched: the column `n` needs a number, but has `one`",
   ]
 
-  expect sentences.plan(Phrases<Int>.new(), features).suggestions == [`x {rows:table n:text}`]
+  expect sentences.plan(phrases_of([]), features).suggestions == [`x {rows:table n:text}`]
 }
 
 test "features that have a table on the same line each keep their own" {
-  var phrases = Phrases<Int>.new(), got = List<Text>()
-  phrases.add(price_list, 0)
-  features =
-    [prices, prices.replace("red", "green"), prices].list().map(text => sentences.parse("f", text))
+  phrases = phrases_of([price_list])
+  var got = List<Text>()
+  features = [prices, prices.replace("red", "green"), prices].list().map(text => feature_of(text))
   _ = sentences.plan(phrases, features)
     .run(() => 0, (edit _, step) => got.push(step.rows("prices")[0].text("item")))
   expect got == ["red figs", "green figs", "red figs"]
