@@ -1,10 +1,6 @@
-import /tests/helpers { refusal }
+// Reads headings, sentences and descriptions. The tests of examples are in tests/examples/.
+import /tests/helpers { listed, refusal }
 import ./syntax { SyntaxProblem }
-import ./words
-
-fn listed(sentences: [Sentence]) -> Text {
-  sentences.map(sentence => "{sentence.line} {sentence.keyword} {sentence.text}").join("; ")
-}
 
 test "each scenario gets the background first and the shared cleanup last" {
   feature = parse(
@@ -78,111 +74,6 @@ test "a feature and its refusal keep the source's name as it's given" (source: T
 test "a refusal says where it is" {
   expect "{SyntaxError { source: "shop.feature", line: 3, reason: :empty_section }}"
     == "shop.feature:3: there's no sentence under this heading"
-}
-
-test "each row of each table is one scenario, even if it repeats another" {
-  feature = parse(
-    "f",
-    """
-      Background:
-        Given a <sale> sign
-      Scenario Outline: Selling <count>
-        When I sell <count> <fruit name>
-        Examples: some
-          | count | fruit name |
-          | 1     | fig        |
-          # | 2   | figs       |
-          | 1     | fig        |
-        Cleanup:
-          Then I refund <count>
-        Examples: in another order
-          | fruit name | count | note |
-          | pears      | 3     |      |
-      """,
-  )
-
-  expect feature.scenarios.map(scenario => "{scenario.line} {scenario.title}")
-    == ["7 Selling 1", "9 Selling 1", "14 Selling 3"]
-
-  expect listed(feature.scenarios[2].steps) == "2 Given a <sale> sign; 4 When I sell 3 pears"
-  expect listed(feature.scenarios[2].cleanup) == "11 Then I refund 3"
-}
-
-fn filled(sentence: Str, cells: Str) -> Text {
-  parse("f", "Scenario:\nGiven {sentence}\nExamples:\n|a|b|\n{cells}").scenarios[0].steps[0].text
-}
-
-test filled {
-  "<a><b> <a>", "|é|2|"                => "é2 é"
-  "< a> <a > <a>", "|1|2|"             => "< a> <a > 1"
-  "<a> # <b>", "|1|2|"                 => "1 # 2"
-  "<a> <b>", "|<b>|<a>|"               => "<b> <a>"
-  "x < <a> > y <> <<b>>", "|1|2|"      => "x < 1 > y <> <2>"
-  "<a> <b>", `| x\|y | C:\dir\ |`      => `x|y C:\dir\`
-  `"<a>" <b>`, `| a 5" nail | "x y" |` => `"a 5"" nail" "x y"`
-  `say "<a>"`, "|||"                   => `say ""`
-}
-
-// These are the pieces that mean something to a table or a placeholder.
-table CellPiece | written: Str | value: Str {
-  letter        | "é"          | "é"
-  spaced        | "x  y"       | "x  y"
-  bar           | `\|`         | "|"
-  backslash     | `\n`         | `\n`
-  hash          | "#"          | "#"
-  colon         | ":"          | ":"
-  placeholder   | "<c0>"       | "<c0>"
-}
-
-test "each cell goes to its own column's placeholder" (cells: List<List<CellPiece>>) {
-  var sentence = "x", names = "|x|", row = "|x|", expected = "x"
-  for at, cell in cells {
-    sentence += ";<c{at}>"
-    names += " c{at} |"
-    row += " {cell.map(piece => piece.written).join("")} |"
-    expected += ";{cell.map(piece => piece.value).join("")}"
-  }
-
-  feature =
-    parse("f", "Scenario:\nGiven {sentence}\nCleanup:\nThen {sentence}\nExamples:\n{names}\n{row}")
-  [only] = feature.scenarios else panic("expected one scenario")
-  expect (only.steps + only.cleanup).map(each => each.text) == [expected, expected]
-}
-
-test "a quoted placeholder gives back exactly its cell" (value: Text) {
-  example = Example { line: 1, values: Map.of_pairs([("a", value)]) }
-  sentence =
-    example.fill(Sentence { line: 1, keyword: "Given", text: `say "<a>" "twice"` }, Set(), Set())
-  expect words.split(sentence.text).map(words.unquote) == [none, some(value), some("twice")]
-}
-
-fn table_refusal(rows: Str) -> (Int, SyntaxProblem)? {
-  refusal("Scenario Outline:\nGiven <a>\n{rows}")
-}
-
-test table_refusal {
-  ""                                => (1, :no_examples)
-  "| a |"                           => (1, :no_examples)
-  "Cleanup:\n| a |"                 => (4, :misplaced_row)
-  "Examples:"                       => (3, :no_examples)
-  "Examples:\n| a |"                => (3, :no_examples)
-  "Examples:\n| a |\n| 1"           => (5, :unfinished_row)
-  "Examples:\n| a |\n| 1 \\|"       => (5, :unfinished_row)
-  "Examples:\n| a |\n|"             => (5, :unfinished_row)
-  "Examples:\n| a |\n1 |"           => (5, :unknown_line)
-  "Examples:\n| a |\n| 1 | 2 |"     => (5, :uneven_row)
-  "Examples:\n| a | a |\n| 1 | 2 |" => (4, :repeated_column("a"))
-  "Examples:\n| b |\n| 1 |"         => (2, :unknown_column("a"))
-  "Examples:\n| a |\n| |"           => (5, :empty_sentence)
-  "Examples:\n| a |\n| 1 |\nThen b" => (6, :misplaced_sentence)
-}
-
-expect refusal("Examples:\n| a |\n| 1 |") == (1, :misplaced_heading)
-
-test "a row on a heading's line isn't dropped as its title" {
-  expect refusal("Scenario:\nGiven a\nExamples: | try |\n| 1 |\n| 2 |") == (3, :misplaced_row)
-  expect refusal("Scenario:\nGiven a\nExamples:\n| try |\n| 1 |\nCleanup: | 2 |\nThen b")
-    == (6, :misplaced_row)
 }
 
 type Piece = scenario | outline | background | cleanup | examples | row | sentence | comment
@@ -369,14 +260,4 @@ test "a word that only begins with a keyword is prose" (casing: Casing, gap: Gap
   word = each(Opening.all.filter(opening => opening is not :outline | :tag)).written
   line = "{in_case(word, casing)}{each("ish", "é")}{gap.written}a shop"
   expect description_refusal(line) is none
-}
-
-const greeting = "Scenario Outline: Greeting\nWhen I greet \"<name>\"\nExamples:\n| name |\n| Ann |"
-
-test "a column's placeholder is refused in a sentence that's never filled" {
-  heading = each("Background:", "Cleanup:", "Scenario: First")
-  text = "{heading}\nGiven a customer \"<name>\"\n{greeting}"
-  expect parse("f", text) fails SyntaxError(error)
-    and error.line == 2
-    and "{error}".contains("<name>")
 }

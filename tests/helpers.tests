@@ -1,5 +1,5 @@
 // What the tests of several files share.
-import sentences { Feature, Phrases, Plan, Step, SyntaxProblem }
+import sentences { Feature, Phrases, Plan, Sentence, Step, SyntaxProblem }
 
 // Reads a feature whose source is "f". A block's three quote marks would end a literal, so a test
 // may write them as '''.
@@ -9,6 +9,10 @@ pub fn feature_of(text: Str) -> Feature { sentences.parse("f", text.replace("'''
 pub fn refusal(text: Str) -> (Int, SyntaxProblem)? {
   _ = feature_of(text) catch error { return (error.line, error.reason) }
   none
+}
+
+pub fn listed(all: [Sentence]) -> Text {
+  all.map(sentence => "{sentence.line} {sentence.keyword} {sentence.text}").join("; ")
 }
 
 // Returns a scenario whose first sentence is on line 2. More lines may follow that sentence.

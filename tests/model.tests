@@ -89,7 +89,7 @@ fn tidied(acts: [Act], is_tidy: Bool) -> List<Act> {
 fn write_feature(source: Str, feature: WrittenFeature, is_tidy: Bool) -> (Text, List<Expected>) {
   var lines = List<Text>(), expected = List<Expected>()
 
-  // A placeholder that's never filled can't name a column. placeholders.tests covers that refusal.
+  // A placeholder that's never filled can't name a column, as examples/placeholders.tests shows.
   unfilled = if feature.scenarios.all(one => one.rows.is_empty()) { "verb" } else { "other" }
   before = write(edit lines, "Background:", tidied(feature.background, is_tidy), unfilled)
   after = write(edit lines, "Cleanup:", tidied(feature.cleanup, is_tidy), unfilled)

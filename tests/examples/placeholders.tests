@@ -1,7 +1,74 @@
-// Puts placeholders in every kind of section, and sees which of them are left for a step to get.
+// Which text is a placeholder, what takes its place, and where one is refused.
 import sentences { SyntaxError }
 import unicode
-import ./helpers { feature_of, passed_steps }
+import ../helpers { feature_of, passed_steps, plan_of }
+
+fn filled(sentence: Str, cells: Str) -> Text {
+  feature_of("Scenario:\nGiven {sentence}\nExamples:\n|a|b|\n{cells}").scenarios[0].steps[0].text
+}
+
+test filled {
+  "<a><b> <a>", "|é|2|"                => "é2 é"
+  "< a> <a > <a>", "|1|2|"             => "< a> <a > 1"
+  "<a> # <b>", "|1|2|"                 => "1 # 2"
+  "<a> <b>", "|<b>|<a>|"               => "<b> <a>"
+  "x < <a> > y <> <<b>>", "|1|2|"      => "x < 1 > y <> <2>"
+  "<a> <b>", `| x\|y | C:\dir\ |`      => `x|y C:\dir\`
+  `"<a>" <b>`, `| a 5" nail | "x y" |` => `"a 5"" nail" "x y"`
+  `say "<a>"`, "|||"                   => `say ""`
+}
+
+// These are the pieces that mean something to a table or a placeholder.
+table CellPiece | written: Str | value: Str {
+  letter        | "é"          | "é"
+  spaced        | "x  y"       | "x  y"
+  bar           | `\|`         | "|"
+  backslash     | `\n`         | `\n`
+  hash          | "#"          | "#"
+  colon         | ":"          | ":"
+  placeholder   | "<c0>"       | "<c0>"
+}
+
+test "each cell goes to its own column's placeholder" (cells: List<List<CellPiece>>) {
+  var sentence = "x", names = "|x|", row = "|x|", expected = "x"
+  for at, cell in cells {
+    sentence += ";<c{at}>"
+    names += " c{at} |"
+    row += " {cell.map(piece => piece.written).join("")} |"
+    expected += ";{cell.map(piece => piece.value).join("")}"
+  }
+
+  feature =
+    feature_of("Scenario:\nGiven {sentence}\nCleanup:\nThen {sentence}\nExamples:\n{names}\n{row}")
+  [only] = feature.scenarios else panic("expected one scenario")
+  expect (only.steps + only.cleanup).map(each => each.text) == [expected, expected]
+}
+
+const greeting = "Scenario Outline: Greeting\nWhen I greet \"<name>\"\nExamples:\n| name |\n| Ann |"
+
+test "a column's placeholder is refused in a sentence that's never filled" {
+  heading = each("Background:", "Cleanup:", "Scenario: First")
+  text = "{heading}\nGiven a customer \"<name>\"\n{greeting}"
+  expect feature_of(text) fails SyntaxError(error)
+    and error.line == 2
+    and "{error}".contains("<name>")
+}
+
+test "text in angle brackets that names no column arrives as it's written" {
+  written = each("<b>", "<Name>")
+  plan = plan_of([`a customer {who:quoted}`], """
+    Background:
+      Given a customer "{written}"
+    Scenario Outline: Greeting
+      When I greet "<name>"
+      Examples:
+        | name |
+        | Ann  |
+    """)
+
+  binding = plan.scenarios[0].steps[0].binding
+  expect binding is :bound(step) and step.text("who") == written
+}
 
 table Name | written: Str {
   lower    | "name"

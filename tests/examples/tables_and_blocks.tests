@@ -1,6 +1,6 @@
 // Follows an example's values into the tables and blocks below its sentences.
 import sentences { Sentence }
-import ./helpers { feature_of, plan_of, refusal }
+import ../helpers { feature_of, plan_of, refusal }
 
 const shop = [
   `the prices are {prices:table item:text | unit price:decimal}`,
