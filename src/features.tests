@@ -33,7 +33,7 @@ test "each scenario gets the background first and the shared cleanup last" {
   expect listed(waiting.cleanup) == "5 Then the shop closes"
 }
 
-test "text from a word processor reads the same" {
+test "a byte order mark, CR LF and no-break spaces don't change how a feature is read" {
   feature = parse("f", "\u{feff}SCENARIO : a\r\n\u{a0}\tGiven\u{a0}a shop\u{a0}\r\n")
   expect listed(feature.scenarios[0].steps) == "2 Given a shop"
 }

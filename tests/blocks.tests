@@ -39,9 +39,9 @@ test "a block that isn't closed by its own mark is refused at its opening line" 
   expect refusal(lines.join("\n")) == (3, :unclosed_block)
 }
 
-fn body(below: Str) -> Text { bodies("Scenario:\nThen the mail reads\n{below}")[0] }
+fn block_text(below: Str) -> Text { bodies("Scenario:\nThen the mail reads\n{below}")[0] }
 
-test body {
+test block_text {
   "'''\n'''"                               => ""
   "'''\n\n\n'''"                           => "\n"
   "\n# soon\n\n''' html\n a \n   '''  "    => " a "
@@ -51,11 +51,11 @@ test body {
   "'''\na\rThen b\u{2028}| c |\n'''"       => "a\rThen b\u{2028}| c |"
 }
 
-fn refusal_below(below: Str) -> (Int, SyntaxProblem)? {
+fn block_refusal(below: Str) -> (Int, SyntaxProblem)? {
   refusal("Scenario: A\nGiven a shop\n{below}")
 }
 
-test refusal_below {
+test block_refusal {
   "'''\n'''\n'''\n'''"                 => (5, :second_attachment)
   "Cleanup:\n'''\n'''"                 => (4, :misplaced_block)
   "Examples:\n| a |\n| 1 |\n'''\n'''"  => (6, :misplaced_block)

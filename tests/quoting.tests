@@ -3,12 +3,12 @@
 import ./helpers { phrases_of }
 
 // Returns what each blank gets, or none if the sentence isn't bound.
-pub fn texts(template: Str, sentence: Str) -> List<Text>? {
+pub fn blank_texts(template: Str, sentence: Str) -> List<Text>? {
   :bound(step) = phrases_of([template]).bind(sentence) else return none
   step.arguments.map(argument => step.text(argument.name))
 }
 
-test texts {
+test blank_texts {
   `I send token:{t:quoted} as {who:quoted}`, `I send token:"YWJj" as "Ann"`        => ["YWJj", "Ann"]
   `I send token:{t:quoted} as {who:quoted}`, `I send token:"YQ==" as "Ann"`        => ["YQ==", "Ann"]
   `I send token:{t:quoted} as {who:quoted}`, `I send token:"a(" as "Ann Lee"`      => ["a(", "Ann Lee"]
@@ -44,5 +44,6 @@ test "a quoted text that ends in a sign doesn't change how later words are read"
     expected.push(value)
   }
 
-  expect texts("{template} \{last:quoted}", "{sentence} \"Ann Lee\"") == expected + ["Ann Lee"]
+  expect blank_texts("{template} \{last:quoted}", "{sentence} \"Ann Lee\"")
+    == expected + ["Ann Lee"]
 }

@@ -2,7 +2,7 @@
 import sentences { TemplateError }
 import ./helpers { given, phrases_of, plan_of }
 
-fn takes(template: Str, sentence: Str) -> Bool {
+fn template_takes(template: Str, sentence: Str) -> Bool {
   phrases_of([template]).bind(sentence) is :bound(_)
 }
 
@@ -13,7 +13,7 @@ test "a word with an escaped slash takes itself, and leaves its halves to other 
   expect plan_of(known, given("I pour 2 cup")).unused == [`I pour 1\/2 cup`]
 }
 
-test takes {
+test template_takes {
   `I drive {n:int} km\/h/kph`, "I drive 50 km/h"    => true
   `I drive {n:int} km\/h/kph`, "I drive 50 kph"     => true
   `I drive {n:int} km\/h/kph`, "I drive 50 km"      => false
@@ -46,7 +46,7 @@ test "a column's name has no escape for a slash" {
 // Returns a sentence's suggestion, having checked that it takes the sentence.
 fn suggestion(sentence: Str) -> Text {
   [only] = plan_of([], given(sentence)).suggestions else panic("expected one suggestion")
-  expect takes(only, sentence)
+  expect template_takes(only, sentence)
   only
 }
 
@@ -89,22 +89,25 @@ test "any word can be written as a fixed word that takes it, and nothing else" (
   other: Word,
 ) {
   template = "x {written(word)}"
-  expect takes(template, "x {said(word)}")
+  expect template_takes(template, "x {said(word)}")
   for miss in near_misses(word) + [said(other)] {
-    expect takes(template, "x {miss}") == (miss == said(word))
+    expect template_takes(template, "x {miss}") == (miss == said(word))
   }
 }
 
-test "so can any text" (text: Text) {
+test "any text fits the template that's made by escaping its braces and slashes" (text: Text) {
   template = text.replace(`{`, `{{`).replace(`}`, `}}`).replace("/", `\/`)
-  expect takes("x {template}", "x {text}")
+  expect template_takes("x {template}", "x {text}")
 }
 
 fn without_marks(word: [Piece]) -> List<Piece> {
   word.map(piece => if piece is :mark | :quoted { Piece.slash } else { piece })
 }
 
-test "any text around a blank can be written too" (before: List<Piece>, after: List<Piece>) {
+test "any text around a blank can be written with escaped braces and slashes" (
+  before: List<Piece>,
+  after: List<Piece>,
+) {
   (prefix, suffix) = (without_marks(before), without_marks(after))
   template = "{written(prefix)}\{n:int}{written(suffix)}"
   expect phrases_of([template]).bind("{said(prefix)}7{said(suffix)}") is :bound(step)

@@ -100,7 +100,7 @@ test "a column's name lists no spellings" {
   expect step.rows("t").map(row => row.decimal<Usd>("price/kg")) == [2]
 }
 
-test "half of a column's name isn't that column" {
+test "a column that's named with a slash isn't matched by half of its name" {
   text = "the prices are\n| item | price |\n| figs | 2 |"
   expect taker([prices], text) == "mismatched"
   expect plan_of([prices], given(text)).problems.map(problem => problem.text)
@@ -116,7 +116,7 @@ test "a word with an empty spelling, a blank or a quote mark lists none" {
   expect taker(known, each("I open home", "I pay 5", `I say "yes`)) == "undefined"
 }
 
-test "nothing guesses which words go together" {
+test "a suggestion never lists spellings, even for a singular and its plural" {
   expect plan_of([], given("there is 1 fig\nAnd there are 2 figs")).suggestions
     == [`there is {number:int} fig`, `there are {number:int} figs`]
 }

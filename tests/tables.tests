@@ -66,7 +66,7 @@ fn first_step(plan: Plan<Int>) -> Step<Int> {
   step
 }
 
-test "asking for the wrong table or cell is a failure" {
+test "asking a step for the wrong table, or a row for the wrong cell, is a failure" {
   step = first_step(
     plan_of(
       [`{n:int} {t:table b:decimal | a:int}`],
@@ -86,12 +86,12 @@ test "asking for the wrong table or cell is a failure" {
     and "{error}" == "the cell for c on line 4 doesn't exist"
 }
 
-fn suits(kind: Str, cell: Str) -> Bool {
+fn cell_suits(kind: Str, cell: Str) -> Bool {
   plan_of(["x \{t:table a:{kind}}"], "Scenario:\nGiven x\n| a |\n| {cell} |").scenarios[0]
     .is_bound()
 }
 
-test suits {
+test cell_suits {
   "int", "+12"                      => true
   "int", "1.0"                      => false
   "int", "99999999999999999999"     => false

@@ -3,11 +3,11 @@ import sentences { SyntaxError }
 import unicode
 import ../helpers { feature_of, passed_steps, plan_of }
 
-fn filled(sentence: Str, cells: Str) -> Text {
+fn filled_sentence(sentence: Str, cells: Str) -> Text {
   feature_of("Scenario:\nGiven {sentence}\nExamples:\n|a|b|\n{cells}").scenarios[0].steps[0].text
 }
 
-test filled {
+test filled_sentence {
   "<a><b> <a>", "|é|2|"                => "é2 é"
   "< a> <a > <a>", "|1|2|"             => "< a> <a > 1"
   "<a> # <b>", "|1|2|"                 => "1 # 2"
@@ -224,7 +224,7 @@ test "every column of an accepted feature fills a title, a sentence, a cell and 
   if not unicode.trim(name).is_empty() { expect_a_placeholder_or_a_refusal(unicode.trim(name)) }
 }
 
-test "so does a column that's named with any printable ASCII sign" {
+test "a column that's named with any printable ASCII sign is filled, unless that's a bracket" {
   sign = Char(u8(each(33..127)))
   expect_a_placeholder_or_a_refusal(each("{sign}", "a{sign}b"))
 }

@@ -3,7 +3,7 @@ import /src/examples { Example }
 import /src/syntax { Sentence }
 import /src/words
 import ../helpers { feature_of, given, plan_of }
-import ../quoting { Sign, texts }
+import ../quoting { Sign, blank_texts }
 
 // Returns what the blank `v` gets from an outline's one sentence, or none if that isn't bound.
 fn arrival(template: Str, sentence: Str, header: Str, row: Str) -> Text? {
@@ -130,7 +130,7 @@ test "a mark after a sign opens a quote just if its word has an even number befo
   (header, row) = ("| inch | pair | from | to | cell |", `| 5" | "x y" | "x | y" | a""b |`)
 
   // The sentence, a template with a blank in the quote, and the filling all have to agree.
-  expect texts("{before}\{v:quoted}", "{before}\"Ann Lee\"")
+  expect blank_texts("{before}\{v:quoted}", "{before}\"Ann Lee\"")
     == if opens { some([Text("Ann Lee")].list()) } else { none }
   expect arrival("{before}\{v:quoted}", sentence, header, row)
     == if opens { some(`a""b`) } else { none }

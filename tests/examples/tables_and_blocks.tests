@@ -66,7 +66,7 @@ test "a block that's never filled can't name a column of the examples, but can n
   expect arrivals(background.replace(" and <what>", "") + outline)[0] == "<item>"
 }
 
-test "a cell that's never filled can't name a column of the examples either" {
+test "a cell that's never filled can't name a column of the examples" {
   above =
     "{each("Background:", "Cleanup:", "Scenario:")}\nGiven the prices are\n| item | unit price |\n"
   expect refusal("{above}| a | 1 |\n| <what> | 1 |\n{outline}") == (5, :unfilled_column("what"))
