@@ -1,5 +1,5 @@
 // What the tests of several files share.
-import sentences { Feature, Phrases, Plan, Sentence, Step, SyntaxProblem }
+import sentences { Feature, Phrases, Plan, Sentence, Status, Step, SyntaxProblem }
 
 // Reads a feature whose source is "f". A block's three quote marks would end a literal, so a test
 // may write them as '''.
@@ -32,6 +32,13 @@ pub fn plan_with<Tag: Owned + Copy>(phrases: Phrases<Tag>, text: Str) -> Plan<Ta
 }
 
 pub fn problems_of(plan: Plan<Int>) -> List<Text> { plan.problems.map(problem => "{problem}") }
+
+// Runs a plan with steps that never fail. Returns the scenarios' statuses, and the executed steps.
+pub fn run(plan: Plan<Int>) -> (List<Status>, List<Step<Int>>) {
+  var executed = List<Step<Int>>()
+  report = plan.run(() => 0, (edit _, step) => executed.push(step))
+  (report.scenarios.map(scenario => scenario.status), executed)
+}
 
 // Runs a feature, which has to pass, and returns each step that was executed.
 pub fn passed_steps(templates: [Str], text: Str) -> List<Step<Int>> {

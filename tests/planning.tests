@@ -1,5 +1,5 @@
 import sentences { Plan }
-import ./helpers { phrases_of, plan_of, problems_of }
+import ./helpers { passed_steps, phrases_of, plan_of, problems_of, run }
 
 fn plan_of_two(templates: [Str], first: Str, second: Str) -> Plan<Int> {
   features = [sentences.parse("f0", first), sentences.parse("f1", second)]
@@ -106,4 +106,14 @@ test "no sentence is undefined once the suggestions are registered" (
   suggestions = plan_of([], text).suggestions
   plan = plan_of(suggestions.map(each => each[..]), text)
   expect plan.suggestions.is_empty() and plan.problems.all(problem => problem.rivals.size >= 2)
+}
+
+test "a suggestion can take sentences from a template that works" {
+  (working, suggested) = (`I sell {count:int} {fruit:word}`, `I sell {number:decimal} figs`)
+  text = "Scenario:\nGiven I sell 3 figs\nScenario:\nGiven I sell 2.5 figs"
+  plan = plan_of([working], text)
+  expect run(plan).0 == [:passed, :blocked] and plan.suggestions == [suggested]
+
+  expect passed_steps([working, suggested], text).map(step => step.tag) == [1, 1]
+  expect plan_of([working, suggested], text).unused == [working]
 }

@@ -47,3 +47,11 @@ test "a quoted text that ends in a sign doesn't change how later words are read"
   expect blank_texts("{template} \{last:quoted}", "{sentence} \"Ann Lee\"")
     == expected + ["Ann Lee"]
 }
+
+test "curly quotes aren't quote marks" {
+  phrases = phrases_of([`I greet {x:quoted}`, `I greet {x:word}`])
+  expect phrases.bind("I greet “Ann”") is :bound(step)
+    and step.tag == 1
+    and step.text("x") == "“Ann”"
+  expect phrases.bind("I greet “Ann Lee”") is :undefined
+}

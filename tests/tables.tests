@@ -242,3 +242,13 @@ test "features that have a table on the same line each keep their own" {
     .run(() => 0, (edit _, step) => got.push(step.rows("prices")[0].text("item")))
   expect got == ["red figs", "green figs", "red figs"]
 }
+
+test "Markdown's line of dashes is a row of a table" {
+  text = "Scenario:\nGiven the items are\n| item |\n|---|\n| figs |"
+  steps = passed_steps([`the items are {t:table item:text}`], text)
+  expect steps[0].rows("t").map(row => row.text("item")) == ["---", "figs"]
+}
+
+test "a row of a table prints as a Row, as a caller's messages may show" {
+  expect "{sentences.WrittenRow { line: 4, cells: ["figs"] }}" == `Row { line: 4, cells: ["figs"] }`
+}

@@ -1,7 +1,7 @@
 // Which text is a placeholder, what takes its place, and where one is refused.
 import sentences { SyntaxError }
 import unicode
-import ../helpers { feature_of, passed_steps, plan_of }
+import ../helpers { feature_of, given, passed_steps, plan_of }
 
 fn filled_sentence(sentence: Str, cells: Str) -> Text {
   feature_of("Scenario:\nGiven {sentence}\nExamples:\n|a|b|\n{cells}").scenarios[0].steps[0].text
@@ -16,6 +16,12 @@ test filled_sentence {
   "<a> <b>", `| x\|y | C:\dir\ |`      => `x|y C:\dir\`
   `"<a>" <b>`, `| a 5" nail | "x y" |` => `"a 5"" nail" "x y"`
   `say "<a>"`, "|||"                   => `say ""`
+}
+
+test "an empty cell fills in nothing, so its sentence may go to another template" {
+  text = given("I delete <kind> files\nExamples:\n| kind |\n| old |\n| |")
+  steps = passed_steps(["I delete files", `I delete {k:word} files`], text)
+  expect steps.map(step => step.tag) == [1, 0] and steps[0].text("k") == "old"
 }
 
 // These are the pieces that mean something to a table or a placeholder.

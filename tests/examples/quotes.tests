@@ -30,6 +30,13 @@ test "a quoted placeholder gives back exactly its cell" (value: Text) {
   expect words.split(sentence.text).map(words.unquote) == [none, some(value), some("twice")]
 }
 
+test "a value's marks are doubled in the outline's quote, unless an earlier value's takes its mark" {
+  rows = [`x`, `5"`, `"x"`, `"x`].map(a => "| {a} | y\"z |").join("\n")
+  feature = feature_of(given("say <a> \"<b>\"\nExamples:\n| a | b |\n{rows}"))
+  expect feature.scenarios.map(scenario => scenario.steps[0].text)
+    == [`say x "y""z"`, `say 5" "y""z"`, `say "x" "y""z"`, `say "x "y"z"`]
+}
+
 test "a title has its cell as it's written" {
   feature = feature_of("Scenario: A \"<a>\"\nGiven b\nExamples:\n|a|\n|5\" nail|")
   expect feature.scenarios[0].title == `A "5" nail"`

@@ -1,6 +1,6 @@
 // Makes a scenario of each row of examples, and refuses the tables that can't be read.
 import sentences { SyntaxProblem }
-import ../helpers { feature_of, listed, refusal }
+import ../helpers { feature_of, given, listed, passed_steps, plan_of, problems_of, refusal, run }
 
 test "each row of each table is one scenario, even if it repeats another" {
   feature = feature_of("""
@@ -54,4 +54,18 @@ test "a row on a heading's line isn't dropped as its title" {
   expect refusal("Scenario:\nGiven a\nExamples: | try |\n| 1 |\n| 2 |") == (3, :misplaced_row)
   expect refusal("Scenario:\nGiven a\nExamples:\n| try |\n| 1 |\nCleanup: | 2 |\nThen b")
     == (6, :misplaced_row)
+}
+
+test "one column of examples may have no name, and fills nothing" {
+  outline = "Scenario Outline:\nGiven I sell <n> <>\nExamples:\n"
+  text = outline + "| n | |\n| 3 | a note |"
+  [step] = passed_steps([`I sell {n:int} {w:word}`], text) else panic("expected one step")
+  expect step.int("n") == 3 and step.text("w") == "<>"
+  expect refusal(outline + "| n | | |\n| 3 | a note | b |") == (4, :repeated_column(""))
+}
+
+test "Markdown's line of dashes is a row of examples" {
+  plan = plan_of([`I sell {n:int}`], given("I sell <n>\nExamples:\n| n |\n|---|\n| 3 |"))
+  expect run(plan).0 == [:blocked, :passed]
+  expect problems_of(plan) == ["f:2: undefined: I sell ---"]
 }

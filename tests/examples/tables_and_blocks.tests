@@ -1,6 +1,6 @@
 // Follows an example's values into the tables and blocks below its sentences.
 import sentences { Sentence }
-import ../helpers { feature_of, plan_of, refusal }
+import ../helpers { feature_of, given, passed_steps, plan_of, problems_of, refusal, run }
 
 const shop = [
   `the prices are {prices:table item:text | unit price:decimal}`,
@@ -95,4 +95,38 @@ test "a column's name is never filled or refused, and a cleanup is filled as a s
   expect cells_of(only.steps[0]) == [["<a>"]]
   expect cells_of(only.steps[1]) == [["<a>", "<c>"], ["<b>2", " 2"]]
   expect cells_of(only.cleanup[0]) == cells_of(only.steps[1])
+}
+
+type Usd = Decimal(2)
+
+fn fig_prices(prices: [Str]) -> Text {
+  rows = prices.map(price => "| {price} |").join("\n")
+  given("the prices are\n| item | price |\n| figs | <p> |\nExamples:\n| p |\n{rows}")
+}
+
+test "each example's table is checked by itself, and a bad value is listed once" {
+  text = fig_prices(["0,25", "1", "0,25", "free", "0.5"])
+  plan = plan_of([`the prices are {r:table item:text | price:decimal}`], text)
+  (statuses, steps) = run(plan)
+  expect statuses == [:blocked, :passed, :blocked, :blocked, :passed]
+  expect steps.map(step => step.rows("r")[0].decimal<Usd>("price")) == [1, 0.5]
+  expect problems_of(plan) == [
+    "f:4: mismatched: the column `price` needs a number, but has `0,25`",
+    "f:4: mismatched: the column `price` needs a number, but has `free`",
+  ]
+}
+
+test "a suggestion's columns are typed by the tables of all the examples" {
+  mixed = plan_of([], fig_prices(["0,25", "1", "0,25", "free", "0.5"]))
+  expect mixed.problems.size == 1
+  expect mixed.suggestions == [`the prices are {rows:table item:text | price:text}`]
+  expect plan_of([], fig_prices(["1", "0.5", "1"])).suggestions
+    == [`the prices are {rows:table item:text | price:decimal}`]
+}
+
+test "in a block, a tag that's named as a column is filled, and a misspelled placeholder stays" {
+  block = "```\n<title>Hi</title> <pirce> < title >\n```"
+  text = given("a page\n{block}\nExamples:\n| title | price |\n| Dr | 3 |")
+  expect passed_steps([`a page {b:block}`], text).map(step => step.text("b"))
+    == ["DrHi</title> <pirce> < title >"]
 }
