@@ -1,4 +1,5 @@
 // Runs a suite that's far larger than most, and sentences that are far longer, through built code.
+// Mistakes in a shared table are timed by mistakes.stet.
 import sentences { Phrases }
 import tasks
 
@@ -74,9 +75,9 @@ fn expect_a_good_suggestion(text: Str) {
 }
 
 // The table and the block are in the background, so every scenario has them.
-fn long_table(price: Str, row_count: Int, scenario_count: Int) -> sentences.Feature {
+fn long_table(row_count: Int, scenario_count: Int) -> sentences.Feature {
   var text = "Background:\nGiven the prices are\n| item | price |\n"
-  for row in 0..row_count { text += "| fig {row} | {price} |\n" }
+  for row in 0..row_count { text += "| fig {row} | 0.25 |\n" }
   text += "And the mail reads\n```\n{"<b>Dear Ann</b>\n".repeat(row_count)}```\n"
   sentences.parse("table", text + "Scenario:\nGiven a shop\n".repeat(scenario_count))
 }
@@ -90,7 +91,7 @@ fn shop_phrases() -> Phrases<Int> {
 }
 
 fn shared_table(row_count: Int, scenario_count: Int) {
-  plan = sentences.plan(shop_phrases(), [long_table("0.25", row_count, scenario_count)])
+  plan = sentences.plan(shop_phrases(), [long_table(row_count, scenario_count)])
   report = plan.run(
     () => 0,
     (edit _, step) => {
@@ -106,19 +107,6 @@ fn shared_table(row_count: Int, scenario_count: Int) {
   for nth, row in step.rows("rows") {
     sentences.check_equal("{row.line} {row.text("item")}", "{nth + 4} fig {nth}")
   }
-}
-
-fn shared_bad_table(row_count: Int, scenario_count: Int) {
-  plan = sentences.plan(shop_phrases(), [long_table("0,25", row_count, scenario_count)])
-  sentences.check_equal(plan.problems.size, row_count)
-}
-
-fn shared_unknown_table(row_count: Int, scenario_count: Int) {
-  plan = sentences.plan(Phrases<Int>.new(), [long_table("0.25", row_count, scenario_count)])
-  sentences.check_equal(
-    plan.suggestions[0],
-    `the prices are {rows:table item:text | price:decimal}`,
-  )
 }
 
 fn wide_table(column_count: Int) {
@@ -149,8 +137,6 @@ fn main() {
   timed("100,000 scenarios, canceled", () => canceled_run(100_000))
   timed("a table and a block of 50,000 lines", () => shared_table(50_000, 1))
   timed("the same in 100 scenarios", () => shared_table(50_000, 100))
-  timed("the same, with a bad cell in each row", () => shared_bad_table(50_000, 100))
-  timed("the same, with no templates", () => shared_unknown_table(50_000, 100))
   timed("a table of 100,000 columns", () => wide_table(100_000))
   for piece in [
     `7 `,

@@ -14,6 +14,10 @@ fn price_table(price: Str, row_count: Int) -> Text {
   "| item | price |\n" + List.filled_by(row_count, row => "| fig {row} | {price} |\n").join("")
 }
 
+fn mail(line_count: Int) -> Text {
+  "And the mail reads\n```\n{"<b>Dear Ann</b>\n".repeat(line_count)}```\n"
+}
+
 fn examples(count: Int) -> Text {
   "Examples:\n| n |\n" + List.filled_by(count, n => "| {n} |\n").join("")
 }
@@ -41,19 +45,19 @@ fn expect_about_as_long(name: Str, took: Duration, usual: Duration) {
 
 fn count_blocked(report: Report) -> Int { report.scenarios.count(each => each.status is :blocked) }
 
-fn background_table(row_count: Int, example_count: Int) {
-  text = "Background:\nGiven the prices are\n{price_table("0.25", row_count)}"
-    + "Scenario Outline:\nWhen I sell <n>\n{examples(example_count)}"
+// `rest` is all that follows the table.
+fn background_table(row_count: Int, rest: Str, scenario_count: Int) {
+  text = "Background:\nGiven the prices are\n{price_table("0.25", row_count)}{rest}"
   (correct, usual) = run([text])
   correct.verify()
-  sentences.check_equal(correct.scenarios.size, example_count)
+  sentences.check_equal(correct.scenarios.size, scenario_count)
 
   (mismatched, with_commas) = run([text.replace("0.25", "0,25")])
-  sentences.check_equal(count_blocked(mismatched), example_count)
+  sentences.check_equal(count_blocked(mismatched), scenario_count)
   sentences.check_equal(mismatched.problems.size, row_count)
 
   (undefined, with_typo) = run([text.replace("prices", "prizes")])
-  sentences.check_equal(count_blocked(undefined), example_count)
+  sentences.check_equal(count_blocked(undefined), scenario_count)
   sentences.check_equal(undefined.problems.size, 1)
   sentences.check_equal(undefined.suggestions, [
     `the prizes are {rows:table item:text | price:decimal}`,
@@ -83,8 +87,7 @@ table Mistake     | right: Str  | wrong: Str {
 // Wherever it is and whatever is wrong with it, what scenarios share is worked on once, and not
 // once for each. There are two of each thing, in case only the latest or the first is remembered.
 fn shared_anywhere(row_count: Int, example_count: Int) {
-  shared = "Given the prices are\n{price_table("0.25", row_count)}"
-    + "And the mail reads\n```\n{"<b>Dear Ann</b>\n".repeat(row_count)}```\n"
+  shared = "Given the prices are\n{price_table("0.25", row_count)}{mail(row_count)}"
   var usual: Duration? = none
   for place in Place.all {
     for mistake in Mistake.all {
@@ -100,5 +103,6 @@ fn shared_anywhere(row_count: Int, example_count: Int) {
 
 fn main() {
   shared_anywhere(5_000, 5_000)
-  background_table(10_000, 100_000)
+  background_table(10_000, "Scenario Outline:\nWhen I sell <n>\n{examples(100_000)}", 100_000)
+  background_table(50_000, mail(50_000) + "Scenario:\nWhen I sell 1\n".repeat(100), 100)
 }
