@@ -5,7 +5,9 @@ pub module
 import ./src/attachments
 import ./src/blanks
 import ./src/contents
+import ./src/faults
 import ./src/features
+import ./src/grid
 import ./src/phrases
 import ./src/plans
 import ./src/reports
@@ -37,10 +39,10 @@ pub type Sentence = syntax.Sentence
 pub type Fill = syntax.Fill
 pub type Attachment = attachments.Attachment
 pub type Table = attachments.Table
-pub type WrittenRow = syntax.Row
+pub type WrittenRow = grid.WrittenRow
 pub type Block = attachments.Block
-pub type SyntaxError = syntax.SyntaxError
-pub type SyntaxProblem = syntax.SyntaxProblem
+pub type SyntaxError = faults.SyntaxError
+pub type SyntaxProblem = faults.SyntaxProblem
 
 // The two sides bound together, before anything runs.
 pub type Plan<Tag> = plans.Plan<Tag>

@@ -1,14 +1,16 @@
 // Reads the table or the block of text that may be written below a sentence.
 import unicode
+import ./faults { Fault }
+import ./grid { WrittenRow }
 import ./layout
-import ./syntax { Fault, Row }
+import ./syntax
 
 const indentation = ascii_set(" \t")
 
 pub type Attachment = table(Table) | block(Block)
 
 // `header` names the columns.
-pub data Table { header: Row, rows: List<Row> }
+pub data Table { header: WrittenRow, rows: List<WrittenRow> }
   where every row in rows { row.cells.size == header.cells.size }
 
 // `line` is that of the opening mark.
@@ -79,15 +81,15 @@ fn read_table(lines: [Str], start: Size) -> (Table, Size) fails Fault {
 
   header = row_at(lines, start) else panic("the table starts with a row")
   if header.cells.has("") { fail Fault { line: header.line, reason: :unnamed_column } }
-  syntax.refuse_repeated_names(header)
+  grid.refuse_repeated_names(header)
 
-  var rows = List<Row>(), at = skip_comments(lines, start + 1)
+  var rows = List<WrittenRow>(), at = skip_comments(lines, start + 1)
   while row_at(lines, at) is some(row) {
     invariant layout.are_next_rows(lines, start + 1, rows)
     invariant at == layout.next_content(lines, layout.last_line(start + 1, rows))
     invariant layout.table_end(lines, start) == layout.table_end(lines, at)
 
-    if row.cells.size != header.cells.size { fail Fault { line: row.line, reason: :uneven_row } }
+    grid.refuse_uneven_row(header, row)
     rows.push(row)
     at = skip_comments(lines, at + 1)
   }
@@ -95,14 +97,14 @@ fn read_table(lines: [Str], start: Size) -> (Table, Size) fails Fault {
   (Table { header, rows }, at)
 }
 
-fn row_at(lines: [Str], at: Size) -> Row? fails Fault {
+fn row_at(lines: [Str], at: Size) -> WrittenRow? fails Fault {
   claim if succeeds { (result is not none) == layout.has_bar(lines, at) }
   claim if succeeds and result is some(row) { row.line == at + 1 }
 
   content = unicode.trim(try lines.get(at))
   cells = try content.strip_prefix("|")
   syntax.refuse_hidden_line(content, at + 1)
-  syntax.read_row(cells, at + 1)
+  grid.parse(cells, at + 1)
 }
 
 pub fn opening_mark(content: Str) -> Str? {

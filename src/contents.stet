@@ -2,8 +2,8 @@
 import ./attachments { Attachment, Table }
 import ./blanks { CellKind }
 import ./endings { Columns, Ending }
+import ./grid { WrittenRow }
 import ./steps { Row }
-import ./syntax
 import ./templates { Argument }
 
 // A table has its name in the template, as an argument does.
@@ -40,14 +40,14 @@ pub fn read(ending: Frozen<Ending>?, below: Frozen<Attachment>?) -> Frozen<Conte
 
   Ending { name, takes } = (try ending).value
   if below is some(:table(written)) and takes is :table(columns) {
-    return Frozen.of(Content.table(name, read_rows(columns, written)))
+    return Frozen.of(Content.table(name, convert_rows(columns, written)))
   }
 
   some(:block(block)) = below else panic("the template takes what's below its sentence")
   Frozen.of(Content.block(Argument { name, value: :text(block.text()) }))
 }
 
-fn read_rows(columns: Columns, written: Table) -> List<Row> fails Unsuited {
+fn convert_rows(columns: Columns, written: Table) -> List<Row> fails Unsuited {
   claim if succeeds { are_the_rows(columns, written, result) }
   claim if fails Unsuited(unsuited) { lists_the_flaws(columns, written, unsuited.flaws) }
 
@@ -60,15 +60,20 @@ fn read_rows(columns: Columns, written: Table) -> List<Row> fails Unsuited {
           or any each in written.rows[..done] { is_cell_flaw(columns, header, each, flaw) })
     }
 
-    rows.push(read_row(columns, header, row, edit flaws))
+    rows.push(convert_row(columns, header, row, edit flaws))
   }
 
   if not flaws.is_empty() { fail Unsuited { flaws } }
   rows
 }
 
-// Leaves out the cells that are bad, or whose column is unexpected.
-fn read_row(columns: Columns, header: syntax.Row, row: syntax.Row, edit flaws: List<Flaw>) -> Row {
+// Gives each cell its column's type. Leaves out those that are bad, or whose column is unexpected.
+fn convert_row(
+  columns: Columns,
+  header: WrittenRow,
+  row: WrittenRow,
+  edit flaws: List<Flaw>,
+) -> Row {
   proved require row.cells.size == header.cells.size
 
   claim flaws.size >= old flaws.size
@@ -93,7 +98,7 @@ fn read_row(columns: Columns, header: syntax.Row, row: syntax.Row, edit flaws: L
   Row { line: row.line, cells }
 }
 
-fn column_flaws(columns: Columns, header: syntax.Row) -> List<Flaw> {
+fn column_flaws(columns: Columns, header: WrittenRow) -> List<Flaw> {
   claim every flaw: Flaw { result.has(flaw) == is_column_flaw(columns, header, flaw) }
   claim result.size > 0 or has_the_columns(columns, header)
 
@@ -145,12 +150,12 @@ spec fn are_the_rows(columns: Columns, written: Table, rows: [Row]) -> Bool {
     and every nth, row in rows { is_the_row(columns, written.header, written.rows[nth], row) }
 }
 
-spec fn has_the_columns(columns: Columns, header: syntax.Row) -> Bool {
+spec fn has_the_columns(columns: Columns, header: WrittenRow) -> Bool {
   every name: Text { columns.has(name) == header.cells.has(name) }
 }
 
 // Each cell is named after its column, and has the value that the column's type reads.
-spec fn is_the_row(columns: Columns, header: syntax.Row, written: syntax.Row, row: Row) -> Bool {
+spec fn is_the_row(columns: Columns, header: WrittenRow, written: WrittenRow, row: Row) -> Bool {
   row.line == written.line
     and row.cells.size == header.cells.size
     and row.cells.size == written.cells.size
@@ -181,7 +186,7 @@ spec fn lists_the_flaws(columns: Columns, written: Table, flaws: [Flaw]) -> Bool
   }
 }
 
-spec fn is_column_flaw(columns: Columns, header: syntax.Row, flaw: Flaw) -> Bool {
+spec fn is_column_flaw(columns: Columns, header: WrittenRow, flaw: Flaw) -> Bool {
   flaw.line == header.line and match flaw.reason {
     :missing_column => columns.has(flaw.column) and not header.cells.has(flaw.column)
     :unexpected_column => header.cells.has(flaw.column) and not columns.has(flaw.column)
@@ -189,7 +194,7 @@ spec fn is_column_flaw(columns: Columns, header: syntax.Row, flaw: Flaw) -> Bool
   }
 }
 
-spec fn is_cell_flaw(columns: Columns, header: syntax.Row, row: syntax.Row, flaw: Flaw) -> Bool {
+spec fn is_cell_flaw(columns: Columns, header: WrittenRow, row: WrittenRow, flaw: Flaw) -> Bool {
   flaw.line == row.line
     and flaw.reason is :bad_cell(text)
     and columns.get(flaw.column) is some(kind)

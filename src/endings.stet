@@ -3,7 +3,7 @@
 import unicode
 import ./attachments { Form }
 import ./blanks { CellKind }
-import ./syntax
+import ./grid
 import ./templates { TemplateProblem }
 
 pub data Ending { name: Text, takes: Takes }
@@ -62,7 +62,7 @@ fn cut_name(text: Str) -> (Str, Str) {
 // The columns are written as a row's cells are, and a name ends at the last colon.
 fn parse_columns(text: Str) -> Columns fails TemplateProblem {
   if unicode.trim(text).is_empty() { fail :no_columns }
-  cells = syntax.split_cells("{text} |") else panic("it ends with a bar")
+  cells = grid.split_cells("{text} |") else panic("it ends with a bar")
   var columns = Columns()
   for written in cells {
     (before_colon, after_colon) = written.cut_last(':')

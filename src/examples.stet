@@ -1,8 +1,10 @@
 // The rows of an example table, and how their values take the place of each <column>.
 import unicode
 import ./attachments { Attachment, Block, Table }
+import ./faults { Fault }
+import ./grid { WrittenRow }
 import ./layout
-import ./syntax { Fault, Fill, Row, Section, Sentence }
+import ./syntax { Fill, Section, Sentence }
 import ./words
 
 const angle_brackets = ascii_set("<>")
@@ -10,7 +12,7 @@ const angle_brackets = ascii_set("<>")
 pub data Example { line: Int, values: Map<Text, Text> }
 
 // Returns an example for each row below the one that names the columns.
-pub fn read_table(section: Section) -> List<Example> fails Fault {
+pub fn read(section: Section) -> List<Example> fails Fault {
   claim if succeeds {
     section.rows.size == result.size + 1
       and every at, example in result { example.line == section.rows[at + 1].line }
@@ -18,7 +20,7 @@ pub fn read_table(section: Section) -> List<Example> fails Fault {
 
   if section.rows.size < 2 { fail Fault { line: section.line, reason: :no_examples } }
   header = section.rows[0]
-  syntax.refuse_repeated_names(header)
+  grid.refuse_repeated_names(header)
 
   // No placeholder could name such a column, so a step would get the placeholder for its value.
   if header.cells.first_where(name => name.find_in(angle_brackets) is not none) is some(name) {
@@ -27,7 +29,7 @@ pub fn read_table(section: Section) -> List<Example> fails Fault {
 
   var examples = List<Example>()
   for row in section.rows[1..] {
-    if row.cells.size != header.cells.size { fail Fault { line: row.line, reason: :uneven_row } }
+    grid.refuse_uneven_row(header, row)
     var values = Map<Text, Text>()
     for at, name in header.cells { values[name] = row.cells[at] }
     examples.push(Example { line: row.line, values })
@@ -92,12 +94,12 @@ fn varies(below: Frozen<Attachment>?, columns: Set<Text>) -> Bool {
   }
 }
 
-fn Example.fill_row(self, row: Row) -> Row fails Fault {
+fn Example.fill_row(self, row: WrittenRow) -> WrittenRow fails Fault {
   claim if succeeds {
     result.line == row.line and result.cells.size == row.cells.size
   }
 
-  Row { line: row.line, cells: row.cells.map(cell => @fill_plain(cell, row.line)) }
+  WrittenRow { line: row.line, cells: row.cells.map(cell => @fill_plain(cell, row.line)) }
 }
 
 fn Example.fill_block(self, block: Block, columns: Set<Text>) -> Block fails Fault {

@@ -1,7 +1,8 @@
 // Turns a feature's text into the scenarios that it stands for.
 import ./examples { Example }
+import ./faults { Fault, SyntaxError }
 import ./layout { have_what_is_below }
-import ./syntax { Fault, Section, Sentence, SyntaxError, has_line }
+import ./syntax { Section, Sentence, has_line }
 
 pub type Feature {
   pub readonly source: Text,
@@ -126,7 +127,7 @@ fn Document.add(edit self, section: Section, is_first: Bool) fails Fault {
     }
     :examples => {
       edit draft = @drafts.last() else fail misplaced
-      draft.examples.append(examples.read_table(section))
+      draft.examples.append(examples.read(section))
       @columns.extend(section.rows[0].cells)
     }
     :cleanup => {

@@ -1,6 +1,6 @@
 // Reads headings, sentences and descriptions. The tests of examples are in tests/examples/.
 import /tests/helpers { listed, refusal }
-import ./syntax { SyntaxProblem }
+import ./faults { SyntaxProblem }
 
 test "each scenario gets the background first and the shared cleanup last" {
   feature = parse(

@@ -2,6 +2,7 @@
 // code that reads them. `from` and `at` are indexes, so a sentence's line is the index below it.
 import unicode
 import ./attachments { Attachment, Table }
+import ./grid { WrittenRow }
 import ./syntax { Sentence }
 
 pub spec fn have_what_is_below(lines: [Str], all: [Sentence]) -> Bool {
@@ -50,14 +51,14 @@ pub spec fn is_table_at(lines: [Str], start: Int, written: Table) -> Bool {
     and not has_bar(lines, next_content(lines, last_line(start + 1, written.rows)))
 }
 
-pub spec fn are_next_rows(lines: [Str], from: Int, rows: [syntax.Row]) -> Bool {
+pub spec fn are_next_rows(lines: [Str], from: Int, rows: [WrittenRow]) -> Bool {
   every nth, row in rows {
     has_bar(lines, row.line - 1)
       and row.line - 1 == next_content(lines, if nth == 0 { from } else { rows[nth - 1].line })
   }
 }
 
-pub spec fn last_line(header_line: Int, rows: [syntax.Row]) -> Int {
+pub spec fn last_line(header_line: Int, rows: [WrittenRow]) -> Int {
   if rows.size == 0 { header_line } else { rows[rows.size - 1].line }
 }
 

@@ -1,6 +1,8 @@
 // Splits a feature's text into sections, each of which is a heading and the lines below it.
 import unicode
 import ./attachments { Attachment }
+import ./faults { Fault }
+import ./grid { WrittenRow }
 import ./layout
 
 const keywords: List<Text> = ["Given", "When", "Then", "And", "But"]
@@ -21,82 +23,13 @@ pub data Sentence {
 // The bytes of a sentence's text that came from a column of an example.
 pub data Fill { column: Text, start: Size, end: Size }
 
-pub data Row { line: Int, cells: List<Text> }
-
 pub data Section {
   heading: Heading,
   title: Text,
   line: Int,
   sentences: List<Sentence> = [],
-  rows: List<Row> = [],
+  rows: List<WrittenRow> = [],
 }
-
-pub data SyntaxError { source: Text, line: Int, reason: SyntaxProblem }
-
-pub type SyntaxProblem =
-  | unknown_line
-  | misplaced_sentence
-  | misplaced_heading
-  | empty_sentence
-  | empty_section
-  | no_scenarios
-  | misplaced_row
-  | unfinished_row
-  | uneven_row
-  | no_examples
-  | repeated_column(Text)
-  | unknown_column(Text)
-  | stray_line_break
-  | keyword_in_description
-  | unfilled_column(Text)
-  | misplaced_block
-  | unclosed_block
-  | text_after_mark
-  | second_attachment
-  | unnamed_column
-  | four_quote_marks
-  | mark_in_block(Int)
-  | bracket_in_column(Text)
-
-SyntaxError is Shown {
-  fn text(self) -> Text {
-    reason = match @reason {
-      :unknown_line =>
-        "expected a heading, or a sentence that starts with Given, When, Then, And or But"
-      :misplaced_sentence => "a sentence has to be under Background, Scenario or Cleanup"
-      :misplaced_heading => "this heading is repeated or out of order"
-      :empty_sentence => "the sentence has nothing after its keyword"
-      :empty_section => "there's no sentence under this heading"
-      :no_scenarios => "there's no scenario to run"
-      :misplaced_row => "a table has to be below a sentence, or under Examples"
-      :unfinished_row => "a row has to end with |"
-      :uneven_row => "this row doesn't have one cell for each column"
-      :no_examples => "this needs an Examples table with a row of names and a row of values"
-      :repeated_column(name) => "two columns are named {name}"
-      :unknown_column(name) => "the examples have no column for <{name}>"
-      :stray_line_break => "this line has a break in it that isn't a plain newline, so retype that"
-      :keyword_in_description =>
-        "this starts like a heading, a sentence or a tag, so reword the line or make it a comment"
-      :unfilled_column(name) =>
-        "<{name}> names a column, but is only filled in a scenario that has its own examples"
-      :misplaced_block => "a block has to be below a sentence"
-      :unclosed_block => "this block needs a line with only the same mark to close it"
-      :text_after_mark => "only one word may follow the mark, so start the text on the next line"
-      :second_attachment => "a sentence can only have one table or one block below it"
-      :unnamed_column => "a column has no name"
-      :four_quote_marks => "a block opens with just three quote marks, or three or more backticks"
-      :mark_in_block(opening) =>
-        "this has the mark of the block opened on line {opening}, so close it or use another mark"
-      :bracket_in_column(name) =>
-        "the column `{name}` has < or > in its name, which no placeholder can, so rename it"
-    }
-
-    "{@source}:{@line}: {reason}"
-  }
-}
-
-// A SyntaxError that doesn't have its source's name yet.
-pub data Fault { line: Int, reason: SyntaxProblem }
 
 pub fn read_sections(text: Str) -> List<Section> fails Fault {
   claim if succeeds {
@@ -196,7 +129,7 @@ fn Section.add(edit self, content: Str, line: Int) fails Fault {
   if content.strip_prefix("|") is some(cells) {
     if not @sentences.is_empty() { fail Fault { line, reason: :second_attachment } }
     if @heading is not :examples { fail Fault { line, reason: :misplaced_row } }
-    @rows.push(read_row(cells, line))
+    @rows.push(grid.parse(cells, line))
   } else if @heading is not :feature {
     if attachments.opening_mark(content) is none { fail Fault { line, reason: :unknown_line } }
     fail Fault {
@@ -277,39 +210,6 @@ fn read_sentence(content: Str, line: Int) -> Sentence? {
   (keyword, rest) = unicode.split_prefix_where(content, char => not char.is_space())
   if not keywords.any(each => each == keyword) { return none }
   Sentence { line, keyword, text: unicode.trim(rest) }
-}
-
-// Reads what follows a row's first bar.
-pub fn read_row(text: Str, line: Int) -> Row fails Fault {
-  Row { line, cells: split_cells(text) else fail Fault { line, reason: :unfinished_row } }
-}
-
-// Returns none unless each cell ends with a bar. In a cell, \| stands for a bar.
-pub fn split_cells(text: Str) -> List<Text>? {
-  var cells = List<Text>(), cell = "", rest = text
-  while not rest.is_empty() {
-    (piece, after_bar) = rest.cut('|')
-    rest = after_bar else break
-    if piece.strip_suffix(`\`) is some(before_escape) {
-      cell += "{before_escape}|"
-    } else {
-      cell += piece
-      cells.push(unicode.trim(cell))
-      cell.clear()
-    }
-  }
-
-  if not rest.is_empty() or not cell.is_empty() or cells.is_empty() { return none }
-  cells
-}
-
-pub fn refuse_repeated_names(header: Row) fails Fault {
-  var names = Set<Text>()
-  for name in header.cells {
-    if not names.add(name) {
-      fail Fault { line: header.line, reason: :repeated_column(name) }
-    }
-  }
 }
 
 // The rest is for claims. Lines count from 1.
