@@ -1,8 +1,9 @@
 // Turns a feature's text into the scenarios that it stands for.
 import ./examples { Example }
 import ./faults { Fault, SyntaxError }
-import ./layout { have_what_is_below }
-import ./syntax { Section, Sentence, has_line }
+import ./layout { has_line, have_what_is_below }
+import ./sections
+import ./syntax { Section, Sentence }
 
 pub type Feature {
   pub readonly source: Text,
@@ -40,20 +41,18 @@ fn read_feature(source: Str, text: Str) -> Feature fails Fault {
   claim if succeeds { expands_every_row(text, result.scenarios) }
   claim if succeeds { keeps_what_is_below(text, result.scenarios) }
 
-  sections = syntax.read_sections(text)
+  all = sections.read(text)
   var document = Document {}
-  for at, section in sections {
-    invariant every line: Int {
-      document.has(line) == syntax.has_sentence(sections[..at], line)
-    }
+  for at, section in all {
+    invariant every line: Int { document.has(line) == layout.has_sentence(all[..at], line) }
 
     invariant every line: Int {
-      count_examples(document.drafts, line) == syntax.count_examples(sections[..at], line)
+      count_examples(document.drafts, line) == layout.count_examples(all[..at], line)
     }
 
     invariant document.keeps_what_is_below(text)
     invariant every draft in document.drafts {
-      not syntax.is_row_at(text.lines(), draft.scenario.line)
+      not layout.is_row_at(text.lines(), draft.scenario.line)
     }
 
     document.add(section, is_first: at == 0)
@@ -81,7 +80,7 @@ fn refuse_unfilled(document: Document) fails Fault {
 }
 
 fn Document.add(edit self, section: Section, is_first: Bool) fails Fault {
-  proved require section.is_tidy()
+  proved require layout.is_tidy(section)
 
   claim if succeeds {
     every line: Int {
@@ -92,7 +91,7 @@ fn Document.add(edit self, section: Section, is_first: Bool) fails Fault {
   claim if succeeds {
     every line: Int {
       count_examples(@drafts, line)
-        == count_examples(old @drafts, line) + section.count_examples(line)
+        == count_examples(old @drafts, line) + layout.count_examples_in(section, line)
     }
   }
 
@@ -274,7 +273,7 @@ fn Document.with_shared_parts(self, scenario: Scenario) -> Scenario {
 // Each sentence of the text is in some scenario, and no other line is taken for one.
 pub spec fn keeps_every_sentence(text: Str, scenarios: [Scenario]) -> Bool {
   every line: Int {
-    is_in_one(scenarios, line) == syntax.is_sentence_at(text.lines(), line)
+    is_in_one(scenarios, line) == layout.is_sentence_at(text.lines(), line)
   }
 }
 
@@ -300,9 +299,9 @@ spec fn Document.shares_what_is_below(self, text: Str) -> Bool {
 // and then it's none.
 pub spec fn expands_every_row(text: Str, scenarios: [Scenario]) -> Bool {
   every line: Int {
-    if syntax.is_row_at(text.lines(), line) {
+    if layout.is_row_at(text.lines(), line) {
       scenarios.count(scenario => scenario.line == line)
-        == Int(syntax.is_example_at(text.lines(), line))
+        == Int(layout.is_example_at(text.lines(), line))
     }
   }
 }

@@ -1,9 +1,92 @@
-// Which lines belong to the sentence above them. It's only for claims, and shares nothing with the
-// code that reads them. `from` and `at` are indexes, so a sentence's line is the index below it.
+// Which lines of a feature are sentences or examples, and which belong to the sentence above them.
+// It's only for claims. All that it shares with the code that reads a feature is `read_heading` and
+// `read_sentence`, which tell what one line is by itself.
+//
+// A `line` counts from 1. `from` and `at` are indexes, so a sentence's line is the index below it.
 import unicode
 import ./attachments { Attachment, Table }
 import ./grid { WrittenRow }
-import ./syntax { Sentence }
+import ./syntax { Section, Sentence, read_heading, read_sentence }
+
+pub spec fn is_sentence_at(lines: [Str], line: Int) -> Bool {
+  1 <= line <= lines.size
+    and not is_taken_at(lines, line)
+    and is_sentence(unicode.trim(lines[line - 1]), line)
+}
+
+// The line is in the table or the block of a sentence above it, or is a comment around those.
+spec fn is_taken_at(lines: [Str], line: Int) -> Bool { line <= taken_after(lines, line - 1) }
+
+// Returns the last line that belongs to a sentence that's among the first `count` lines.
+pub spec fn taken_after(lines: [Str], count: Int) -> Int {
+  decreases count
+
+  if count < 1 or count > lines.size { return 0 }
+  before = taken_after(lines, count - 1)
+  if count > before and is_sentence(unicode.trim(lines[count - 1]), count) {
+    end_from(lines, count)
+  } else {
+    before
+  }
+}
+
+spec fn is_sentence(content: Str, line: Int) -> Bool {
+  content.size > 0
+    and not content.starts_with("#")
+    and read_heading(content, line) is none
+    and read_sentence(content, line) is not none
+}
+
+pub spec fn is_row_at(lines: [Str], line: Int) -> Bool {
+  1 <= line <= lines.size and is_row(unicode.trim(lines[line - 1]), line)
+}
+
+pub spec fn is_row(content: Str, line: Int) -> Bool {
+  content.starts_with("|")
+    and read_heading(content, line) is none
+    and read_sentence(content, line) is none
+}
+
+// A row that no sentence has taken is an example if it's below another such row. Otherwise it names
+// the columns.
+pub spec fn is_example_at(lines: [Str], line: Int) -> Bool {
+  is_row_at(lines, line) and not is_taken_at(lines, line) and ends_in_row(lines, line - 1)
+}
+
+// The first `count` lines end with a row that's no sentence's, apart from blank lines and comments.
+pub spec fn ends_in_row(lines: [Str], count: Int) -> Bool {
+  decreases count
+
+  if count < 1 or count > lines.size or is_taken_at(lines, count) { return false }
+  content = unicode.trim(lines[count - 1])
+  if content.size == 0 or content.starts_with("#") {
+    ends_in_row(lines, count - 1)
+  } else {
+    is_row(content, count)
+  }
+}
+
+pub spec fn count_examples(sections: [Section], line: Int) -> Int {
+  sections.sum(section => count_examples_in(section, line))
+}
+
+pub spec fn count_examples_in(section: Section, line: Int) -> Int {
+  if section.rows.size == 0 { 0 } else { section.rows[1..].count(row => row.line == line) }
+}
+
+pub spec fn has_sentence(sections: [Section], line: Int) -> Bool {
+  any section in sections { has_line(section.sentences, line) }
+}
+
+pub spec fn has_line(all: [Sentence], line: Int) -> Bool {
+  any each in all { each.line == line }
+}
+
+// It holds nothing that its heading has no use for, and that would be dropped.
+pub spec fn is_tidy(section: Section) -> Bool {
+  (section.sentences.size == 0 or section.heading is not :feature | :examples)
+    and (section.rows.size == 0 or section.heading is :examples)
+}
 
 pub spec fn have_what_is_below(lines: [Str], all: [Sentence]) -> Bool {
   every each in all { is_written_from(lines, each.line, each.below) }
