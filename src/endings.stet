@@ -87,5 +87,5 @@ pub fn write(ending: Ending) -> Text {
 }
 
 fn write_column(name: Str, kind: CellKind) -> Text {
-  "{templates.escape(name).replace("|", `\|`)}:{kind.name}"
+  "{templates.double_braces(name).replace("|", `\|`)}:{kind.name}"
 }

@@ -62,7 +62,7 @@ fn Example.fill_wording(self, text: Str, line: Int) -> (Text, List<Fill>) fails 
   (bare, _) = @fill_text(text, spans, line, (_, value) => value.replace(`"`, "'"))
   quotes = words.own_quotes(draft, bare)
   @fill_text(text, spans, line, (nth, value) => {
-    if words.is_inside(quotes, places[nth].start) { words.escape(value) } else { value }
+    if words.is_inside(quotes, places[nth].start) { words.double_marks(value) } else { value }
   })
 }
 

@@ -8,13 +8,24 @@ pub fn of(word: Str) -> List<Text>? {
   claim (result is not none)
     == (pieces.size >= 2 and not word.has('"') and every piece in pieces { piece.size > 0 })
   claim if result is some(listed) {
-    listed.size == pieces.size and every at, spelling in listed { spelling == unescape(pieces[at]) }
+    listed.size == pieces.size
+      and every at, spelling in listed { spelling == unescape_slashes(pieces[at]) }
   }
 
-  if not word.has('/') or word.has('"') { return none }
+  if not word.has('/') { return none }
   parts = split(word)
-  if parts.size < 2 or parts.any(part => part.is_empty()) { return none }
-  parts.map(part => unescape(part))
+  if not are_spellings(word, parts) { return none }
+  parts.map(part => unescape_slashes(part))
+}
+
+// Says whether a sentence's word looks like spellings, as `km/h` does. A sentence has no escapes,
+// so every slash counts, even the one in `a\/b`.
+pub fn seem_listed_in(word: Str) -> Bool {
+  word.has('/') and are_spellings(word, word.split('/').list())
+}
+
+fn are_spellings(word: Str, parts: [Str]) -> Bool {
+  parts.size >= 2 and not word.has('"') and parts.all(part => not part.is_empty())
 }
 
 // Cuts a word at each slash that isn't escaped, and nowhere else.
@@ -46,11 +57,11 @@ spec fn is_cut(word: Str, at: Int) -> Bool {
 }
 
 // Returns `text` as it's written where a slash could list spellings.
-pub fn escape(text: Str) -> Text { text.replace("/", `\/`) }
+pub fn escape_slashes(text: Str) -> Text { text.replace("/", `\/`) }
 
-pub fn has_escape(text: Str) -> Bool { text.has('\\') and text.contains(`\/`) }
+pub fn has_escaped_slash(text: Str) -> Bool { text.has('\\') and text.contains(`\/`) }
 
 // Most words have no escape, and aren't copied.
-pub fn unescape(take text: Text) -> Text {
-  if has_escape(text) { text.replace(`\/`, "/") } else { text }
+pub fn unescape_slashes(take text: Text) -> Text {
+  if has_escaped_slash(text) { text.replace(`\/`, "/") } else { text }
 }

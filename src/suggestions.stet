@@ -134,10 +134,8 @@ fn find_filled(word: Str, fills: [Fill]) -> (Kind, Span)? {
   (try narrowest([:int, :decimal, :word], value), part)
 }
 
-// Finds a word that looks like spellings, such as `km/h`. In a sentence, a backslash is no escape.
 fn find_spellings(word: Str) -> (Kind, Span)? {
-  if not word.has('/') or spellings.of(word.replace(`\`, "_")) is none { return none }
-  (:word, Span { start: 0, end: word.size })
+  if spellings.seem_listed_in(word) { (:word, Span { start: 0, end: word.size }) } else { none }
 }
 
 fn narrowest(kinds: [Kind], text: Str) -> Kind? {

@@ -88,13 +88,13 @@ fn parse_slot(word: Str) -> Slot fails TemplateProblem {
   :blank(Blank {
     name,
     kind,
-    prefix: spellings.unescape(prefix),
-    suffix: spellings.unescape(suffix),
+    prefix: spellings.unescape_slashes(prefix),
+    suffix: spellings.unescape_slashes(suffix),
   })
 }
 
 fn fixed_slot(take word: Text) -> Slot fails TemplateProblem {
-  listed = spellings.of(word) else return :fixed(spellings.unescape(word))
+  listed = spellings.of(word) else return :fixed(spellings.unescape_slashes(word))
 
   // In any other order, that backslash would escape the slash after it.
   if word.ends_with(`\`) { fail :backslash_ends_spellings(word) }
@@ -131,7 +131,8 @@ pub fn write(slots: [Slot]) -> Text { slots.map(write_slot).join(" ") }
 fn write_slot(slot: Slot) -> Text {
   match slot {
     :fixed(word) => write_fixed(word)
-    :one_of(listed) => escape(listed.map(spelling => spellings.escape(spelling)).join("/"))
+    :one_of(listed) =>
+      double_braces(listed.map(spelling => spellings.escape_slashes(spelling)).join("/"))
     :blank(Blank { name, kind, prefix, suffix }) => {
       "{write_fixed(prefix)}\{{name}:{kind.name}}{write_fixed(suffix)}"
     }
@@ -141,10 +142,11 @@ fn write_slot(slot: Slot) -> Text {
 // A path such as `/home/ann` needs no escapes. Once one slash does, they all get one, or the others
 // could come to list spellings, as in `a\//b`.
 fn write_fixed(text: Str) -> Text {
-  if spellings.has_escape(text) { escape(spellings.escape(text)) } else { escape(text) }
+  written = double_braces(text)
+  if spellings.has_escaped_slash(text) { spellings.escape_slashes(written) } else { written }
 }
 
-pub fn escape(fixed: Str) -> Text { fixed.replace(`{`, `{{`).replace(`}`, `}}`) }
+pub fn double_braces(fixed: Str) -> Text { fixed.replace(`{`, `{{`).replace(`}`, `}}`) }
 
 pub fn Blank.fixed_chars(self) -> Int { @prefix.char_count() + @suffix.char_count() }
 
@@ -182,7 +184,7 @@ fn Blank.read_inside(self, text: Str) -> Value? {
   }
 
   if not text.contains(`""`) { return @kind.read(text) }
-  if is_in_quote(@prefix, @suffix) { return @kind.read(words.unescape(text)) }
+  if is_in_quote(@prefix, @suffix) { return @kind.read(words.undouble_marks(text)) }
 
   // No quote opens in from:"a""b", so nothing tells whether its value has one mark or two.
   if @kind is :quoted and not words.can_open_after(@prefix) and text.count(`"`) > 2 { return none }

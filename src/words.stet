@@ -108,12 +108,12 @@ pub fn spans(text: Str) -> List<Span> {
 pub fn split(text: Str) -> List<Str> { spans(text).map(span => text[span.start..span.end]) }
 
 // Returns `text` as it's written between quote marks.
-pub fn escape(text: Str) -> Text { text.replace(`"`, `""`) }
+pub fn double_marks(text: Str) -> Text { text.replace(`"`, `""`) }
 
-pub fn unescape(text: Str) -> Text { text.replace(`""`, `"`) }
+pub fn undouble_marks(text: Str) -> Text { text.replace(`""`, `"`) }
 
 // Returns what a quoted text says, or none if `text` isn't exactly one quoted text.
 pub fn unquote(text: Str) -> Text? {
   if not text.starts_with(`"`) or quote_end(text, 0) != text.size { return none }
-  unescape(text[1..text.size - 1])
+  undouble_marks(text[1..text.size - 1])
 }

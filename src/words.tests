@@ -25,7 +25,7 @@ test unquote {
 }
 
 test "any text can be quoted as one word, and reads back the same" (text: Text) {
-  quoted = "\"{escape(text)}\""
+  quoted = "\"{double_marks(text)}\""
   expect split("before {quoted} after") == ["before", quoted[..], "after"]
   expect unquote(quoted) == text
 }
