@@ -5,12 +5,15 @@ import ./blanks { CellKind, Kind }
 import ./endings { Ending, Takes }
 import ./spellings
 import ./syntax { Fill, Sentence }
-import ./templates { Blank, Slot }
+import ./templates { Blank }
 import ./words { Span }
+
+// One word of a suggestion. Unlike a template's slot, it never lists spellings.
+type Word = fixed(Text) | blank(Blank)
 
 // The templates by their shape, which leaves out the blanks' names and a table's columns.
 // Suggesting two of one shape would make their sentences ambiguous.
-pub type Suggestions { by_shape: Map<(List<Slot>, Form), Suggestion> = Map() }
+pub type Suggestions { by_shape: Map<(List<Word>, Form), Suggestion> = Map() }
 
 // `columns` has the first table's names, each with a type once some table has a cell under it.
 // `latest` has the last table on each line, so that one which scenarios share is only read once.
@@ -25,12 +28,12 @@ type Suggestion {
 pub fn Suggestions.new() -> Suggestions { Suggestions {} }
 
 pub fn Suggestions.add(edit self, sentence: Sentence) {
-  slots = words.spans(sentence.text).map(word => slot_for(sentence, word))
+  wording = words.spans(sentence.text).map(span => word_for(sentence, span))
   form = attachments.form_of(sentence.below)
-  edit suggestion = @by_shape.get_or_insert((slots.map(without_name), form), Suggestion {})
+  edit suggestion = @by_shape.get_or_insert((wording.map(without_name), form), Suggestion {})
   if suggestion.words.is_empty() {
-    named = with_distinct_names(slots)
-    suggestion.words = templates.write(named)
+    named = with_distinct_names(wording)
+    suggestion.words = named.map(write_word).join(" ")
     suggestion.ending_name = ending_name(form, named)
   }
 
@@ -74,15 +77,22 @@ fn Suggestion.template(self, form: Form) -> Text {
   "{@words} {endings.write(Ending { name: @ending_name, takes })}"
 }
 
+fn write_word(word: Word) -> Text {
+  match word {
+    :fixed(text) => templates.write_fixed(text)
+    :blank(blank) => templates.write_blank(blank)
+  }
+}
+
 // A blank may have the usual name already, from a column of the examples.
-fn ending_name(form: Form, slots: [Slot]) -> Text {
+fn ending_name(form: Form, wording: [Word]) -> Text {
   stem = match form {
     :nothing => return ""
     :table => "rows"
     :block => "body"
   }
 
-  taken = Set.of(slots.filter_map(slot => if slot is :blank(blank) { blank.name } else { none }))
+  taken = Set.of(wording.filter_map(word => if word is :blank(blank) { blank.name } else { none }))
   var name: Text = stem, number = 1
   while taken.has(name) {
     number += 1
@@ -94,7 +104,7 @@ fn ending_name(form: Form, slots: [Slot]) -> Text {
 
 // A quoted text, a number, an example's value or a word that lists spellings becomes a blank. It's
 // named after the example's column if there is one.
-fn slot_for(sentence: Sentence, span: Span) -> Slot {
+fn word_for(sentence: Sentence, span: Span) -> Word {
   word = sentence.text[span.start..span.end]
   fills = fills_in(sentence.fills, span)
   (kind, part) = find_quoted(word)
@@ -156,14 +166,14 @@ fn name_for(column: Str) -> Text {
   name
 }
 
-fn without_name(slot: Slot) -> Slot {
-  if slot is :blank(blank) { :blank(Blank { ..blank, name: "" }) } else { slot }
+fn without_name(word: Word) -> Word {
+  if word is :blank(blank) { :blank(Blank { ..blank, name: "" }) } else { word }
 }
 
-fn with_distinct_names(take slots: List<Slot>) -> List<Slot> {
-  var named = slots, taken = Set<Text>(), last_numbers = Map<Text, Int>()
-  for edit slot in named {
-    if edit slot is :blank(blank) {
+fn with_distinct_names(take wording: List<Word>) -> List<Word> {
+  var named = wording, taken = Set<Text>(), last_numbers = Map<Text, Int>()
+  for edit word in named {
+    if edit word is :blank(blank) {
       stem = copy blank.name
       edit number = last_numbers.get_or_insert(stem, 1)
       while not taken.add(blank.name) {

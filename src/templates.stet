@@ -125,23 +125,16 @@ pub inline fn cut_at_brace(text: Str) -> (Text, Char?, Str) {
   (fixed, none, rest)
 }
 
-// Returns the text that `parse` reads as these slots. A `fixed` one mustn't read as spellings.
-pub fn write(slots: [Slot]) -> Text { slots.map(write_slot).join(" ") }
-
-fn write_slot(slot: Slot) -> Text {
-  match slot {
-    :fixed(word) => write_fixed(word)
-    :one_of(listed) =>
-      double_braces(listed.map(spelling => spellings.escape_slashes(spelling)).join("/"))
-    :blank(Blank { name, kind, prefix, suffix }) => {
-      "{write_fixed(prefix)}\{{name}:{kind.name}}{write_fixed(suffix)}"
-    }
-  }
+// Returns the word that `parse` reads as this blank.
+pub fn write_blank(blank: Blank) -> Text {
+  "{write_fixed(blank.prefix)}\{{blank.name}:{blank.kind.name}}{write_fixed(blank.suffix)}"
 }
 
+// Returns what `parse` reads as this fixed text. A whole word mustn't look like spellings.
+//
 // A path such as `/home/ann` needs no escapes. Once one slash does, they all get one, or the others
 // could come to list spellings, as in `a\//b`.
-fn write_fixed(text: Str) -> Text {
+pub fn write_fixed(text: Str) -> Text {
   written = double_braces(text)
   if spellings.has_escaped_slash(text) { spellings.escape_slashes(written) } else { written }
 }

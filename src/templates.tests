@@ -93,6 +93,14 @@ test "two blanks in a quoted text aren't blamed on a missing space" {
   )
 }
 
+fn write_slot(slot: Slot) -> Text {
+  match slot {
+    :fixed(word) => write_fixed(word)
+    :one_of(listed) => listed.map(each => double_braces(spellings.escape_slashes(each))).join("/")
+    :blank(blank) => write_blank(blank)
+  }
+}
+
 test "slots that are written out read back the same" (kinds: List<Kind?>, around: List<Bool>) {
   fixed = around.map(is_left => if is_left { `{` } else { `}` }).join("") + each("é", `é\//é`)
   var slots: List<Slot> = [:fixed(fixed), :one_of([fixed, "x", fixed])]
@@ -106,5 +114,5 @@ test "slots that are written out read back the same" (kinds: List<Kind?>, around
     )
   }
 
-  expect parse(write(slots)).slots == slots
+  expect parse(slots.map(write_slot).join(" ")).slots == slots
 }
