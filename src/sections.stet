@@ -72,7 +72,7 @@ pub fn read(text: Str) -> List<Section> fails Fault {
         section.sentences.push(Sentence { ..sentence, below })
         unread = end
       } else if section.heading is :examples and content.strip_prefix("|") is some(cells) {
-        section.rows.push(grid.parse(cells, line))
+        add_row(edit section, cells, line)
       } else if stray_line_problem(section, content) is some(reason) {
         fail Fault { line, reason }
       }
@@ -89,6 +89,18 @@ fn check_sentence(section: Section, sentence: Sentence) fails Fault {
   line = sentence.line
   if section.heading is :feature | :examples { fail Fault { line, reason: :misplaced_sentence } }
   if sentence.text.is_empty() { fail Fault { line, reason: :empty_sentence } }
+}
+
+fn add_row(edit section: Section, cells: Str, line: Int) fails Fault {
+  // The first row names the columns, and each later one is an example.
+  claim if succeeds {
+    every at: Int {
+      layout.count_examples_in(section, at)
+        == layout.count_examples_in(old section, at) + Int(old section.rows.size > 0 and at == line)
+    }
+  }
+
+  section.rows.push(grid.parse(cells, line))
 }
 
 // Says what's wrong with a line that its section has no use for, or none if it's a description.
