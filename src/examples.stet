@@ -5,7 +5,7 @@ import ./faults { Fault }
 import ./grid { WrittenRow }
 import ./layout
 import ./syntax { Fill, Section, Sentence }
-import ./words
+import ./words { Span }
 
 const angle_brackets = ascii_set("<>")
 
@@ -51,19 +51,36 @@ pub fn Example.fill(self, sentence: Sentence, columns: Set<Text>, varying: Set<I
   Sentence { ..sentence, text, fills, below: @fill_below(sentence.below, columns) }
 }
 
-// Between quote marks, a value's own marks are written twice, so that they can't end the quote.
+// Between the outline's quote marks, a value's own are written twice, so that they can't end the
+// quote. Where those quotes are can depend on the values, so these first go in as they are.
 fn Example.fill_wording(self, text: Str, line: Int) -> (Text, List<Fill>) fails Fault {
   spans = placeholders(text)
-  (draft, places) = @fill_text(text, spans, line, (_, value) => value)
-  if not places.any(place => draft[place.start..place.end].has('"')) { return (draft, places) }
+  (draft, fills) = @fill_text(text, spans, line, (_, value) => value)
+  if not fills.any(fill => draft[fill.start..fill.end].has('"')) { return (draft, fills) }
 
-  // Whether a mark opens a quote can depend on the values before it, so the quotes are found with
-  // the values in place.
-  (bare, _) = @fill_text(text, spans, line, (_, value) => value.replace(`"`, "'"))
-  quotes = words.own_quotes(draft, bare)
+  quotes = outline_quotes(draft, fills.map(fill => Span { start: fill.start, end: fill.end }))
   @fill_text(text, spans, line, (nth, value) => {
-    if words.is_inside(quotes, places[nth].start) { words.double_marks(value) } else { value }
+    if words.is_inside(quotes, fills[nth].start) { words.double_marks(value) } else { value }
   })
+}
+
+// Returns the quotes that the outline's own marks make in a sentence that has `values` filled in.
+// A value's mark never closes one of these. Outside them it's read as any mark is, so a quote that
+// it opens can use up a mark of the outline's, as in `<a> "<b>"` with `"x` for a.
+fn outline_quotes(draft: Str, values: [Span]) -> List<Span> {
+  claim every quote in result {
+    quote.start < quote.end <= draft.size
+      and draft[quote.start] == '"'
+      and draft[quote.end - 1] == '"'
+      and not words.is_inside(values, quote.start)
+      and not words.is_inside(values, quote.end - 1)
+  }
+
+  all = words.find_quotes(draft, (start, at) => {
+    words.is_inside(values, start) or not words.is_inside(values, at)
+  })
+
+  all.filter(quote => not words.is_inside(values, quote.start))
 }
 
 fn Example.fill_below(self, below: Frozen<Attachment>?, columns: Set<Text>) -> Frozen<Attachment>?
@@ -126,7 +143,7 @@ pub fn Example.fill_plain(self, text: Str, line: Int) -> Text fails Fault {
 fn Example.fill_text(
   self,
   text: Str,
-  spans: [words.Span],
+  spans: [Span],
   line: Int,
   write: fn(Size, Str) -> Text,
 ) -> (Text, List<Fill>) fails Fault {
@@ -167,24 +184,22 @@ fn refuse_columns_in(text: Str, line: Int, columns: Set<Text>) fails Fault {
   }
 }
 
-fn name_at(text: Str, placeholder: words.Span) -> Str {
-  text[placeholder.start + 1..placeholder.end - 1]
-}
+fn name_at(text: Str, placeholder: Span) -> Str { text[placeholder.start + 1..placeholder.end - 1] }
 
 // A block often holds HTML, so only the name of some column makes a placeholder there.
-fn block_placeholders(text: Str, columns: Set<Text>) -> List<words.Span> {
+fn block_placeholders(text: Str, columns: Set<Text>) -> List<Span> {
   placeholders(text).filter(span => columns.has(name_at(text, span)))
 }
 
 // A name has no space at either end, so "a < b and c > d" has no placeholder.
-fn placeholders(text: Str) -> List<words.Span> {
-  var found = List<words.Span>()
+fn placeholders(text: Str) -> List<Span> {
+  var found = List<Span>()
   for start, byte in text.bytes {
     if byte != '<' { continue }
     (name, _) = text[start + 1..].cut_in(angle_brackets)
     close = start + 1 + name.size
     if text.get(close) == '>' and not name.is_empty() and unicode.trim(name) == name {
-      found.push(words.Span { start, end: close + 1 })
+      found.push(Span { start, end: close + 1 })
     }
   }
 

@@ -13,63 +13,63 @@ pub fn quoted_spans(text: Str) -> List<Span> {
     span.start < span.end <= text.size and text[span.start] == '"' and text[span.end - 1] == '"'
   }
 
-  own_quotes(text, text)
+  find_quotes(text, (_, _) => true)
 }
 
-// Returns the quotes that a sentence's own marks make, once values are filled into it. `bare` is
-// `text` with something else for each mark of those values. Such a mark never closes one of these
-// quotes, but outside them it counts as it does in any sentence.
-pub fn own_quotes(text: Str, bare: Str) -> List<Span> {
-  require bare.size == text.size
-
+// Is like `quoted_spans`, but to the quote that opens at `start`, the mark at `at` is an ordinary
+// character unless `can_close(start, at)`.
+pub fn find_quotes(text: Str, can_close: pure fn(Size, Size) -> Bool) -> List<Span> {
   claim every span in result {
-    span.start < span.end <= bare.size and bare[span.start] == '"' and bare[span.end - 1] == '"'
+    span.start < span.end <= text.size
+      and text[span.start] == '"'
+      and text[span.end - 1] == '"'
+      and can_close(span.start, span.end - 1)
   }
 
-  // `unpaired` is where the word's latest mark is, if it has had an odd number of them.
-  var spans = List<Span>(), at = 0, unpaired: Size? = none
-  while at < text.size {
-    if text[at] != '"' {
-      at += 1
-    } else if unpaired is some(mark) and not text[mark..at].chars.any(char => char.is_space()) {
-      unpaired = none
-      at += 1
+  // A quote's marks come in pairs, so `marks_in_word` leaves them out.
+  var found = List<Span>(), from = 0, marks_in_word = 0
+  while text[from..].find('"') is some(gap) {
+    start = from + gap
+    if marks_in_word > 0 and text[from..start].chars.any(char => char.is_space()) {
+      marks_in_word = 0
+    }
+
+    if can_open(text[..start], marks_in_word)
+        and quote_end(text, start, at => can_close(start, at)) is some(end) {
+      found.push(Span { start, end })
+      from = end
     } else {
-      is_own = bare[at] == '"'
-      if is_start(text[..at]) and quote_end(if is_own { bare } else { text }, at) is some(end) {
-        if is_own { spans.push(Span { start: at, end }) }
-        unpaired = none
-        at = end
-      } else {
-        unpaired = at
-        at += 1
-      }
+      marks_in_word += 1
+      from = start + 1
     }
   }
 
-  spans
+  found
 }
 
-// Says whether a mark can open a quote, given what's before it in its word. After an odd number of
-// marks it ends something, as the last one of `token:"YQ=="` does.
-pub fn can_open_after(word: Str) -> Bool { is_start(word) and word.count(`"`) % 2 == 0 }
+// Says whether a mark can open a quote, given all that's before it in its word.
+pub fn can_open_after(word: Str) -> Bool { can_open(word, word.count(`"`)) }
 
-// Only a mark that begins something opens a quote, so the one in `a 5" nail` doesn't.
-fn is_start(text_before: Str) -> Bool {
+// Only a mark that begins something opens a quote, so the one in `a 5" nail` doesn't. After an odd
+// number of marks in its word it ends something instead, as the last one of `token:"YQ=="` does.
+fn can_open(text_before: Str, marks_in_word: Int) -> Bool {
+  if marks_in_word % 2 == 1 { return false }
   var rest = text_before
   previous = rest.next_back() else return true
   previous.is_space() or previous is '(' | '[' | '='
 }
 
 // Returns the position just past the mark that closes the quote which opens at `start`.
-fn quote_end(text: Str, start: Size) -> Size? {
-  claim if result is some(end) { start + 2 <= end <= text.size and text[end - 1] == '"' }
+fn quote_end(text: Str, start: Size, can_close: pure fn(Size) -> Bool) -> Size? {
+  claim if result is some(end) {
+    start + 2 <= end <= text.size and text[end - 1] == '"' and can_close(end - 1)
+  }
 
   var at = start + 1
   while at < text.size {
-    if text[at] != '"' {
+    if text[at] != '"' or not can_close(at) {
       at += 1
-    } else if text.get(at + 1) == '"' {
+    } else if text.get(at + 1) == '"' and can_close(at + 1) {
       at += 2
     } else {
       return at + 1
@@ -114,6 +114,6 @@ pub fn undouble_marks(text: Str) -> Text { text.replace(`""`, `"`) }
 
 // Returns what a quoted text says, or none if `text` isn't exactly one quoted text.
 pub fn unquote(text: Str) -> Text? {
-  if not text.starts_with(`"`) or quote_end(text, 0) != text.size { return none }
+  if not text.starts_with(`"`) or quote_end(text, 0, _ => true) != text.size { return none }
   undouble_marks(text[1..text.size - 1])
 }
