@@ -10,12 +10,13 @@ import ./src/features
 import ./src/grid
 import ./src/phrases
 import ./src/plans
+import ./src/problems
 import ./src/reports
 import ./src/results
 import ./src/steps
 import ./src/syntax
 import ./src/templates
-import ./src/wording
+import ./src/usage
 
 // The programmer's side: templates, and the steps that they make of sentences.
 pub type Phrases<Tag> = phrases.Phrases<Tag>
@@ -48,7 +49,7 @@ pub type SyntaxProblem = faults.SyntaxProblem
 pub type Plan<Tag> = plans.Plan<Tag>
 pub type BoundScenario<Tag> = plans.BoundScenario<Tag>
 pub type BoundSentence<Tag> = plans.BoundSentence<Tag>
-pub type Problem = plans.Problem
+pub type Problem = problems.Problem
 pub type Flaw = contents.Flaw
 pub type FlawReason = contents.FlawReason
 
@@ -74,8 +75,8 @@ pub fn parse(source: Str, text: Str) -> Feature fails SyntaxError {
 // unused only if none of them uses it.
 pub fn plan<Tag: Owned + Copy>(known: Phrases<Tag>, all: [Feature]) -> Plan<Tag> {
   claim plans.is_plan_of(known, all, result.scenarios)
-  claim wording.are_the_problems(result.scenarios, result.problems)
-  claim wording.are_the_unused(known, result.scenarios, result.unused)
+  claim problems.are_the_problems(result.scenarios, result.problems)
+  claim usage.are_the_unused(known, result.scenarios, result.unused)
 
   plans.make(known, all)
 }

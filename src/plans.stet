@@ -1,14 +1,15 @@
-// Binds every sentence of some features, and finds what's wrong with their wording before any step
-// is run.
-import ./contents { Flaw }
+// Makes a plan, in which every sentence of some features is bound, and runs its scenarios. Making
+// one runs no step.
 import ./features { Feature, Scenario }
 import ./phrases { Binding, Phrases }
+import ./problems { Problem }
 import ./reports { Report }
 import ./results { ScenarioResult }
 import ./running
 import ./steps { Step }
+import ./suggestions
 import ./syntax { Sentence }
-import ./wording
+import ./usage
 
 pub type Plan<Tag: Owned> {
   pub readonly scenarios: List<BoundScenario<Tag>>,
@@ -35,32 +36,18 @@ pub fn BoundScenario.is_bound(self) -> Bool {
 
 pub data BoundSentence<Tag: Owned> { sentence: Sentence, binding: Binding<Tag> }
 
-// A sentence that can't run. `rivals` has the templates that it fits equally well, and is empty if
-// it fits none. A mismatched sentence has a problem for each `flaw` of its table instead, with that
-// flaw's line and description.
-pub data Problem { source: Text, line: Int, text: Text, rivals: List<Text>, flaw: Flaw? = none }
-
-Problem is Shown {
-  fn text(self) -> Text {
-    if @flaw is not none { return "{@source}:{@line}: mismatched: {@text}" }
-    if @rivals.is_empty() { return "{@source}:{@line}: undefined: {@text}" }
-    listed = @rivals.map(rival => "`{rival}`").join(" and ")
-    "{@source}:{@line}: ambiguous: {@text} (fits {listed})"
-  }
-}
-
 pub fn make<Tag: Owned + Copy>(known: Phrases<Tag>, all: [Feature]) -> Plan<Tag> {
   claim is_plan_of(known, all, result.scenarios)
-  claim wording.are_the_problems(result.scenarios, result.problems)
-  claim wording.are_the_unused(known, result.scenarios, result.unused)
+  claim problems.are_the_problems(result.scenarios, result.problems)
+  claim usage.are_the_unused(known, result.scenarios, result.unused)
 
   var scenarios = List<BoundScenario<Tag>>()
   for feature in all { scenarios.append(bind_feature(known, feature)) }
 
   Plan {
-    problems: wording.find_problems(scenarios),
-    suggestions: wording.suggest(scenarios),
-    unused: wording.find_unused(known, scenarios),
+    problems: problems.find(scenarios),
+    suggestions: suggestions.suggest(scenarios),
+    unused: usage.find_unused(known, scenarios),
     scenarios,
   }
 }

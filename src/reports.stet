@@ -1,5 +1,5 @@
 // The results of a whole run.
-import ./plans { Problem }
+import ./problems { Problem }
 import ./results { Outcome, ScenarioResult, SentenceResult, Status }
 
 pub data Report {

@@ -3,6 +3,7 @@ import unicode
 import ./attachments { Attachment, Form, Table }
 import ./blanks { CellKind, Kind }
 import ./endings { Ending, Takes }
+import ./plans { BoundScenario, BoundSentence }
 import ./spellings
 import ./syntax { Fill, Sentence }
 import ./templates { Blank }
@@ -13,7 +14,7 @@ type Word = fixed(Text) | blank(Blank)
 
 // The templates by their shape, which leaves out the blanks' names and a table's columns.
 // Suggesting two of one shape would make their sentences ambiguous.
-pub type Suggestions { by_shape: Map<(List<Word>, Form), Suggestion> = Map() }
+type Suggestions { by_shape: Map<(List<Word>, Form), Suggestion> = Map() }
 
 // `columns` has the first table's names, each with a type once some table has a cell under it.
 // `latest` has the last table on each line, so that one which scenarios share is only read once.
@@ -25,9 +26,25 @@ type Suggestion {
   latest: Map<Int, Frozen<Attachment>?> = Map(),
 }
 
-pub fn Suggestions.new() -> Suggestions { Suggestions {} }
+pub fn suggest<Tag: Owned>(scenarios: [BoundScenario<Tag>]) -> List<Text> {
+  var found = Suggestions()
+  for scenario in scenarios {
+    add_suggestions(edit found, scenario.steps)
+    add_suggestions(edit found, scenario.cleanup)
+  }
 
-pub fn Suggestions.add(edit self, sentence: Sentence) {
+  found.templates()
+}
+
+fn add_suggestions<Tag: Owned>(edit found: Suggestions, all: [BoundSentence<Tag>]) {
+  for bound in all {
+    if bound.binding is :undefined { found.add(bound.sentence) }
+  }
+}
+
+fn Suggestions.new() -> Suggestions { Suggestions {} }
+
+fn Suggestions.add(edit self, sentence: Sentence) {
   wording = words.spans(sentence.text).map(span => word_for(sentence, span))
   form = attachments.form_of(sentence.below)
   edit suggestion = @by_shape.get_or_insert((wording.map(without_name), form), Suggestion {})
@@ -46,7 +63,7 @@ pub fn Suggestions.add(edit self, sentence: Sentence) {
   }
 }
 
-pub fn Suggestions.templates(self) -> List<Text> {
+fn Suggestions.templates(self) -> List<Text> {
   @by_shape.map((shape, suggestion) => suggestion.template(shape.1))
 }
 

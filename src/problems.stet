@@ -1,13 +1,24 @@
-// Finds the sentences that can't run, templates to suggest for them, and templates that nothing
-// uses.
+// Lists what keeps scenarios from running: undefined and ambiguous sentences, and tables' flaws.
 import ./contents { Flaw }
-import ./phrases { Phrases }
-import ./plans { BoundScenario, BoundSentence, Problem }
-import ./suggestions { Suggestions }
+import ./plans { BoundScenario, BoundSentence }
 import ./syntax { Sentence }
 
+// A sentence that can't run. `rivals` has the templates that it fits equally well, and is empty if
+// it fits none. A mismatched sentence has a problem for each `flaw` of its table instead, with that
+// flaw's line and description.
+pub data Problem { source: Text, line: Int, text: Text, rivals: List<Text>, flaw: Flaw? = none }
+
+Problem is Shown {
+  fn text(self) -> Text {
+    if @flaw is not none { return "{@source}:{@line}: mismatched: {@text}" }
+    if @rivals.is_empty() { return "{@source}:{@line}: undefined: {@text}" }
+    listed = @rivals.map(rival => "`{rival}`").join(" and ")
+    "{@source}:{@line}: ambiguous: {@text} (fits {listed})"
+  }
+}
+
 // A sentence that several scenarios share is listed once.
-pub fn find_problems<Tag: Owned>(scenarios: [BoundScenario<Tag>]) -> List<Problem> {
+pub fn find<Tag: Owned>(scenarios: [BoundScenario<Tag>]) -> List<Problem> {
   claim are_the_problems(scenarios, result)
 
   var problems = Set<Problem>(), latest = LatestFlaws()
@@ -120,75 +131,4 @@ spec fn names_a_flaw(problem: Problem, flaws: [Flaw]) -> Bool {
     and problem.line == flaw.line
     and problem.text == flaw.description()
     and problem.rivals.size == 0
-}
-
-pub fn suggest<Tag: Owned>(scenarios: [BoundScenario<Tag>]) -> List<Text> {
-  var found = Suggestions()
-  for scenario in scenarios {
-    add_suggestions(edit found, scenario.steps)
-    add_suggestions(edit found, scenario.cleanup)
-  }
-
-  found.templates()
-}
-
-fn add_suggestions<Tag: Owned>(edit found: Suggestions, all: [BoundSentence<Tag>]) {
-  for bound in all {
-    if bound.binding is :undefined { found.add(bound.sentence) }
-  }
-}
-
-// The rivals for an ambiguous sentence count as used, since at least one of them is needed.
-pub fn find_unused<Tag: Owned>(known: Phrases<Tag>, scenarios: [BoundScenario<Tag>]) -> List<Text> {
-  claim are_the_unused(known, scenarios, result)
-
-  var used = Set<Text>()
-  for done, scenario in scenarios {
-    invariant every template: Text { used.has(template) == is_used(scenarios[..done], template) }
-
-    add_used(edit used, scenario.steps)
-    add_used(edit used, scenario.cleanup)
-  }
-
-  known.templates().filter(template => not used.has(template))
-}
-
-fn add_used<Tag: Owned>(edit used: Set<Text>, all: [BoundSentence<Tag>]) {
-  claim every template: Text {
-    used.has(template) == ((old used).has(template) or is_used_by_one(all, template))
-  }
-
-  for bound in all {
-    match bound.binding {
-      :bound(step) => used.add(step.template)
-      :undefined => {}
-      :ambiguous(rivals) => used.extend(rivals)
-      :mismatched(template, _) => used.add(template)
-    }
-  }
-}
-
-pub spec fn are_the_unused<Tag: Owned>(
-  known: Phrases<Tag>,
-  scenarios: [BoundScenario<Tag>],
-  listed: [Text],
-) -> Bool {
-  listed == known.templates().filter(template => not is_used(scenarios, template))
-}
-
-spec fn is_used<Tag: Owned>(scenarios: [BoundScenario<Tag>], template: Text) -> Bool {
-  any scenario in scenarios {
-    is_used_by_one(scenario.steps, template) or is_used_by_one(scenario.cleanup, template)
-  }
-}
-
-spec fn is_used_by_one<Tag: Owned>(all: [BoundSentence<Tag>], template: Text) -> Bool {
-  any each in all {
-    match each.binding {
-      :bound(step) => step.template == template
-      :undefined => false
-      :ambiguous(rivals) => rivals.has(template)
-      :mismatched(chosen, _) => chosen == template
-    }
-  }
 }
