@@ -1,6 +1,8 @@
 // Makes a plan, in which every sentence of some features is bound, and runs its scenarios. Making
 // one runs no step.
+import ./attachments { Attachment }
 import ./features { Feature, Scenario }
+import ./memo { Memo }
 import ./phrases { Binding, Phrases }
 import ./problems { Problem }
 import ./reports { Report }
@@ -177,27 +179,27 @@ fn bind_feature<Tag: Owned + Copy>(
     is_bound_from(known, feature.source, feature.scenarios[nth], each)
   }
 
-  var latest = Latest<Tag>()
-  feature.scenarios.map(each => bind_scenario(known, feature.source, each, edit latest))
+  var bindings = Bindings<Tag>.new()
+  feature.scenarios.map(each => bind_scenario(known, feature.source, each, edit bindings))
 }
 
 fn bind_scenario<Tag: Owned + Copy>(
   known: Phrases<Tag>,
   source: Str,
   scenario: Scenario,
-  edit latest: Latest<Tag>,
+  edit bindings: Bindings<Tag>,
 ) -> BoundScenario<Tag> {
-  proved require is_fresh(known, latest)
+  proved require is_fresh(known, bindings)
 
   claim is_bound_from(known, source, scenario, result)
-  claim is_fresh(known, latest)
+  claim is_fresh(known, bindings)
 
   BoundScenario {
     source,
     title: scenario.title,
     line: scenario.line,
-    steps: bind_all(known, scenario.steps, edit latest),
-    cleanup: bind_all(known, scenario.cleanup, edit latest),
+    steps: bind_all(known, scenario.steps, edit bindings),
+    cleanup: bind_all(known, scenario.cleanup, edit bindings),
   }
 }
 
@@ -240,44 +242,43 @@ spec fn are_bound_from<Tag: Owned + Copy>(
   }
 }
 
-spec fn is_fresh<Tag: Owned + Copy>(known: Phrases<Tag>, latest: Latest<Tag>) -> Bool {
-  every _, each in latest {
-    identical(each.binding, known.bind(each.sentence.text, each.sentence.below))
+// Bindings by a sentence's text and what's below it. Scenarios that share a table share its typed
+// rows, which would otherwise take up memory again in each of them.
+type Bindings<Tag: Owned> = Memo<(Text, Frozen<Attachment>), Binding<Tag>>
+
+spec fn is_fresh<Tag: Owned + Copy>(known: Phrases<Tag>, bindings: Bindings<Tag>) -> Bool {
+  every _, entry in bindings.latest {
+    identical(entry.output, known.bind(entry.key.input.0, entry.key.input.1))
   }
 }
-
-// The latest sentence on each line that had something below it. Scenarios that have the same one
-// share its binding, or a background's table would take up memory again in each of them.
-type Latest<Tag: Owned> = Map<Int, BoundSentence<Tag>>
 
 fn bind_all<Tag: Owned + Copy>(
   known: Phrases<Tag>,
   all: [Sentence],
-  edit latest: Latest<Tag>,
+  edit bindings: Bindings<Tag>,
 ) -> List<BoundSentence<Tag>> {
-  proved require is_fresh(known, latest)
+  proved require is_fresh(known, bindings)
 
-  claim are_bound_from(known, all, result) and is_fresh(known, latest)
+  claim are_bound_from(known, all, result) and is_fresh(known, bindings)
 
-  all.map(sentence => bind_one(known, sentence, edit latest))
+  all.map(sentence => bind_one(known, sentence, edit bindings))
 }
 
 fn bind_one<Tag: Owned + Copy>(
   known: Phrases<Tag>,
   sentence: Sentence,
-  edit latest: Latest<Tag>,
+  edit bindings: Bindings<Tag>,
 ) -> BoundSentence<Tag> {
-  proved require is_fresh(known, latest)
+  proved require is_fresh(known, bindings)
 
-  claim result.sentence == sentence and is_fresh(known, latest)
+  claim result.sentence == sentence and is_fresh(known, bindings)
   claim identical(result.binding, known.bind(sentence.text, sentence.below))
 
-  if sentence.below is none {
-    return BoundSentence { sentence, binding: known.bind(sentence.text, sentence.below) }
+  binding = if sentence.below is some(below) {
+    bindings.once(sentence.line, (sentence.text, below), () => known.bind(sentence.text, below))
+  } else {
+    known.bind(sentence.text)
   }
 
-  if latest.get(sentence.line) is some(earlier) and earlier.sentence == sentence { return earlier }
-  bound = BoundSentence { sentence, binding: known.bind(sentence.text, sentence.below) }
-  latest[sentence.line] = bound
-  bound
+  BoundSentence { sentence, binding }
 }

@@ -1,5 +1,6 @@
 // Lists what keeps scenarios from running: undefined and ambiguous sentences, and tables' flaws.
 import ./contents { Flaw }
+import ./memo { Memo }
 import ./plans { BoundScenario, BoundSentence }
 import ./syntax { Sentence }
 
@@ -21,44 +22,41 @@ Problem is Shown {
 pub fn find<Tag: Owned>(scenarios: [BoundScenario<Tag>]) -> List<Problem> {
   claim are_the_problems(scenarios, result)
 
-  var problems = Set<Problem>(), latest = LatestFlaws()
+  var problems = Set<Problem>(), listed = ListedFlaws.new()
   for done, scenario in scenarios {
-    invariant are_listed(latest, problems)
+    invariant are_listed(listed, problems)
     invariant every problem: Problem {
       problems.has(problem) == has_problem(scenarios[..done], problem)
     }
 
-    add_problems(edit problems, edit latest, scenario.source, scenario.steps)
-    add_problems(edit problems, edit latest, scenario.source, scenario.cleanup)
+    add_problems(edit problems, edit listed, scenario.source, scenario.steps)
+    add_problems(edit problems, edit listed, scenario.source, scenario.cleanup)
   }
 
   problems.keys()
 }
 
-// The latest flaws of the table below the sentence on each line. Scenarios that share a table share
-// its flaws. They're kept in a record, since `==` would go through all of a bare Frozen.
-type LatestFlaws = Map<Int, TableFlaws>
-data TableFlaws { source: Text, flaws: Frozen<List<Flaw>> }
+// The flaws that have been listed, with their source. Scenarios that share a table share its flaws.
+type ListedFlaws = Memo<(Text, Frozen<List<Flaw>>), ()>
 
-spec fn are_listed(latest: LatestFlaws, problems: Set<Problem>) -> Bool {
-  every _, each in latest {
+spec fn are_listed(listed: ListedFlaws, problems: Set<Problem>) -> Bool {
+  every _, entry in listed.latest {
+    (source, flaws) = entry.key.input
     every problem: Problem {
-      if problem.source == each.source and names_a_flaw(problem, each.flaws.value) {
-        problems.has(problem)
-      }
+      if problem.source == source and names_a_flaw(problem, flaws.value) { problems.has(problem) }
     }
   }
 }
 
 fn add_problems<Tag: Owned>(
   edit problems: Set<Problem>,
-  edit latest: LatestFlaws,
+  edit listed: ListedFlaws,
   source: Str,
   all: [BoundSentence<Tag>],
 ) {
-  proved require are_listed(latest, problems)
+  proved require are_listed(listed, problems)
 
-  claim are_listed(latest, problems)
+  claim are_listed(listed, problems)
   claim every problem: Problem {
     problems.has(problem) == ((old problems).has(problem) or tells_of_one(problem, source, all))
   }
@@ -67,12 +65,10 @@ fn add_problems<Tag: Owned>(
     rivals: List<Text> = match bound.binding {
       :bound(_) => continue
       :mismatched(_, flaws) => {
-        found = TableFlaws { source, flaws }
-        is_listed = latest.get(bound.sentence.line) is some(earlier) and earlier == found
-        if not is_listed { add_flaws(edit problems, source, flaws.value) }
+        listed.once(bound.sentence.line, (source, flaws), () => {
+          add_flaws(edit problems, source, flaws.value)
+        })
 
-        // Equal flaws are replaced too, or another feature's copy would be gone through each time.
-        latest[bound.sentence.line] = found
         continue
       }
       :undefined => []

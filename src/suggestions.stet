@@ -3,6 +3,7 @@ import unicode
 import ./attachments { Attachment, Form, Table }
 import ./blanks { CellKind, Kind }
 import ./endings { Ending, Takes }
+import ./memo { Memo }
 import ./plans { BoundScenario, BoundSentence }
 import ./spellings
 import ./syntax { Fill, Sentence }
@@ -17,13 +18,11 @@ type Word = fixed(Text) | blank(Blank)
 type Suggestions { by_shape: Map<(List<Word>, Form), Suggestion> = Map() }
 
 // `columns` has the first table's names, each with a type once some table has a cell under it.
-// `latest` has the last table on each line, so that one which scenarios share is only read once.
-// Each is kept as an optional, since `==` would go through all of a bare Frozen.
 type Suggestion {
   words: Text = "",
   ending_name: Text = "",
   columns: Map<Text, CellKind?> = Map(),
-  latest: Map<Int, Frozen<Attachment>?> = Map(),
+  added_tables: Memo<Frozen<Attachment>, ()> = Memo.new(),
 }
 
 pub fn suggest<Tag: Owned>(scenarios: [BoundScenario<Tag>]) -> List<Text> {
@@ -54,12 +53,12 @@ fn Suggestions.add(edit self, sentence: Sentence) {
     suggestion.ending_name = ending_name(form, named)
   }
 
-  if sentence.below is some(:table(written)) {
-    is_added = suggestion.latest.get(sentence.line) is some(earlier) and earlier == sentence.below
-    if not is_added { suggestion.add_table(written) }
-
-    // An equal table is replaced too, since only the very same one is quick to compare.
-    suggestion.latest[sentence.line] = sentence.below
+  if sentence.below is some(below) and below is :table(written) {
+    suggestion.added_tables.once(
+      sentence.line,
+      below,
+      () => add_table(edit suggestion.columns, written),
+    )
   }
 }
 
@@ -67,13 +66,13 @@ fn Suggestions.templates(self) -> List<Text> {
   @by_shape.map((shape, suggestion) => suggestion.template(shape.1))
 }
 
-fn Suggestion.add_table(edit self, written: Table) {
-  if @columns.is_empty() {
-    for name in written.header.cells { @columns[name] = none }
+fn add_table(edit columns: Map<Text, CellKind?>, written: Table) {
+  if columns.is_empty() {
+    for name in written.header.cells { columns[name] = none }
   }
 
   for at, name in written.header.cells {
-    edit kind = @columns.get(name) else continue
+    edit kind = columns.get(name) else continue
     for row in written.rows { kind = widened(kind else :int, row.cells[at]) }
   }
 }
