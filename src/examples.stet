@@ -4,6 +4,7 @@ import ./attachments { Attachment, Block, Table }
 import ./faults { Fault }
 import ./grid { WrittenRow }
 import ./layout
+import ./memo { Memo }
 import ./syntax { Fill, Section, Sentence }
 import ./words { Span }
 
@@ -38,22 +39,30 @@ pub fn read(section: Section) -> List<Example> fails Fault {
   examples
 }
 
-// `columns` has those of all the examples in the feature, and `varying` is from `find_varying`.
-// What has nothing to fill stays shared between the examples.
-pub fn Example.fill(self, sentence: Sentence, columns: Set<Text>, varying: Set<Int>) -> Sentence
-    fails Fault {
+// Fills examples into sentences and what's below them. `columns` has those of all the examples in
+// the feature, which decide what's a placeholder in a block.
+pub type Filler { columns: read Set<Text>, varies: Memo<Frozen<Attachment>, Bool> = Memo.new() }
+
+pub fn Filler.new(columns: Set<Text>) -> Filler { Filler { columns } }
+
+// A table or a block with nothing to fill stays shared between the examples.
+pub fn Filler.fill(edit self, sentence: Sentence, example: Example) -> Sentence fails Fault {
   claim if succeeds { result.line == sentence.line }
   claim if succeeds { layout.have_same_lines(result.below, sentence.below) }
 
-  (text, fills) = @fill_wording(sentence.text, sentence.line)
-  if unicode.trim(text).is_empty() { fail Fault { line: @line, reason: :empty_sentence } }
-  if not varying.has(sentence.line) { return Sentence { ..sentence, text, fills } }
-  Sentence { ..sentence, text, fills, below: @fill_below(sentence.below, columns) }
+  (text, fills) = example.fill_wording(sentence.text, sentence.line)
+  if unicode.trim(text).is_empty() { fail Fault { line: example.line, reason: :empty_sentence } }
+  if sentence.below is some(below)
+      and @varies.once(sentence.line, below, () => has_placeholder(below, @columns)) {
+    return Sentence { ..sentence, text, fills, below: example.fill_below(below, @columns) }
+  }
+
+  Sentence { ..sentence, text, fills }
 }
 
 // Between the outline's quote marks, a value's own are written twice, so that they can't end the
 // quote. Where those quotes are can depend on the values, so these first go in as they are.
-fn Example.fill_wording(self, text: Str, line: Int) -> (Text, List<Fill>) fails Fault {
+pub fn Example.fill_wording(self, text: Str, line: Int) -> (Text, List<Fill>) fails Fault {
   spans = placeholders(text)
   (draft, fills) = @fill_text(text, spans, line, (_, value) => value)
   if not fills.any(fill => draft[fill.start..fill.end].has('"')) { return (draft, fills) }
@@ -83,11 +92,11 @@ fn outline_quotes(draft: Str, values: [Span]) -> List<Span> {
   all.filter(quote => not words.is_inside(values, quote.start))
 }
 
-fn Example.fill_below(self, below: Frozen<Attachment>?, columns: Set<Text>) -> Frozen<Attachment>?
+fn Example.fill_below(self, below: Frozen<Attachment>, columns: Set<Text>) -> Frozen<Attachment>
     fails Fault {
   claim if succeeds { layout.have_same_lines(result, below) }
 
-  match try below {
+  match below {
     :table(written) => Frozen.of(Attachment.table(Table {
       ..written,
       rows: written.rows.map(row => @fill_row(row)),
@@ -96,18 +105,11 @@ fn Example.fill_below(self, below: Frozen<Attachment>?, columns: Set<Text>) -> F
   }
 }
 
-// Returns the lines of the sentences that have something to fill below them. It's worked out once
-// for an outline, since a large table may have as many examples.
-pub fn find_varying(all: [Sentence], columns: Set<Text>) -> Set<Int> {
-  Set.of(all.filter(sentence => varies(sentence.below, columns)).map(sentence => sentence.line))
-}
-
-fn varies(below: Frozen<Attachment>?, columns: Set<Text>) -> Bool {
+fn has_placeholder(below: Frozen<Attachment>, columns: Set<Text>) -> Bool {
   match below {
-    none => false
-    some(:table(written)) =>
+    :table(written) =>
       written.rows.any(row => row.cells.any(cell => not placeholders(cell).is_empty()))
-    some(:block(block)) => block.lines.any(text => not block_placeholders(text, columns).is_empty())
+    :block(block) => block.lines.any(text => not block_placeholders(text, columns).is_empty())
   }
 }
 

@@ -1,5 +1,5 @@
 // Turns a feature's text into the scenarios that it stands for.
-import ./examples { Example }
+import ./examples { Example, Filler }
 import ./faults { Fault, SyntaxError }
 import ./layout { has_line, have_what_is_below }
 import ./sections
@@ -225,10 +225,9 @@ fn expand_draft(document: Document, draft: Draft) -> List<Scenario> fails Fault 
     return [document.with_shared_parts(draft.scenario)]
   }
 
-  varying = examples.find_varying(draft.scenario.steps + draft.scenario.cleanup, document.columns)
-  var scenarios = List<Scenario>()
+  var scenarios = List<Scenario>(), filler = Filler.new(document.columns)
   for example in draft.examples {
-    filled = fill(draft.scenario, example, document.columns, varying)
+    filled = fill(draft.scenario, example, edit filler)
     scenarios.push(document.with_shared_parts(filled))
   }
 
@@ -243,8 +242,7 @@ spec fn is_made_from(document: Document, written: Scenario, made: Scenario) -> B
 
 spec fn lines_of(all: [Sentence]) -> [Int] { all.map(each => each.line) }
 
-fn fill(scenario: Scenario, example: Example, columns: Set<Text>, varying: Set<Int>) -> Scenario
-    fails Fault {
+fn fill(scenario: Scenario, example: Example, edit filler: Filler) -> Scenario fails Fault {
   claim if succeeds { result.line == example.line }
   claim if succeeds { lines_of(result.steps) == lines_of(scenario.steps) }
   claim if succeeds { lines_of(result.cleanup) == lines_of(scenario.cleanup) }
@@ -261,8 +259,8 @@ fn fill(scenario: Scenario, example: Example, columns: Set<Text>, varying: Set<I
   Scenario {
     title: example.fill_plain(scenario.title, scenario.line),
     line: example.line,
-    steps: scenario.steps.map(sentence => example.fill(sentence, columns, varying)),
-    cleanup: scenario.cleanup.map(sentence => example.fill(sentence, columns, varying)),
+    steps: scenario.steps.map(sentence => filler.fill(sentence, example)),
+    cleanup: scenario.cleanup.map(sentence => filler.fill(sentence, example)),
   }
 }
 

@@ -10,12 +10,13 @@ fn suggested(sentences: [Sentence]) -> List<Text> {
 
 fn plain(text: Str) -> Sentence { Sentence { line: 1, keyword: "Given", text } }
 
+fn filled_by(values: Map<Text, Text>, written: Str) -> Sentence {
+  (text, fills) = Example { line: 2, values }.fill_wording(written, 1)
+  Sentence { ..plain(text), fills }
+}
+
 fn filled(text: Str, a: Str, b: Str) -> Sentence {
-  Example { line: 2, values: Map.of_pairs([("a", a), ("unit: price", b)]) }.fill(
-    plain(text),
-    Set(),
-    Set(),
-  )
+  filled_by(Map.of_pairs([("a", a), ("unit: price", b)]), text)
 }
 
 fn suggestion(text: Str) -> Text { suggested([plain(text)])[0] }
@@ -48,8 +49,7 @@ test "a value with a quote mark in it stays as it's written" {
 }
 
 test "a blank's name is never one that a column has taken" {
-  example = Example { line: 2, values: Map.of_pairs([("number2", "1")]) }
-  expect suggested([example.fill(plain("<number2> 2 3"), Set(), Set())])
+  expect suggested([filled_by(Map.of_pairs([("number2", "1")]), "<number2> 2 3")])
     == [`{number2:int} {number:int} {number3:int}`]
 }
 

@@ -1,6 +1,5 @@
 // Follows an example's value from its cell, through the quote marks around it, to the step.
 import /src/examples { Example }
-import /src/syntax { Sentence }
 import /src/words
 import ../helpers { feature_of, given, plan_of }
 import ../quoting { Sign, blank_texts }
@@ -25,9 +24,8 @@ test arrival {
 
 test "a quoted placeholder gives back exactly its cell" (value: Text) {
   example = Example { line: 1, values: Map.of_pairs([("a", value)]) }
-  sentence =
-    example.fill(Sentence { line: 1, keyword: "Given", text: `say "<a>" "twice"` }, Set(), Set())
-  expect words.split(sentence.text).map(words.unquote) == [none, some(value), some("twice")]
+  (sentence, _) = example.fill_wording(`say "<a>" "twice"`, 1)
+  expect words.split(sentence).map(words.unquote) == [none, some(value), some("twice")]
 }
 
 test "a value's marks are doubled in the outline's quote, unless an earlier value's takes its mark" {
