@@ -92,23 +92,23 @@ fails -v
 seq 1 2000 | sed 's/.*/expected 1&, but got 7/' | prints
 echo "2,002 scenarios: 2 passed, 2000 failed, 0 blocked" | prints
 
-# The second example replaces the end of the first. With no time at all, it starts nothing.
-{ echo "import tasks"; sed '/expect_passed/,$d' example; code_block 2; echo "}"; } > limited
+# The last example replaces the end of the first. With no time at all, it starts nothing.
+{ echo "import tasks"; sed '/expect_passed/,$d' example; code_block 3; echo "}"; } > limited
 cp limited shop/src/shop.tests
 passes
 sed 's/30s/0s/' limited > shop/src/shop.tests
 fails
 echo "2 scenarios: 0 passed, 0 failed, 0 blocked, 2 stopped" | prints
 
-# The third example has a table and a block. A bad cell is found before anything runs.
-code_block 3 > shop/src/shop.tests
+# The second example has a table and a block. A bad cell is found before anything runs.
+code_block 2 > shop/src/shop.tests
 passes
-code_block 3 | sed 's/| 3  */| free /' > shop/src/shop.tests
+code_block 2 | sed 's/| 3  */| free /' > shop/src/shop.tests
 fails
 prints <<'END'
 shop.feature:5: mismatched: the column `unit price` needs a number, but has `free`
 2 scenarios: 0 passed, 0 failed, 2 blocked
 END
-code_block 3 | sed 's/^      Dear customer/      Dear Ann/' > shop/src/shop.tests
+code_block 2 | sed 's/^      Dear customer/      Dear Ann/' > shop/src/shop.tests
 fails
 echo "2 scenarios: 0 passed, 2 failed, 0 blocked" | prints

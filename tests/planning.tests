@@ -117,3 +117,11 @@ test "a suggestion can take sentences from a template that works" {
   expect passed_steps([working, suggested], text).map(step => step.tag) == [1, 1]
   expect plan_of([working, suggested], text).unused == [working]
 }
+
+test "two suggestions can tie with each other" {
+  text = "Scenario:\nGiven <who> buys figs\nAnd Ann buys <what>\nExamples:\n|who|what|\n|Ann|figs|"
+  suggestions = plan_of([], text).suggestions
+  expect suggestions == [`{who:word} buys figs`, `Ann buys {what:word}`]
+  expect plan_of(suggestions.map(each => each[..]), text).problems.map(problem => problem.rivals)
+    == [suggestions, suggestions]
+}
