@@ -26,20 +26,20 @@ pub fn find_quotes(text: Str, can_close: pure fn(Size, Size) -> Bool) -> List<Sp
       and can_close(span.start, span.end - 1)
   }
 
-  // A quote's marks come in pairs, so `marks_in_word` leaves them out.
-  var found = List<Span>(), from = 0, marks_in_word = 0
+  // A quote's marks come in pairs, so only the others can leave a word with an odd number.
+  var found = List<Span>(), from = 0, is_after_odd = false
   while text[from..].find('"') is some(gap) {
     start = from + gap
-    if marks_in_word > 0 and text[from..start].chars.any(char => char.is_space()) {
-      marks_in_word = 0
+    if is_after_odd and text[from..start].chars.any(char => char.is_space()) {
+      is_after_odd = false
     }
 
-    if can_open(text[..start], marks_in_word)
+    if can_open(text[..start], is_after_odd)
         and quote_end(text, start, at => can_close(start, at)) is some(end) {
       found.push(Span { start, end })
       from = end
     } else {
-      marks_in_word += 1
+      is_after_odd = not is_after_odd
       from = start + 1
     }
   }
@@ -48,12 +48,12 @@ pub fn find_quotes(text: Str, can_close: pure fn(Size, Size) -> Bool) -> List<Sp
 }
 
 // Says whether a mark can open a quote, given all that's before it in its word.
-pub fn can_open_after(word: Str) -> Bool { can_open(word, word.count(`"`)) }
+pub fn can_open_after(word: Str) -> Bool { can_open(word, word.count(`"`) % 2 == 1) }
 
 // Only a mark that begins something opens a quote, so the one in `a 5" nail` doesn't. After an odd
 // number of marks in its word it ends something instead, as the last one of `token:"YQ=="` does.
-fn can_open(text_before: Str, marks_in_word: Int) -> Bool {
-  if marks_in_word % 2 == 1 { return false }
+fn can_open(text_before: Str, is_after_odd: Bool) -> Bool {
+  if is_after_odd { return false }
   var rest = text_before
   previous = rest.next_back() else return true
   previous.is_space() or previous is '(' | '[' | '='
